@@ -1,0 +1,2 @@
+# ringvm
+A bytecode machine that runs a program far larger than its code memory.
