@@ -1,0 +1,47 @@
+test "a procedure may call itself, or one that's added later" {
+  var builder = Builder.new()
+  builder.add("main", [:call("later", 1), :call("main", 2), :return_value(0)])
+  builder.add("later", [:return_value(0)])
+  program = builder.build()
+
+  expect program.storage.sites == [
+    Site { caller: 0, callee: 1, window: 1, target_at: 1 },
+    Site { caller: 0, callee: 0, window: 2, target_at: 3 },
+  ]
+  expect program.names() == ["main", "later"]
+  expect program.bytes() == 24
+  expect program.bytes_of("later") == 4 and program.bytes_of("never") is none
+}
+
+test "a procedure that's refused leaves nothing behind" {
+  var builder = Builder.new()
+  expect builder.add("main", [:call("missing", 0)]) fails BuildError {
+    procedure: "main",
+    problem: :bad_body(:runs_off_the_end),
+  }
+
+  builder.add("main", [:return_value(0)])
+  expect builder.add("main", [:return_value(1)]) fails BuildError { problem: :duplicate_name, .. }
+  expect builder.build().bytes() == 4
+}
+
+fn complaint(name: Str, body: [Instruction]) -> Text {
+  {
+    var builder = Builder.new()
+    builder.add("main", [:return_value(0)])
+    builder.add(name, body)
+    _ = builder.build()
+  } catch error {
+    return "{error}"
+  }
+
+  "none"
+}
+
+test complaint {
+  "main", [:return_value(0)]                  => "there's already a procedure named main"
+  "a", [:call("b", 0), :return_value(0)]      => "a calls b, which was never added"
+  "a", []                                     => "a has to end with a return or a jump"
+  "a", [:jump("x")]                           => "a has no label named x"
+  "a", [:label("x"), :label("x"), :jump("x")] => "a has two labels named x"
+}
