@@ -30,10 +30,19 @@ pub const op_jump_if_at_most = 20
 pub const op_call = 21  // The high 24 bits number the call site, and the next word is its target.
 pub const op_return = 22
 
-// The target of a call that isn't patched, which is how every call is stored.
-pub const call_stub = 0
+// No procedure has these two. They're the stubs, which hand control to the loader.
+pub const op_find_callee = 23
+pub const op_reload_caller = 24
+
+// The stubs' addresses, and then that of the code area.
+pub const call_stub = 0    // The target of a call that isn't patched, as every stored call is.
+pub const return_stub = 1  // The return point of a call whose caller isn't loaded.
+pub const area_start = 2
 
 pub const max_call_sites = 1 << 24
+
+// An address is one word, and there have to be enough to load a whole program.
+pub const max_program_words = 0xffff_ffff - area_start
 
 pub type Flaw = runs_off_the_end | unknown_label(Text) | duplicate_label(Text) | too_large
 

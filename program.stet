@@ -41,14 +41,21 @@ BuildError is Shown {
       :bad_body(:runs_off_the_end) => "{@procedure} has to end with a return or a jump"
       :bad_body(:unknown_label(label)) => "{@procedure} has no label named {label}"
       :bad_body(:duplicate_label(label)) => "{@procedure} has two labels named {label}"
-      :bad_body(:too_large) => "{@procedure} has a call site, text or jump past the format's limits"
+      :bad_body(:too_large) => "{@procedure} makes the program too large for the bytecode format"
     }
   }
 }
 
-pub type Builder { procedures: List<Procedure>, calls: List<Call>, ids: Map<Text, Size> }
+pub type Builder {
+  procedures: List<Procedure>,
+  calls: List<Call>,
+  ids: Map<Text, Size>,
+  word_count: Size,
+}
 
-pub fn Builder.new() -> Builder { Builder { procedures: [], calls: [], ids: Map() } }
+pub fn Builder.new() -> Builder {
+  Builder { procedures: [], calls: [], ids: Map(), word_count: 0 }
+}
 
 // Adds a procedure, which may call itself or one that's added later.
 pub fn Builder.add(edit self, name: Str, body: [Instruction]) fails BuildError {
@@ -63,6 +70,11 @@ pub fn Builder.add(edit self, name: Str, body: [Instruction]) fails BuildError {
     fail BuildError { procedure: name, problem: :bad_body(flaw) }
   }
 
+  if @word_count + encoded.words.size > bytecode.max_program_words {
+    fail BuildError { procedure: name, problem: :bad_body(:too_large) }
+  }
+
+  @word_count += encoded.words.size
   @ids[name] = @procedures.size
   @calls.append(encoded.calls)
   @procedures.push(Procedure { name, words: encoded.words, first_site, end_site: @calls.size })

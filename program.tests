@@ -45,3 +45,12 @@ test complaint {
   "a", [:jump("x")]                           => "a has no label named x"
   "a", [:label("x"), :label("x"), :jump("x")] => "a has two labels named x"
 }
+
+test "a program can't have more words than there are addresses" {
+  var builder = Builder { ..Builder.new(), word_count: bytecode.max_program_words - 1 }
+  builder.add("last", [:return_value(0)])
+  expect builder.add("extra", [:return_value(0)]) fails BuildError {
+    problem: :bad_body(:too_large),
+    ..,
+  }
+}
