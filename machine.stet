@@ -75,13 +75,33 @@ pub fn Machine.run(
   edit devices: Devices,
   limits: Limits = Limits {},
 ) -> Int fails RunError {
+  @run_observed(name, arguments, edit devices, limits, _ => {})
+}
+
+// Like `run`, and tells `on_entry` of each procedure that control comes into, by a return too.
+internal fn Machine.run_observed(
+  edit self,
+  name: Str,
+  arguments: [Int],
+  edit devices: Devices,
+  limits: Limits,
+  on_entry: fn(Size),
+) -> Int fails RunError {
   entry = @loader.storage.ids.get(name) else fail RunError.unknown_procedure(name)
   max_steps: Int = limits.max_steps else Int.max_value()
   var processor = Processor.new(arguments, limits.max_depth, max_steps)
   var address = @loader.fetch(entry)
+  on_entry(entry)
+
   earlier_steps = @steps
   loop {
-    stop = processor.resume(address, @loader.code, @loader.links, edit devices)
+    stop = processor.resume(address, @loader.code, @loader.links, edit devices, transfer => {
+      on_entry(match transfer {
+        :call(site) => @loader.storage.sites[site].callee
+        :return_from(site) => @loader.storage.sites[site].caller
+      })
+    })
+
     @steps = earlier_steps + (max_steps - processor.steps_left)
     match stop {
       :needs_callee(site) => address = @loader.resolve_call(site)

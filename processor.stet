@@ -19,6 +19,9 @@ pub table FaultReason | description: Str {
 // Why `resume` stopped. A number other than the result is a call site's.
 pub type Stop = finished(Int) | needs_callee(Size) | needs_caller(Size) | faulted(FaultReason)
 
+// A call or a return, with the number of its call site.
+pub type Transfer = call(u32) | return_from(u32)
+
 pub type Processor {
   registers: List<Int>,
   base: Size = 0,          // Where the running procedure's r0 is.
@@ -44,6 +47,7 @@ pub fn Processor.resume(
   code: [u32],
   links: [Link],
   edit devices: Devices,
+  observe: fn(Transfer),
 ) -> Stop {
   var at: Int = address
   loop {
@@ -138,6 +142,7 @@ pub fn Processor.resume(
       bytecode.op_call => {
         if @stack.size == @max_depth { return :faulted(:too_deep) }
         site = word >> 8
+        observe(:call(site))
         @stack.push(site)
         @base += links[site].window
         if @base + window_size > @registers.size { @registers.grow_by(@registers.size, 0) }
@@ -145,6 +150,7 @@ pub fn Processor.resume(
       }
       bytecode.op_return => {
         site = @stack.pop() else return :finished(r[a])
+        observe(:return_from(site))
         r[0] = r[a]
         @base -= links[site].window
         @returned_from = site

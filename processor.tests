@@ -8,7 +8,7 @@ fn run(body: [Instruction], arguments: [Int], edit devices: Devices, max_steps: 
   stubs: List<u32> = [bytecode.op_find_callee, bytecode.op_reload_caller]
   code = stubs + bytecode.encode(body, 0).words
   var processor = Processor.new(arguments, 10, max_steps)
-  processor.resume(stubs.size, code, [Link { return_point: 1, window: 0 }], edit devices)
+  processor.resume(stubs.size, code, [Link { return_point: 1, window: 0 }], edit devices, _ => {})
 }
 
 // What an instruction leaves in r2, given r0 and r1.

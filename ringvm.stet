@@ -1,7 +1,7 @@
 // A bytecode machine that runs a program far larger than its code memory.
 //
 // Make a Program with a Builder, and run it on a Machine, which loads each procedure into a ring
-// when it's needed.
+// when it's needed. A Trial suggests procedures to pin in place.
 
 pub module
 
@@ -11,6 +11,7 @@ import ./loader
 import ./machine
 import ./processor
 import ./program
+import ./trial
 
 // Building a program.
 pub type Builder = program.Builder
@@ -33,3 +34,7 @@ pub type FaultReason = processor.FaultReason
 // Seeing what was loaded.
 pub type Stats = loader.Stats
 pub type Resident = machine.Resident
+
+// Choosing pins.
+pub type Trial = trial.Trial
+pub type Advice = trial.Advice

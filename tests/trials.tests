@@ -1,0 +1,61 @@
+import random
+import ringvm { Advice, Builder, Devices, Instruction, Machine, Program, Trial }
+import ./samples { ending_of, new_devices, sample, smallest_area }
+
+// A menu of 68 bytes shows eight screens of 100 bytes each.
+fn screens() -> Program {
+  var builder = Builder.new()
+  builder.add(
+    "menu",
+    List.filled_by(8, n => Instruction.call("screen {n}", 0)) + [:return_value(0)],
+  )
+  for n in 0..8 {
+    builder.add("screen {n}", [:print("*".repeat(88)), :return_value(0)])
+  }
+
+  builder.build()
+}
+
+fn advice_for(area_bytes: Size) -> Advice {
+  var trial = Trial.new(screens(), area_bytes), devices = Devices {}
+  _ = trial.run("menu", [], edit devices)
+  trial.suggest()
+}
+
+test "a menu that gets evicted is suggested" {
+  expect advice_for(168) == Advice { pins: ["menu"], bytes_without_pins: 936, bytes_with_pins: 868 }
+}
+
+test "nothing is suggested if there's no room for it, or no need" {
+  expect advice_for(167) == Advice { pins: [], bytes_without_pins: 1412, bytes_with_pins: 1412 }
+  expect advice_for(868) == Advice { pins: [], bytes_without_pins: 868, bytes_with_pins: 868 }
+}
+
+test "a trial needs an area that the program fits, but needs no runs" {
+  expect Trial.new(screens(), 99) fails :area_too_small(100)
+  expect Trial.new(screens(), 100).suggest()
+    == Advice { pins: [], bytes_without_pins: 0, bytes_with_pins: 0 }
+}
+
+test "a trial's figures are what real machines load" (seed: u64, spare: u8, max_tries: u8) {
+  var rng = random.new(seed)
+  given = sample(edit rng)
+  area_bytes = smallest_area(given.program, []) + spare
+  var trial = Trial.new(given.program, area_bytes), trial_devices = new_devices()
+  endings = given.runs.map(run => {
+    ending_of(() => trial.run(run.name, run.arguments, edit trial_devices, run.limits))
+  })
+
+  advice = trial.suggest(max_tries)
+  expect advice.bytes_without_pins == trial.stats().bytes_loaded
+  expect advice.pins.is_empty() or advice.bytes_with_pins < advice.bytes_without_pins
+
+  var machine = Machine.new(given.program, area_bytes, advice.pins), devices = new_devices()
+  for at, run in given.runs {
+    expect ending_of(() => machine.run(run.name, run.arguments, edit devices, run.limits))
+      == endings[at]
+  }
+
+  expect devices == trial_devices
+  expect machine.stats().bytes_loaded == advice.bytes_with_pins
+}

@@ -1,0 +1,128 @@
+// Records trial runs, and looks for pins that would have made them load less.
+//
+// The order in which control enters procedures doesn't depend on the pins. So the program runs just
+// once, and each set of pins is measured exactly, by replaying that order on a Ring.
+import ./bytecode { word_bytes }
+import ./loader { Stats }
+import ./machine { Limits, Machine, Refusal, RunError }
+import ./processor { Devices }
+import ./program { Program, storage_of }
+import ./ring { Demand, Ring }
+
+pub type Trial {
+  program: Program,
+  capacity: Size,  // The size of the code area, in words.
+  machine: Machine,
+  entries: List<u32>,  // Each procedure that control came into, in order.
+}
+
+// The pins to use, and what the trial's runs load without and with them.
+pub data Advice { pins: List<Text>, bytes_without_pins: Int, bytes_with_pins: Int }
+
+// Starts a trial on a machine that has no pins.
+pub fn Trial.new(program: Program, area_bytes: Size) -> Trial fails Refusal {
+  Trial {
+    program,
+    capacity: area_bytes / word_bytes,
+    machine: Machine.new(program, area_bytes),
+    entries: [],
+  }
+}
+
+// Like `Machine.run`, and records the run, even if it faults. That takes 8 bytes for each call.
+pub fn Trial.run(
+  edit self,
+  name: Str,
+  arguments: [Int],
+  edit devices: Devices,
+  limits: Limits = Limits {},
+) -> Int fails RunError {
+  @machine.run_observed(name, arguments, edit devices, limits, id => @entries.push(u32(id)))
+}
+
+pub fn Trial.stats(self) -> Stats { @machine.stats() }
+
+// Suggests pins for the runs so far, after measuring at most `max_tries` sets of them. The search
+// is greedy, so a better set may exist.
+pub fn Trial.suggest(self, max_tries: Size = 100) -> Advice {
+  claim result.bytes_with_pins <= result.bytes_without_pins
+
+  storage = storage_of(@program)
+  unpinned = measure(machine.demands_of(storage.value), @capacity, @entries)
+    else panic("the trial's machine accepted this area")
+  best = improve(unpinned, @capacity, @entries, max_tries)
+
+  var pins = List<Text>()
+  for id, demand in best.demands {
+    if demand.is_pinned { pins.push(storage.procedures[id].name) }
+  }
+
+  Advice {
+    pins,
+    bytes_without_pins: unpinned.words_loaded * word_bytes,
+    bytes_with_pins: best.words_loaded * word_bytes,
+  }
+}
+
+// A choice of pins, and how often each procedure is loaded with them.
+data Plan { demands: List<Demand>, loads: List<Int>, words_loaded: Int }
+
+// Replays the entries on a new ring. Returns none if the pins leave too little room.
+fn measure(take demands: List<Demand>, capacity: Size, entries: [u32]) -> Plan? {
+  var layout = try Ring.new(demands, capacity)
+  var loads = demands.map(demand => Int(demand.is_pinned)), evicted = List<Size>()
+  for id in entries {
+    if layout.slots[id].address is none {
+      _ = layout.admit(id, edit evicted)
+      loads[id] += 1
+    }
+  }
+
+  var words_loaded = 0
+  for id, demand in demands { words_loaded += loads[id] * demand.size }
+  Plan { demands, loads, words_loaded }
+}
+
+// Pins the most promising procedures, and keeps each change that loads less. It tries a batch at a
+// time, which doubles while that pays, so that a few tries can find many pins.
+fn improve(take start: Plan, capacity: Size, entries: [u32], max_tries: Size) -> Plan {
+  claim result.words_loaded <= old start.words_loaded
+
+  var best = start, batch_size = 1, rejected = Set<Size>()
+  for _ in 0..max_tries {
+    ranked = candidates(best, capacity, rejected)
+    batch = ranked.first_items(batch_size)
+    if batch.is_empty() { break }
+
+    var demands = best.demands
+    for id in batch { demands[id].is_pinned = true }
+    if measure(demands, capacity, entries) is some(plan) and plan.words_loaded < best.words_loaded {
+      best = plan
+      batch_size = batch.size * 2
+    } else if batch.size > 1 {
+      batch_size = batch.size / 2
+    } else {
+      rejected.add(batch[0])
+    }
+  }
+
+  best
+}
+
+// The procedures that are reloaded and could be pinned. Those that are loaded most often come
+// first, since they save the most for each word that they take from the ring.
+fn candidates(plan: Plan, capacity: Size, rejected: Set<Size>) -> List<Size> {
+  spare = capacity - ring.room_needed(plan.demands)
+
+  // This one may fit without spare room, since the ring no longer has to hold it.
+  largest = plan.demands.find_max_by(demand => if demand.is_pinned { 0 } else { demand.size })
+
+  var ids = List<Size>()
+  for id, demand in plan.demands {
+    may_fit = demand.size <= spare or id == largest
+    if plan.loads[id] > 1 and may_fit and not rejected.has(id) { ids.push(id) }
+  }
+
+  ids.sort_by_int(id => -plan.loads[id])
+  ids
+}
