@@ -8,7 +8,7 @@ fn loader_for(callees: [List<Int>], pins: [Int], spare_words: Size) -> Loader {
     builder.add("{id}", called.map(callee => Instruction.call("{callee}", 0)) + [:return_value(0)])
   }
 
-  storage = program.storage_of(builder.build())
+  storage = builder.build().storage
   demands = List.filled_by(callees.size, id => {
     ring.Demand { size: storage.procedures[id].words.size, is_pinned: pins.has(id) }
   })

@@ -2,7 +2,7 @@
 import ./bytecode { word_bytes }
 import ./loader { Loader, Stats }
 import ./processor { Devices, FaultReason, Processor }
-import ./program { Program, Storage, storage_of }
+import ./program { Program, Storage }
 import ./ring { Demand, Ring }
 
 // Why a machine can't be made. Each number is the smallest area, in bytes, that would have done.
@@ -40,7 +40,7 @@ pub type Machine {
 
 // Makes a machine with a code area of this size, and loads the procedures that are named in `pins`.
 pub fn Machine.new(program: Program, area_bytes: Size, pins: [Text] = []) -> Machine fails Refusal {
-  storage = storage_of(program)
+  storage = program.storage
   unpinned = demands_of(storage.value)
   var demands = copy unpinned
   for name in pins {

@@ -12,10 +12,7 @@ pub data Site { caller: Size, callee: Size, window: u8, target_at: Size }
 pub data Storage { procedures: List<Procedure>, sites: List<Site>, ids: Map<Text, Size> }
 
 // A finished program. It never changes, and its copies share one storage.
-pub type Program { storage: Frozen<Storage> }
-
-// This isn't a method, so that the package's users don't get it along with Program.
-pub fn storage_of(program: Program) -> Frozen<Storage> { program.storage }
+pub type Program { internal storage: Frozen<Storage> }
 
 // The size of all the program's code.
 pub fn Program.bytes(self) -> Int {

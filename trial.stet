@@ -6,7 +6,7 @@ import ./bytecode { word_bytes }
 import ./loader { Stats }
 import ./machine { Limits, Machine, Refusal, RunError }
 import ./processor { Devices }
-import ./program { Program, storage_of }
+import ./program { Program }
 import ./ring { Demand, Ring }
 
 pub type Trial {
@@ -47,7 +47,7 @@ pub fn Trial.stats(self) -> Stats { @machine.stats() }
 pub fn Trial.suggest(self, max_tries: Size = 100) -> Advice {
   claim result.bytes_with_pins <= result.bytes_without_pins
 
-  storage = storage_of(@program)
+  storage = @program.storage
   unpinned = measure(machine.demands_of(storage.value), @capacity, @entries)
     else panic("the trial's machine accepted this area")
   best = improve(unpinned, @capacity, @entries, max_tries)
