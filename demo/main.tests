@@ -1,0 +1,14 @@
+import system { FakeLog, FakeStdout }
+
+test "the kiosk's day is the same with pins, and loads less" {
+  var stdout = FakeStdout.new()
+  code = with Console = edit stdout, Log = FakeLog.new() { main() }
+  expect code == 0
+
+  printed = stdout.out.utf8_lossy()
+  expect printed.contains("Single to stop 3: 315p\n")
+    and printed.contains("Bicycles at Brackwater\n")
+  expect printed.contains("without pins: took 762300p, and printed 236571 bytes\n  274044 bytes")
+  expect printed.contains("with them: took 762300p, and printed 236571 bytes\n  205252 bytes")
+  expect printed.contains("refused: these pins need a code area of at least 2416 bytes")
+}
