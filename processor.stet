@@ -22,14 +22,16 @@ pub type Stop = finished(Int) | needs_callee(Size) | needs_caller(Size) | faulte
 // A call or a return, with the number of its call site.
 pub type Transfer = call(u32) | return_from(u32)
 
+pub type Steps = Int where it >= 0
+
 pub type Processor {
   registers: List<Int>,
   base: Size = 0,          // Where the running procedure's r0 is.
   stack: List<u32>,        // The sites of the calls that haven't returned.
   returned_from: u32 = 0,  // The site of the latest return, for the return stub.
   max_depth: Size,
-  pub readonly steps_left: Int,
-}
+  pub readonly steps_left: Steps,
+} where base + window_size <= registers.size
 
 pub fn Processor.new(arguments: [Int], max_depth: Size, max_steps: Int) -> Processor {
   var registers = copy arguments
@@ -49,79 +51,81 @@ pub fn Processor.resume(
   edit devices: Devices,
   observe: fn(Transfer),
 ) -> Stop {
+  hint.no_inline()
+
   var at: Int = address
   loop {
     // A stub isn't a step, or the size of the code area would change where a run is cut off.
-    if @steps_left == 0 and at >= bytecode.area_start { return :faulted(:too_many_steps) }
+    if @steps_left == 0 {
+      return if at < bytecode.area_start { @stop_at_stub(at) } else { :faulted(:too_many_steps) }
+    }
+
     @steps_left -= 1
 
     edit r = @registers[@base..@base + window_size]
     word = code[at]
-    a = u8.wrap(word >> 8)
-    b = u8.wrap(word >> 16)
-    c = u8.wrap(word >> 24)
 
     // Each arm gives the address of the next instruction.
     at = match u8.wrap(word) {
       bytecode.op_set_short => {
-        r[a] = i16.wrap(word >> 16)
+        r[a(word)] = i16.wrap(word >> 16)
         at + 1
       }
       bytecode.op_set_long => {
-        r[a] = Int.wrap(u64(code[at + 1]) | (u64(code[at + 2]) << 32))
+        r[a(word)] = Int.wrap(u64(code[at + 1]) | (u64(code[at + 2]) << 32))
         at + 3
       }
       bytecode.op_move => {
-        r[a] = r[b]
+        r[a(word)] = r[b(word)]
         at + 1
       }
       bytecode.op_add => {
-        r[a] = r[b].checked_add(r[c]) else return :faulted(:overflow)
+        r[a(word)] = r[b(word)].checked_add(r[c(word)]) else return :faulted(:overflow)
         at + 1
       }
       bytecode.op_add_constant => {
-        r[a] = r[b].checked_add(i32.wrap(code[at + 1])) else return :faulted(:overflow)
+        r[a(word)] = r[b(word)].checked_add(i32.wrap(code[at + 1])) else return :faulted(:overflow)
         at + 2
       }
       bytecode.op_subtract => {
-        r[a] = r[b].checked_sub(r[c]) else return :faulted(:overflow)
+        r[a(word)] = r[b(word)].checked_sub(r[c(word)]) else return :faulted(:overflow)
         at + 1
       }
       bytecode.op_multiply => {
-        r[a] = r[b].checked_mul(r[c]) else return :faulted(:overflow)
+        r[a(word)] = r[b(word)].checked_mul(r[c(word)]) else return :faulted(:overflow)
         at + 1
       }
       bytecode.op_divide => {
-        if r[c] == 0 { return :faulted(:division_by_zero) }
-        r[a] = r[b].checked_div(r[c]) else return :faulted(:overflow)
+        if r[c(word)] == 0 { return :faulted(:division_by_zero) }
+        r[a(word)] = r[b(word)].checked_div(r[c(word)]) else return :faulted(:overflow)
         at + 1
       }
       bytecode.op_remainder => {
-        if r[c] == 0 { return :faulted(:division_by_zero) }
+        if r[c(word)] == 0 { return :faulted(:division_by_zero) }
 
         // The least Int's quotient by -1 overflows, but its remainder is just 0.
-        r[a] = if r[c] == -1 { 0 } else { r[b] % r[c] }
+        r[a(word)] = if r[c(word)] == -1 { 0 } else { r[b(word)] % r[c(word)] }
         at + 1
       }
       bytecode.op_bit_and => {
-        r[a] = r[b] & r[c]
+        r[a(word)] = r[b(word)] & r[c(word)]
         at + 1
       }
       bytecode.op_bit_or => {
-        r[a] = r[b] | r[c]
+        r[a(word)] = r[b(word)] | r[c(word)]
         at + 1
       }
       bytecode.op_bit_xor => {
-        r[a] = r[b] ^ r[c]
+        r[a(word)] = r[b(word)] ^ r[c(word)]
         at + 1
       }
       bytecode.op_load => {
-        r[a] = devices.memory.get(r[b]) else return :faulted(:bad_address)
+        r[a(word)] = devices.memory.get(r[b(word)]) else return :faulted(:bad_address)
         at + 1
       }
       bytecode.op_store => {
-        edit cell = devices.memory.get(r[a]) else return :faulted(:bad_address)
-        cell = r[b]
+        edit cell = devices.memory.get(r[a(word)]) else return :faulted(:bad_address)
+        cell = r[b(word)]
         at + 1
       }
       bytecode.op_print => {
@@ -131,14 +135,14 @@ pub fn Processor.resume(
         next
       }
       bytecode.op_print_number => {
-        devices.output.extend_number(r[a], 10)
+        devices.output.extend_number(r[a(word)], 10)
         at + 1
       }
       bytecode.op_jump => after_jump(code, at, true)
-      bytecode.op_jump_if_equal => after_jump(code, at, r[a] == r[b])
-      bytecode.op_jump_if_not_equal => after_jump(code, at, r[a] != r[b])
-      bytecode.op_jump_if_less => after_jump(code, at, r[a] < r[b])
-      bytecode.op_jump_if_at_most => after_jump(code, at, r[a] <= r[b])
+      bytecode.op_jump_if_equal => after_jump(code, at, r[a(word)] == r[b(word)])
+      bytecode.op_jump_if_not_equal => after_jump(code, at, r[a(word)] != r[b(word)])
+      bytecode.op_jump_if_less => after_jump(code, at, r[a(word)] < r[b(word)])
+      bytecode.op_jump_if_at_most => after_jump(code, at, r[a(word)] <= r[b(word)])
       bytecode.op_call => {
         if @stack.size == @max_depth { return :faulted(:too_deep) }
         site = word >> 8
@@ -149,25 +153,32 @@ pub fn Processor.resume(
         code[at + 1]
       }
       bytecode.op_return => {
-        site = @stack.pop() else return :finished(r[a])
+        site = @stack.pop() else return :finished(r[a(word)])
         observe(:return_from(site))
-        r[0] = r[a]
+        r[0] = r[a(word)]
         @base -= links[site].window
         @returned_from = site
         links[site].return_point
       }
-      bytecode.op_find_callee => {
+      bytecode.op_find_callee | bytecode.op_reload_caller => {
         @steps_left += 1
-        return :needs_callee(@stack.last() else panic("only a call leads to this stub"))
-      }
-      bytecode.op_reload_caller => {
-        @steps_left += 1
-        return :needs_caller(@returned_from)
+        return @stop_at_stub(at)
       }
       else => panic("the encoder writes no other opcode")
     }
   }
 }
+
+fn Processor.stop_at_stub(self, stub: Int) -> Stop {
+  if stub == bytecode.return_stub { return :needs_caller(@returned_from) }
+  :needs_callee(@stack.last() else panic("only a call leads to the call stub"))
+}
+
+// An instruction's registers. Decoding all three before the match is slower than doing it in each
+// arm.
+inline fn a(word: u32) -> u8 { u8.wrap(word >> 8) }
+inline fn b(word: u32) -> u8 { u8.wrap(word >> 16) }
+inline fn c(word: u32) -> u8 { u8.wrap(word >> 24) }
 
 inline fn after_jump(code: [u32], at: Int, is_taken: Bool) -> Int {
   if is_taken { at + i32.wrap(code[at + 1]) } else { at + 2 }
