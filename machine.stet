@@ -37,6 +37,7 @@ pub type Machine {
   loader: Loader,
   pub readonly steps: Int = 0,  // The instructions that all its runs have taken.
 }
+  claim @loader.is_sound()
 
 // Makes a machine with a code area of this size, and loads the procedures that are named in `pins`.
 pub fn Machine.new(program: Program, area_bytes: Size, pins: [Text] = []) -> Machine fails Refusal {
@@ -95,6 +96,9 @@ internal fn Machine.run_observed(
 
   earlier_steps = @steps
   loop {
+    // So the processor never sees a stale address.
+    invariant @loader.is_sound()
+
     stop = processor.resume(address, @loader.code, @loader.links, edit devices, transfer => {
       on_entry(match transfer {
         :call(site) => @loader.storage.sites[site].callee

@@ -10,6 +10,23 @@ pub data Procedure { name: Text, words: List<u32>, first_site: Size, end_site: S
 pub data Site { caller: Size, callee: Size, window: u8, target_at: Size }
 
 pub data Storage { procedures: List<Procedure>, sites: List<Site>, ids: Map<Text, Size> }
+  // The loader's proofs rely on these, which are checked once, when a program is built.
+  where every id, site in sites { is_stored_call(procedures, id, site) },
+    every id, procedure in procedures {
+      every at in procedure.first_site..procedure.end_site {
+        at < sites.size and sites[at].caller == id
+      }
+    }
+
+// Whether a site describes an unpatched call in its caller, with more code after it to return to.
+fn is_stored_call(procedures: [Procedure], id: Size, site: Site) -> Bool {
+  procedures.get(site.caller) is some(caller)
+    and site.callee < procedures.size
+    and caller.first_site <= id < caller.end_site
+    and 1 <= site.target_at < caller.words.size - 1
+    and caller.words[site.target_at - 1] == id * 256 + bytecode.op_call
+    and caller.words[site.target_at] == bytecode.call_stub
+}
 
 // A finished program. It never changes, and its copies share one storage.
 pub type Program { internal storage: Frozen<Storage> }

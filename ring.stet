@@ -89,8 +89,7 @@ pub fn Ring.admit(edit self, id: Size, edit evicted: List<Size>) -> Size {
       or @slots[other] == if evicted.has(other) { Slot { ..was, address: none } } else { was }
   }
 
-  // A pinned procedure stays where it is.
-  claim every other, was in old @slots { not was.is_pinned or @slots[other] == was }
+  claim keeps_pins(old @slots, @slots)
 
   size = @slots[id].size
   if @head + size > @end { @wrap() }
@@ -146,6 +145,11 @@ pub spec fn starts_as(slots: [Slot], demands: [Demand]) -> Bool {
       and slot.is_pinned == demands[id].is_pinned
       and slot.is_pinned == (slot.address is not none)
   }
+}
+
+// Each pinned procedure is still pinned, and is where it was.
+pub spec fn keeps_pins(before: [Slot], after: [Slot]) -> Bool {
+  after.size == before.size and every id, was in before { not was.is_pinned or after[id] == was }
 }
 
 pub spec fn are_apart(slots: [Slot]) -> Bool {
