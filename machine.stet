@@ -3,7 +3,7 @@ import ./bytecode { word_bytes }
 import ./loader { Loader, Stats }
 import ./processor { Devices, FaultReason, Processor }
 import ./program { Program, Storage }
-import ./ring { Demand, Ring }
+import ./ring { Demand, Ring, Slot }
 
 // Why a machine can't be made. Each number is the smallest area, in bytes, that would have done.
 pub type Refusal = unknown_pin(Text) | area_too_small(Int) | pins_leave_too_little(Int)
@@ -41,16 +41,28 @@ pub type Machine {
 
 // Makes a machine with a code area of this size, and loads the procedures that are named in `pins`.
 pub fn Machine.new(program: Program, area_bytes: Size, pins: [Text] = []) -> Machine fails Refusal {
+  spec wanted = demands_with(program.storage.value, pins)
+  spec are_known = every name in pins { program.storage.ids.has(name) }
+
+  claim succeeds == (are_known and ring.leaves_room(wanted, area_bytes / word_bytes))
+  claim if succeeds { ring.starts_as(result.slots(), wanted) }
+  claim if succeeds { result.loader.ring.end * word_bytes <= area_bytes }
+
   storage = program.storage
   unpinned = demands_of(storage.value)
   var demands = copy unpinned
-  for name in pins {
+  for at, name in pins {
+    invariant demands == demands_with(storage.value, pins[..at])
+    invariant every known in pins[..at] { storage.ids.has(known) }
+
     id = storage.ids.get(name) else fail Refusal.unknown_pin(name)
     demands[id].is_pinned = true
   }
 
   // Nothing is evicted from an area that holds the whole program, so any more would go unused.
   capacity = min(area_bytes, program.bytes()) / word_bytes
+  prove wanted.sum(demand => demand.size) == storage.procedures.sum(each => each.words.size)
+  proof ring.everything_fits(wanted)
   layout = Ring.new(demands, capacity) else {
     needed = ring.room_needed(demands) * word_bytes
     if ring.room_needed(unpinned) > capacity { fail Refusal.area_too_small(needed) }
@@ -76,6 +88,8 @@ pub fn Machine.run(
   edit devices: Devices,
   limits: Limits = Limits {},
 ) -> Int fails RunError {
+  claim ring.keeps_pins((old self).slots(), @slots())
+
   @run_observed(name, arguments, edit devices, limits, _ => {})
 }
 
@@ -88,6 +102,8 @@ internal fn Machine.run_observed(
   limits: Limits,
   on_entry: fn(Size),
 ) -> Int fails RunError {
+  claim ring.keeps_pins((old self).slots(), @slots())
+
   entry = @loader.storage.ids.get(name) else fail RunError.unknown_procedure(name)
   max_steps: Int = limits.max_steps else Int.max_value()
   var processor = Processor.new(arguments, limits.max_depth, max_steps)
@@ -98,6 +114,7 @@ internal fn Machine.run_observed(
   loop {
     // So the processor never sees a stale address.
     invariant @loader.is_sound()
+    invariant ring.keeps_pins((old self).slots(), @loader.ring.slots)
 
     stop = processor.resume(address, @loader.code, @loader.links, edit devices, transfer => {
       on_entry(match transfer {
@@ -140,4 +157,14 @@ pub fn Machine.residents(self) -> List<Resident> {
 
   residents.sort_by(resident => resident.offset)
   residents
+}
+
+spec fn Machine.slots(self) -> [Slot] { @loader.ring.slots }
+
+// What a program asks of the code area when the procedures with these names are pinned.
+spec fn demands_with(storage: Storage, pins: [Text]) -> [Demand] {
+  range_list(0, storage.procedures.size).map(id => Demand {
+    size: storage.procedures[id].words.size,
+    is_pinned: pins.any(name => storage.ids.get(name) == id),
+  })
 }

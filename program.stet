@@ -5,6 +5,7 @@ import ./instruction { Instruction }
 // Procedures and call sites are numbered in the order they were added. This procedure's call sites
 // are `first_site..end_site`.
 pub data Procedure { name: Text, words: List<u32>, first_site: Size, end_site: Size }
+  where words.size > 0
 
 // `target_at` is the offset in the caller of the word to patch.
 pub data Site { caller: Size, callee: Size, window: u8, target_at: Size }

@@ -165,3 +165,10 @@ pub spec fn overlap(a: Slot, b: Slot) -> Bool {
 spec fn precedes(slots: [Slot], first: Int, second: Int) -> Bool {
   slots.get(first) is some(a) and slots.get(second)?.address is some(at) and a.lies_in(0, at)
 }
+
+// An area as large as all the procedures together leaves room, whichever are pinned.
+pub proof fn everything_fits(demands: [Demand]) {
+  claim leaves_room(demands, demands.sum(demand => demand.size))
+
+  if demands.size > 0 { everything_fits(demands[..demands.size - 1]) }
+}
