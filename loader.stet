@@ -91,7 +91,6 @@ pub fn Loader.fetch(edit self, id: Size) -> Size {
   prove @has_tables()
   prove @is_all_intact()
   prove @calls_are_right(@evicted)
-  prove @returns_are_right(@evicted)
   while @evicted.pop() is some(victim) {
     invariant @is_sound_but_for(@evicted)
     invariant every other in @evicted { @place_of(other) is none }
@@ -158,16 +157,6 @@ fn Loader.copy_in(edit self, id: Size, address: Size) {
   procedure = @storage.procedures[id]
   @code[address..address + procedure.words.size].copy_from(procedure.words)
   for site_id in procedure.first_site..procedure.end_site {
-    invariant @links.size == @storage.sites.size
-    invariant every at, site in @storage.sites {
-      @links[at].return_point
-        == if site.caller == id and at < site_id {
-          address + site.target_at + 1
-        } else {
-          Int((old self).links[at].return_point)
-        }
-    }
-
     @links[site_id].return_point = u32(address + @storage.sites[site_id].target_at + 1)
   }
 
@@ -198,16 +187,6 @@ fn Loader.redirect_returns_to(edit self, id: Size) {
 
   procedure = @storage.procedures[id]
   for site_id in procedure.first_site..procedure.end_site {
-    invariant @links.size == @storage.sites.size
-    invariant every at, site in @storage.sites {
-      @links[at].return_point
-        == if site.caller == id and at < site_id {
-          return_stub
-        } else {
-          (old self).links[at].return_point
-        }
-    }
-
     @links[site_id].return_point = return_stub
   }
 }

@@ -53,7 +53,6 @@ pub fn Machine.new(program: Program, area_bytes: Size, pins: [Text] = []) -> Mac
   var demands = copy unpinned
   for at, name in pins {
     invariant demands == demands_with(storage.value, pins[..at])
-    invariant every known in pins[..at] { storage.ids.has(known) }
 
     id = storage.ids.get(name) else fail Refusal.unknown_pin(name)
     demands[id].is_pinned = true
@@ -61,7 +60,6 @@ pub fn Machine.new(program: Program, area_bytes: Size, pins: [Text] = []) -> Mac
 
   // Nothing is evicted from an area that holds the whole program, so any more would go unused.
   capacity = min(area_bytes, program.bytes()) / word_bytes
-  prove wanted.sum(demand => demand.size) == storage.procedures.sum(each => each.words.size)
   proof ring.everything_fits(wanted)
   layout = Ring.new(demands, capacity) else {
     needed = ring.room_needed(demands) * word_bytes

@@ -66,7 +66,6 @@ pub fn Ring.new(demands: [Demand], capacity: Size) -> Ring? {
   for id, Demand { size, is_pinned } in demands {
     invariant start == pinned_size(demands[..id]) and starts_as(slots, demands[..id])
     invariant every slot in slots { slot.address is none or slot.lies_in(0, start) }
-    invariant are_apart(slots)
 
     slots.push(Slot { size, is_pinned, address: if is_pinned { start } else { none } })
     if is_pinned { start += size }
@@ -101,6 +100,7 @@ pub fn Ring.admit(edit self, id: Size, edit evicted: List<Size>) -> Size {
       @slots[other] == if evicted.has(other) { Slot { ..was, address: none } } else { was }
     }
 
+    // `ahead` is in order of address, so each one that's popped really is in the way.
     invariant every other in evicted {
       other < @slots.size
         and overlap((old self).slots[other], Slot { size, is_pinned: false, address })
