@@ -1,5 +1,4 @@
 // The interpreter. It only ever reads the code area, and stops when it needs the loader.
-import hint
 import ./bytecode { word_bytes }
 import ./loader { Link }
 
@@ -51,8 +50,6 @@ pub fn Processor.resume(
   edit devices: Devices,
   observe: fn(Transfer),
 ) -> Stop {
-  hint.no_inline()
-
   var at: Int = address
   loop {
     // A stub isn't a step, or the size of the code area would change where a run is cut off.
@@ -186,8 +183,6 @@ inline fn after_jump(code: [u32], at: Int, is_taken: Bool) -> Int {
 
 // Appends the first `size` bytes of these words.
 fn print_words(edit output: List<u8>, words: [u32], size: Size) {
-  hint.no_inline()
-
   start = output.size
   output.grow_by(words.size * word_bytes, 0)
   for at, word in words { output.store_le32(start + at * word_bytes, word) }
