@@ -164,6 +164,8 @@ fn Loader.copy_in(edit self, id: Size, address: Size) {
   @stats.bytes_loaded += procedure.words.size * word_bytes
 }
 
+// A listed site's caller may have been evicted or moved since it was patched. So this writes where
+// the caller is now, and never to a remembered address.
 fn Loader.unpatch_calls_to(edit self, id: Size) {
   proved require @has_tables() and @is_all_intact() and @calls_are_right(@evicted + [id])
   claim @has_tables() and @is_all_intact() and @calls_are_right(@evicted)
@@ -190,6 +192,8 @@ fn Loader.redirect_returns_to(edit self, id: Size) {
     @links[site_id].return_point = return_stub
   }
 }
+
+// The claims above are written in terms of these definitions, which are never compiled.
 
 // Every loaded procedure is intact, and no call or return leads to space that has been reused.
 pub spec fn Loader.is_sound(self) -> Bool { @is_sound_but_for([]) }
