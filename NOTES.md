@@ -17,3 +17,15 @@
 5. A call that has been made once jumps directly for as long as both its ends stay loaded.
 6. The bytes that a trial reports are the bytes that the same runs really load, and the pins that
    it suggests are accepted and never make those runs load more.
+
+## Other rules
+- An area's size needn't be a multiple of 4, and the odd bytes go unused.
+- Naming a pin twice is the same as naming it once. Pins are laid out, and suggested, in the order
+  that their procedures were added.
+- If the program wouldn't fit even without the pins, the refusal is `:area_too_small`. Its number
+  still includes the pins.
+- A callee's registers past its arguments hold whatever that run last left there. Each run starts
+  with all but its arguments at zero.
+- An instruction that faults counts as a step. A label or a trip through the loader doesn't.
+- The procedure that a run begins with doesn't count toward `max_depth`.
+- A remainder has the sign of the number that's divided.
