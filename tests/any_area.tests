@@ -1,7 +1,7 @@
 import random
-import ringvm { Machine, Program, Stats }
+import ringvm { Machine, Program, Resident, Stats }
 import ./plain { PlainMachine, Transfer }
-import ./samples { Sample, ending_of, new_devices, sample, smallest_area }
+import ./samples { Sample, ending_of, menus, new_devices, sample, smallest_area }
 
 // Makes a sample's runs on both machines, and returns what the real one's loader did.
 fn compare(given: Sample, area_bytes: Size, pins: [Text]) -> Stats {
@@ -14,12 +14,20 @@ fn compare(given: Sample, area_bytes: Size, pins: [Text]) -> Stats {
     expect pins.all(name => machine.residents().any(resident => resident.name == name))
   }
 
-  expect machine.stats() == plain_stats(given.program, area_bytes, pins, model.transfers)
-  machine.stats()
+  (stats, in_ring) = plain_loader(given.program, area_bytes, pins, model.transfers)
+  expect machine.stats() == stats
+  expect machine.residents().filter(resident => not resident.is_pinned) == in_ring
+  stats
 }
 
-// Works out what the loader should have done, by searching all that's loaded at every transfer.
-fn plain_stats(program: Program, area_bytes: Size, pins: [Text], transfers: [Transfer]) -> Stats {
+// Works out what the loader should have done, and what it should have left in the ring, by
+// searching all that's loaded at every transfer.
+fn plain_loader(
+  program: Program,
+  area_bytes: Size,
+  pins: [Text],
+  transfers: [Transfer],
+) -> (Stats, List<Resident>) {
   ring_start = pins.sum(name => size_of(program, name))
   var stats = Stats { loads: pins.size, bytes_loaded: ring_start }, head = ring_start
   var spans = Map<Text, (Int, Int)>(), direct_calls = List<Transfer>()
@@ -52,7 +60,11 @@ fn plain_stats(program: Program, area_bytes: Size, pins: [Text], transfers: [Tra
     if transfer is :return_to(_) { stats.redirected_returns += 1 }
   }
 
-  stats
+  in_ring = spans.map((name, (start, end)) => {
+    Resident { name, offset: start, size: end - start, is_pinned: false }
+  })
+
+  (stats, in_ring.sorted_by(resident => resident.offset))
 }
 
 fn size_of(program: Program, name: Str) -> Int {
@@ -89,4 +101,11 @@ test "some programs give them at every size of area, and really are evicted" {
   }
 
   expect redirected_returns > 5000
+}
+
+test "nested menus give them too" (seed: u64) {
+  var rng = random.new(seed)
+  given = menus(edit rng, 40)
+  pins = given.program.names().filter(_ => rng.chance(0.1))
+  _ = compare(given, smallest_area(given.program, pins) + rng.below(1000), pins)
 }

@@ -29,6 +29,40 @@ pub fn sample(edit rng: Rng) -> Sample {
   Sample { source, program: builder.build(), runs }
 }
 
+// Makes a program of nested menus, whose screens share some helpers, and many runs of it.
+pub fn menus(edit rng: Rng, run_count: Size) -> Sample {
+  var source = Source(), builder = Builder.new()
+  screen_count = 2 + rng.below(40)
+  for id in 0..4 {
+    source["helper {id}"] = [:print("+".repeat(rng.below(20))), :return_value(0)]
+  }
+
+  for id in 1..2 * screen_count {
+    source["p{id}"] = if id < screen_count {
+      [
+        :set(1, 2),
+        :remainder(2, 0, 1),
+        :divide(0, 0, 1),
+        :jump_if(2, :equal, 3, "even"),
+        :call("p{2 * id + 1}", 0),
+        :return_value(0),
+        :label("even"),
+        :call("p{2 * id}", 0),
+        :return_value(0),
+      ]
+    } else {
+      [:print("*".repeat(rng.below(200))), :call("helper {rng.below(4)}", 0), :return_value(0)]
+    }
+  }
+
+  for name, body in source { builder.add(name, body) }
+  runs = List.filled_by(run_count, _ => {
+    Run { name: "p1", arguments: [rng.below(1 + rng.below(64))], limits: Limits {} }
+  })
+
+  Sample { source, program: builder.build(), runs }
+}
+
 fn register(edit rng: Rng) -> u8 {
   u8(if rng.chance(0.02) { 255 } else { rng.below(4) })
 }

@@ -1,6 +1,8 @@
 import random
 import ringvm { Advice, Builder, Devices, Instruction, Machine, Program, Trial }
-import ./samples { ending_of, new_devices, sample, smallest_area }
+import ./plain { PlainMachine }
+import ./plain_advice { plain_advice }
+import ./samples { Sample, ending_of, menus, new_devices, sample, smallest_area }
 
 // A menu of 68 bytes shows eight screens of 100 bytes each.
 fn screens() -> Program {
@@ -58,4 +60,30 @@ test "a trial's figures are what real machines load" (seed: u64, spare: u8, max_
 
   expect devices == trial_devices
   expect machine.stats().bytes_loaded == advice.bytes_with_pins
+}
+
+// Asks for advice halfway through a sample's runs, and again at the end.
+fn compare_advice(given: Sample, spare_bytes: Size, max_tries: Size) {
+  area_bytes = smallest_area(given.program, []) + spare_bytes
+  var trial = Trial.new(given.program, area_bytes), devices = new_devices()
+  var model = PlainMachine { source: given.source, devices: new_devices() }
+  for runs in given.runs.chunks(given.runs.size.ceil_div(2)) {
+    for run in runs {
+      expect ending_of(() => trial.run(run.name, run.arguments, edit devices, run.limits))
+        == model.run(run.name, run.arguments, run.limits)
+    }
+
+    expect trial.suggest(max_tries)
+      == plain_advice(given.program, area_bytes, model.transfers, max_tries)
+  }
+}
+
+test "a trial gives the plain search's advice for any program" (seed: u64, spare: u8, tries: u8) {
+  var rng = random.new(seed)
+  compare_advice(sample(edit rng), spare, tries)
+}
+
+test "it does so for nested menus, where most tries are rejected" (seed: u64) {
+  var rng = random.new(seed)
+  compare_advice(menus(edit rng, 100), rng.below(1000), rng.below(100))
 }
