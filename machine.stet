@@ -91,14 +91,17 @@ pub fn Machine.run(
   @run_observed(name, arguments, edit devices, limits, _ => {})
 }
 
-// Like `run`, and tells `on_entry` of each procedure that control comes into, by a return too.
+// How control came into a procedure, with the procedure's number.
+pub type Entry = begin(u32) | call(u32) | return_to(u32)
+
+// Like `run`, and tells `on_entry` of each procedure that control comes into.
 internal fn Machine.run_observed(
   edit self,
   name: Str,
   arguments: [Int],
   edit devices: Devices,
   limits: Limits,
-  on_entry: fn(Size),
+  on_entry: fn(Entry),
 ) -> Int fails RunError {
   claim ring.keeps_pins((old self).slots(), @slots())
 
@@ -106,7 +109,7 @@ internal fn Machine.run_observed(
   max_steps: Int = limits.max_steps else Int.max_value()
   var processor = Processor.new(arguments, limits.max_depth, max_steps)
   var address = @loader.fetch(entry)
-  on_entry(entry)
+  on_entry(:begin(u32(entry)))
 
   earlier_steps = @steps
   loop {
@@ -116,8 +119,8 @@ internal fn Machine.run_observed(
 
     stop = processor.resume(address, @loader.code, @loader.links, edit devices, transfer => {
       on_entry(match transfer {
-        :call(site) => @loader.storage.sites[site].callee
-        :return_from(site) => @loader.storage.sites[site].caller
+        :call(site) => :call(u32(@loader.storage.sites[site].callee))
+        :return_from(site) => :return_to(u32(@loader.storage.sites[site].caller))
       })
     })
 

@@ -3,6 +3,7 @@
 // The order in which control enters procedures doesn't depend on the pins. So the program runs just
 // once, and each set of pins is measured exactly, by replaying that order on a Ring.
 import ./bytecode { word_bytes }
+import ./history { History }
 import ./loader { Stats }
 import ./machine { Limits, Machine, Refusal, RunError }
 import ./processor { Devices }
@@ -13,7 +14,7 @@ pub type Trial {
   program: Program,
   capacity: Size,  // The size of the code area, in words.
   machine: Machine,
-  entries: List<u32>,  // Each procedure that control came into, in order.
+  history: History,
 }
 
 // The pins to use, and what the trial's runs load without and with them.
@@ -25,11 +26,11 @@ pub fn Trial.new(program: Program, area_bytes: Size) -> Trial fails Refusal {
     program,
     capacity: area_bytes / word_bytes,
     machine: Machine.new(program, area_bytes),
-    entries: [],
+    history: History.new(),
   }
 }
 
-// Like `Machine.run`, and records the run, even if it faults. That takes 8 bytes for each call.
+// Like `Machine.run`, and records the run, even if it faults.
 pub fn Trial.run(
   edit self,
   name: Str,
@@ -37,7 +38,17 @@ pub fn Trial.run(
   edit devices: Devices,
   limits: Limits = Limits {},
 ) -> Int fails RunError {
-  @machine.run_observed(name, arguments, edit devices, limits, id => @entries.push(u32(id)))
+  value = @machine.run_observed(name, arguments, edit devices, limits, entry => match entry {
+    :begin(id) => @history.begin_run(id)
+    :call(id) => @history.call(id)
+    :return_to(id) => @history.return_to(id)
+  }) catch error {
+    @history.end_run()
+    fail error
+  }
+
+  @history.end_run()
+  value
 }
 
 pub fn Trial.stats(self) -> Stats { @machine.stats() }
@@ -48,9 +59,9 @@ pub fn Trial.suggest(self, max_tries: Size = 100) -> Advice {
   claim result.bytes_with_pins <= result.bytes_without_pins
 
   storage = @program.storage
-  unpinned = measure(machine.demands_of(storage.value), @capacity, @entries)
+  unpinned = measure(machine.demands_of(storage.value), @capacity, @history)
     else panic("the trial's machine accepted this area")
-  best = improve(unpinned, @capacity, @entries, max_tries)
+  best = improve(unpinned, @capacity, @history, max_tries)
 
   var pins = List<Text>()
   for id, demand in best.demands {
@@ -68,15 +79,17 @@ pub fn Trial.suggest(self, max_tries: Size = 100) -> Advice {
 data Plan { demands: List<Demand>, loads: List<Int>, words_loaded: Int }
 
 // Replays the entries on a new ring. Returns none if the pins leave too little room.
-fn measure(take demands: List<Demand>, capacity: Size, entries: [u32]) -> Plan? {
+fn measure(take demands: List<Demand>, capacity: Size, recorded: History) -> Plan? {
   var layout = try Ring.new(demands, capacity)
   var loads = demands.map(demand => Int(demand.is_pinned)), evicted = List<Size>()
-  for id in entries {
-    if layout.slots[id].address is none {
-      _ = layout.admit(id, edit evicted)
-      loads[id] += 1
+  history.each_phrase(recorded.order, number => {
+    for id in recorded.phrases.get(number) {
+      if layout.slots[id].address is none {
+        _ = layout.admit(id, edit evicted)
+        loads[id] += 1
+      }
     }
-  }
+  })
 
   var words_loaded = 0
   for id, demand in demands { words_loaded += loads[id] * demand.size }
@@ -85,7 +98,7 @@ fn measure(take demands: List<Demand>, capacity: Size, entries: [u32]) -> Plan? 
 
 // Pins the most promising procedures, and keeps each change that loads less. It tries a batch at a
 // time, which doubles while that pays, so that a few tries can find many pins.
-fn improve(take start: Plan, capacity: Size, entries: [u32], max_tries: Size) -> Plan {
+fn improve(take start: Plan, capacity: Size, recorded: History, max_tries: Size) -> Plan {
   claim result.words_loaded <= old start.words_loaded
 
   var best = start, batch_size = 1, rejected = Set<Size>()
@@ -96,7 +109,8 @@ fn improve(take start: Plan, capacity: Size, entries: [u32], max_tries: Size) ->
 
     var demands = best.demands
     for id in batch { demands[id].is_pinned = true }
-    if measure(demands, capacity, entries) is some(plan) and plan.words_loaded < best.words_loaded {
+    if measure(demands, capacity, recorded) is some(plan)
+        and plan.words_loaded < best.words_loaded {
       best = plan
       batch_size = batch.size * 2
     } else if batch.size > 1 {
