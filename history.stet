@@ -5,7 +5,7 @@
 // that follows two or more returns. Where it's cut only affects the space, and never what's read
 // back.
 
-const max_phrase_size = 128
+pub const max_phrase_size = 128
 
 // A search of the index gives up after this many places, and the phrase is then kept again.
 const max_probes = 16
@@ -132,16 +132,4 @@ inline fn mix(hash: u64, id: u32) -> u64 {
 
 inline fn place_of(hash: u64, probe: Int, index_size: Size) -> Int {
   (Int(hash >> 32) + probe) & (index_size - 1)
-}
-
-// Calls `visit` with the number of each phrase in a piece of a history's order.
-pub inline fn each_phrase(order: [u8], visit: fn(Size)) {
-  var number: Size = 0
-  for byte in order {
-    number = number * 128 + (byte & 127)
-    if byte < 128 {
-      visit(number)
-      number = 0
-    }
-  }
 }

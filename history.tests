@@ -1,8 +1,12 @@
 import random
 
 fn History.entries(self) -> List<u32> {
-  var entries = List<u32>()
-  each_phrase(@order, number => entries.extend(@phrases.get(number)))
+  var entries = List<u32>(), number = 0
+  for byte in @order {
+    number = number * 128 + byte % 128
+    if byte < 128 { entries.extend(@phrases.get(replace(edit number, 0))) }
+  }
+
   entries
 }
 

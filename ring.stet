@@ -6,7 +6,7 @@
 //     0          start              head                      end
 //     | pinned   | behind           |   ahead                 |
 //
-// Nothing here touches code, so a trial can replay a run on a Ring alone. Sizes are in words.
+// Nothing here touches code. Sizes are in words.
 
 pub type CodeSize = Size where it > 0
 
@@ -53,6 +53,10 @@ pub fn room_needed(demands: [Demand]) -> Int {
   }
 
   pinned + largest
+}
+
+pub fn pinned_words(demands: [Demand]) -> Int {
+  demands.sum(demand => if demand.is_pinned { demand.size } else { 0 })
 }
 
 // Places the pinned procedures, or returns none if they'd leave too little room.

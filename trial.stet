@@ -1,14 +1,16 @@
 // Records trial runs, and looks for pins that would have made them load less.
 //
 // The order in which control enters procedures doesn't depend on the pins. So the program runs just
-// once, and each set of pins is measured exactly, by replaying that order on a Ring.
+// once, and each set of pins is measured exactly, by replaying that order on a model of the ring.
 import ./bytecode { word_bytes }
 import ./history { History }
+import ./load_counter { LoadCounter }
 import ./loader { Stats }
 import ./machine { Limits, Machine, Refusal, RunError }
 import ./processor { Devices }
 import ./program { Program }
-import ./ring { Demand, Ring }
+import ./replay { Script }
+import ./ring { Demand }
 
 pub type Trial {
   program: Program,
@@ -80,16 +82,12 @@ data Plan { demands: List<Demand>, loads: List<Int>, words_loaded: Int }
 
 // Replays the entries on a new ring. Returns none if the pins leave too little room.
 fn measure(take demands: List<Demand>, capacity: Size, recorded: History) -> Plan? {
-  var layout = try Ring.new(demands, capacity)
-  var loads = demands.map(demand => Int(demand.is_pinned)), evicted = List<Size>()
-  history.each_phrase(recorded.order, number => {
-    for id in recorded.phrases.get(number) {
-      if layout.slots[id].address is none {
-        _ = layout.admit(id, edit evicted)
-        loads[id] += 1
-      }
-    }
-  })
+  if ring.room_needed(demands) > capacity { return none }
+
+  ring_size = capacity - ring.pinned_words(demands)
+  counter =
+    Script.new(recorded.phrases, recorded.order, demands).play(LoadCounter.new(demands, ring_size))
+  loads = List.filled_by(demands.size, id => counter.tallies[id].loads + Int(demands[id].is_pinned))
 
   var words_loaded = 0
   for id, demand in demands { words_loaded += loads[id] * demand.size }

@@ -1,0 +1,110 @@
+// Counts how often a ring loads each procedure, without the work of evicting any.
+//
+// The head is measured along all the laps laid end to end. A procedure is evicted when the head
+// passes the same place a lap later, so that position is all that has to be kept for it. Only the
+// few that the head skips, when it wraps early, have to be given another lap.
+import ./replay { Model }
+import ./ring { Demand }
+
+// A number of words along the laps. No history is long enough to reach this bound.
+type Position = Int where 0 <= it <= 1 << 62
+
+pub data Tally { size: Size, expiry: Int = -1, loads: Int = 0 }
+
+pub type LoadCounter {
+  pub readonly tallies: List<Tally>,  // There's one for each procedure.
+  ring_size: Size,
+  head: Position,
+  lap_end: Position,
+  // The procedures that were loaded in this lap, and those that were present as it began, in order
+  // of address. Each list is as long as it could need to be, and has a count beside it.
+  this_lap: List<u32>,
+  this_count: Size,
+  last_lap: List<u32>,
+  last_count: Size,
+}
+
+// `ring_size` is the room that the pins leave. Pinned procedures mustn't be entered.
+pub fn LoadCounter.new(demands: [Demand], ring_size: Size) -> LoadCounter {
+  lap = List.filled(min(ring_size, demands.size) + 1, u32(0))
+  LoadCounter {
+    tallies: demands.map(demand => Tally { size: demand.size }),
+    ring_size,
+    head: 0,
+    lap_end: ring_size,
+    this_lap: lap,
+    this_count: 0,
+    last_lap: lap,
+    last_count: 0,
+  }
+}
+
+pub LoadCounter is Model {
+  fn enter(edit self, entries: [u32]) {
+    var done = @fill_lap(entries)
+    while done < entries.size {
+      @wrap()
+      done += @fill_lap(entries[done..])
+    }
+  }
+
+  fn contents(edit self) -> List<Int> {
+    var contents: List<Int> = [@lap_end - @head]
+    for id in @this_lap[..@this_count] + @last_lap[@first_ahead()..@last_count] {
+      contents.extend([Int(id), @tallies[id].expiry - @head])
+    }
+
+    contents
+  }
+
+  fn forget_counts(edit self) {
+    for edit tally in @tallies { tally.loads = 0 }
+  }
+
+  fn add_counts(edit self, earlier: LoadCounter) {
+    for id, tally in earlier.tallies { @tallies[id].loads += tally.loads }
+  }
+}
+
+// Takes entries until one needs the head to wrap, and returns how many it took.
+inline fn LoadCounter.fill_lap(edit self, entries: [u32]) -> Size {
+  var head = @head, count = @this_count, done: Size = 0
+  while done < entries.size {
+    id = entries[done]
+    edit tally = @tallies[id]
+    if tally.expiry < head {
+      if head + tally.size > @lap_end { break }
+      tally.expiry = head + @ring_size
+      tally.loads += 1
+      @this_lap[count] = id
+      count += 1
+      head += tally.size
+    }
+
+    done += 1
+  }
+
+  (@head, @this_count) = (head, count)
+  done
+}
+
+inline fn LoadCounter.wrap(edit self) {
+  for at in @first_ahead()..@last_count {
+    id = @last_lap[at]
+    @tallies[id].expiry += @ring_size
+    @this_lap[@this_count] = id
+    @this_count += 1
+  }
+
+  swap(edit @this_lap, edit @last_lap)
+  (@last_count, @this_count) = (@this_count, 0)
+  (@head, @lap_end) = (@lap_end, @lap_end + @ring_size)
+}
+
+// Where in `last_lap` the procedures that the head hasn't reached begin. One that was evicted and
+// loaded again in this lap expires after `lap_end`.
+inline fn LoadCounter.first_ahead(self) -> Size {
+  var at = @last_count
+  while at > 0 and @head <= @tallies[@last_lap[at - 1]].expiry < @lap_end { at -= 1 }
+  at
+}
