@@ -2,24 +2,30 @@ import random { Rng }
 import ./history { History }
 import ./load_counter { LoadCounter }
 import ./ring { Ring }
+import ./ring_lanes { RingLanes }
 
 data Case { demands: List<Demand>, capacity: Size, entries: List<u32>, recorded: History }
 
-// Procedures of very different sizes, so that the head often skips some, and visits that favor the
-// first ones.
+// The procedures have very different sizes, so that the head often skips some.
 fn any_case(edit rng: Rng, max_entries: Int) -> Case {
   demands = List.filled_by(1 + rng.below(60), _ => {
     Demand { size: 1 + rng.below(if rng.chance(0.2) { 60 } else { 6 }), is_pinned: rng.chance(0.1) }
   })
 
-  entries = List.filled_by(rng.below(max_entries), _ => u32(rng.below(1 + rng.below(demands.size))))
+  capacity = ring.room_needed(demands) + rng.below(1 + rng.below(400))
+  entry_count = rng.below(max_entries)
+  case_of(edit rng, demands, capacity, entry_count)
+}
+
+// Makes entries that favor the first procedures.
+fn case_of(edit rng: Rng, take demands: List<Demand>, capacity: Size, entry_count: Size) -> Case {
+  entries = List.filled_by(entry_count, _ => u32(rng.below(1 + rng.below(demands.size))))
   var recorded = History.new()
   for id in entries {
     if rng.chance(0.6) { recorded.return_to(id) } else { recorded.call(id) }
   }
 
   recorded.end_run()
-  capacity = ring.room_needed(demands) + rng.below(1 + rng.below(400))
   Case { demands, capacity, entries, recorded }
 }
 
@@ -50,4 +56,48 @@ test "a replay counts what a real ring loads, however it's divided" (seed: u64) 
     counter = case.script().play(LoadCounter.new(case.demands, case.ring_size()), min_part_size)
     expect counter.tallies.map(tally => tally.loads) == real
   }
+}
+
+test "so does each lane, with its own pin" (seed: u64) {
+  var rng = random.new(seed)
+  case = any_case(edit rng, each(20, 1500))
+  case.compare_lanes([1, usual_min_part_size])
+}
+
+fn Case.compare_lanes(self, min_part_sizes: [Size]) {
+  ids = List
+    .filled_by(@demands.size, id => Size(id))
+    .filter(id => {
+      not @demands[id].is_pinned and ring.room_needed(ring.with_pins(@demands, [id])) <= @capacity
+    })
+    .first_items(ring_lanes.lane_count)
+    .list()
+
+  real = ids.map(pin => {
+    var words = 0
+    for id, loads in @real_loads(ring.with_pins(@demands, [pin])) {
+      words += loads * @demands[id].size
+    }
+
+    words
+  })
+
+  for min_part_size in min_part_sizes {
+    lanes = @script().play(RingLanes.new(@demands, @ring_size(), ids), min_part_size)
+    expect List.filled_by(ids.size, lane => lanes.words_loaded(lane)) == real
+  }
+}
+
+test "lanes' parts are joined when their warm-ups guess right" {
+  var rng = random.new(each(0..3))
+  demands = List.filled_by(12, _ => Demand { size: 1 + rng.below(12), is_pinned: false })
+  case_of(edit rng, demands, 30, 12_000).compare_lanes([2000])
+}
+
+test "lanes have room for the largest ring that they accept" {
+  var rng = random.new(1)
+  largest = ring_lanes.max_ring_size
+  demands = [largest, largest / 2, largest / 2, 1, 1].map(size => Demand { size, is_pinned: false })
+  case_of(edit rng, demands, largest, 500).compare_lanes([usual_min_part_size])
+  case_of(edit rng, demands[1..].list(), largest, 500).compare_lanes([usual_min_part_size])
 }

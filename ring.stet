@@ -59,6 +59,12 @@ pub fn pinned_words(demands: [Demand]) -> Int {
   demands.sum(demand => if demand.is_pinned { demand.size } else { 0 })
 }
 
+pub fn with_pins(demands: [Demand], ids: [Size]) -> List<Demand> {
+  var pinned = copy demands
+  for id in ids { pinned[id].is_pinned = true }
+  pinned
+}
+
 // Places the pinned procedures, or returns none if they'd leave too little room.
 pub fn Ring.new(demands: [Demand], capacity: Size) -> Ring? {
   claim (result is not none) == leaves_room(demands, capacity)

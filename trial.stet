@@ -11,6 +11,10 @@ import ./processor { Devices }
 import ./program { Program }
 import ./replay { Script }
 import ./ring { Demand }
+import ./ring_lanes { RingLanes }
+
+// With fewer pins than this to try, it's quicker to measure them one at a time.
+const min_lanes = 3
 
 pub type Trial {
   program: Program,
@@ -99,26 +103,56 @@ fn measure(take demands: List<Demand>, capacity: Size, recorded: History) -> Pla
 fn improve(take start: Plan, capacity: Size, recorded: History, max_tries: Size) -> Plan {
   claim result.words_loaded <= old start.words_loaded
 
-  var best = start, batch_size = 1, rejected = Set<Size>()
-  for _ in 0..max_tries {
-    ranked = candidates(best, capacity, rejected)
-    batch = ranked.first_items(batch_size)
-    if batch.is_empty() { break }
+  var best = start, batch_size = 1, rejected = Set<Size>(), tries_left = max_tries
+  var ranked = candidates(best, capacity, rejected), next: Size = 0
+  while tries_left > 0 and next < ranked.size {
+    invariant best.words_loaded <= old start.words_loaded
 
-    var demands = best.demands
-    for id in batch { demands[id].is_pinned = true }
-    if measure(demands, capacity, recorded) is some(plan)
+    batch = ranked[next..].first_items(batch_size)
+    tries_left -= 1
+    if measure(ring.with_pins(best.demands, batch), capacity, recorded) is some(plan)
         and plan.words_loaded < best.words_loaded {
-      best = plan
-      batch_size = batch.size * 2
+      (best, batch_size) = (plan, batch.size * 2)
+      (ranked, next) = (candidates(best, capacity, rejected), 0)
     } else if batch.size > 1 {
       batch_size = batch.size / 2
     } else {
-      rejected.add(batch[0])
+      // One rejection is usually followed by many, which can be tried together.
+      rest = ranked[next + 1..].first_items(tries_left)
+      useless = count_useless(best, rest, capacity, recorded)
+      rejected.extend(ranked[next..=next + useless])
+      next += 1 + useless
+      tries_left -= useless
     }
   }
 
   best
+}
+
+// Counts procedures at the start of a list that would save nothing, if each were pinned alone. It
+// may stop short.
+fn count_useless(best: Plan, ids: [Size], capacity: Size, recorded: History) -> Size {
+  claim result <= ids.size
+
+  ring_size = capacity - ring.pinned_words(best.demands)
+  if ring_size > ring_lanes.max_ring_size or ids.size < min_lanes { return 0 }
+
+  script = Script.new(recorded.phrases, recorded.order, best.demands)
+  var count: Size = 0
+  for group in ids.chunks(ring_lanes.lane_count) {
+    fitting = group.filter(id => ring.room_needed(ring.with_pins(best.demands, [id])) <= capacity)
+    lanes = script.play(RingLanes.new(best.demands, ring_size, fitting))
+    for id in group {
+      if fitting.find(id) is some(lane) {
+        pinned = capacity - ring_size + best.demands[id].size
+        if pinned + lanes.words_loaded(lane) < best.words_loaded { return count }
+      }
+
+      count += 1
+    }
+  }
+
+  count
 }
 
 // The procedures that are reloaded and could be pinned. Those that are loaded most often come
