@@ -1,7 +1,7 @@
-// Turns a procedure's instructions into 32-bit words.
+// Turns a procedure's instructions into 32-bit words, which are kept as little-endian bytes.
 //
-// An instruction's first word has its opcode in the low byte, and up to three registers above that.
-// Jumps are relative, so a procedure runs at any address without being changed.
+// An instruction's first byte is its opcode, and the next three are registers. Jumps are relative,
+// so a procedure runs at any address without being changed.
 import ./instruction { Comparison, Instruction, Register }
 
 pub const word_bytes = 4
@@ -27,46 +27,44 @@ pub const op_jump_if_equal = 17
 pub const op_jump_if_not_equal = 18
 pub const op_jump_if_less = 19
 pub const op_jump_if_at_most = 20
-pub const op_call = 21  // The high 24 bits number the call site, and the next word is its target.
-pub const op_return = 22
+pub const op_return = 21
 
-// No procedure has these two. They're the stubs, which hand control to the loader.
-pub const op_find_callee = 23
-pub const op_reload_caller = 24
-
-// The stubs' addresses, and then that of the code area.
-pub const call_stub = 0    // The target of a call that isn't patched, as every stored call is.
-pub const return_stub = 1  // The return point of a call whose caller isn't loaded.
-pub const area_start = 2
+// In a call, the next word is the callee's id. The loader patches that to the callee's address, and
+// changes the opcode to say so.
+pub const op_call = 22
+pub const op_patched_call = 23
 
 pub const max_call_sites = 1 << 24
 
 // An address is one word, and there have to be enough to load a whole program.
-pub const max_program_words = 0xffff_ffff - area_start
+pub const max_program_words = 0xffff_fffd
 
 pub type Flaw = runs_off_the_end | unknown_label(Text) | duplicate_label(Text) | too_large
 
-// `target_at` is the offset in the procedure of the word to patch. The call returns to the next.
-pub data Call { callee: Text, window: Register, target_at: Size }
+// `at` is the offset of the call in its procedure, in words.
+pub data Call { callee: Text, at: Size }
 
-pub data Encoded { words: List<u32> = [], calls: List<Call> = [] }
+// The calls' second words are left for the builder to fill in.
+pub data Encoded { code: List<u8> = [], calls: List<Call> = [] }
 
-// Encodes a procedure, and numbers its call sites from `first_site` on.
-pub fn encode(body: [Instruction], first_site: Size) -> Encoded fails Flaw {
+pub fn Encoded.word_count(self) -> Size { @code.size / word_bytes }
+
+// Encodes a procedure, for a program that already has `site_count` calls.
+pub fn encode(body: [Instruction], site_count: Size) -> Encoded fails Flaw {
   // Whatever is loaded next to the procedure would run otherwise.
   last = body.last() else fail Flaw.runs_off_the_end
   if last is not (:return_value(_) | :jump(_)) { fail Flaw.runs_off_the_end }
 
   var out = Encoded {}, labels = Map<Text, Size>(), jumps = List<(Size, Text)>()
   for instruction in body {
-    at = out.words.size
+    at = out.word_count()
     match instruction {
       :set(to, value) => out.push_set(to, value)
       :move(to, from) => out.push(op_move, to, from)
       :add(to, left, right) => out.push(op_add, to, left, right)
       :add_constant(to, from, constant) => {
         out.push(op_add_constant, to, from)
-        out.words.push(u32.wrap(constant))
+        out.code.put_le32(u32.wrap(constant))
       }
       :subtract(to, left, right) => out.push(op_subtract, to, left, right)
       :multiply(to, left, right) => out.push(op_multiply, to, left, right)
@@ -85,19 +83,19 @@ pub fn encode(body: [Instruction], first_site: Size) -> Encoded fails Flaw {
       }
       :jump(label) => {
         out.push(op_jump)
-        out.words.push(0)
+        out.code.put_le32(0)
         jumps.push((at, label))
       }
       :jump_if(left, comparison, right, label) => {
         out.push_comparison(left, comparison, right)
-        out.words.push(0)
+        out.code.put_le32(0)
         jumps.push((at, label))
       }
       :call(callee, window) => {
-        site = first_site + out.calls.size
-        if site >= max_call_sites { fail Flaw.too_large }
-        out.words.extend([u32(site << 8) | op_call, call_stub])
-        out.calls.push(Call { callee, window, target_at: at + 1 })
+        if site_count + out.calls.size >= max_call_sites { fail Flaw.too_large }
+        out.push(op_call, window)
+        out.code.put_le32(0)
+        out.calls.push(Call { callee, at })
       }
       :return_value(from) => out.push(op_return, from)
     }
@@ -106,14 +104,14 @@ pub fn encode(body: [Instruction], first_site: Size) -> Encoded fails Flaw {
   for (at, label) in jumps {
     target = labels.get(label) else fail Flaw.unknown_label(label)
     distance = i32.of(target - at) else fail Flaw.too_large
-    out.words[at + 1] = u32.wrap(distance)
+    out.code.store_le32((at + 1) * word_bytes, u32.wrap(distance))
   }
 
   out
 }
 
 fn Encoded.push(edit self, opcode: u8, a: Register = 0, b: Register = 0, c: Register = 0) {
-  @words.push([opcode, a, b, c].load_le32(0))
+  @code.extend([opcode, a, b, c])
 }
 
 fn Encoded.push_set(edit self, to: Register, value: Int) {
@@ -121,7 +119,7 @@ fn Encoded.push_set(edit self, to: Register, value: Int) {
     @push(op_set_short, to, u8.wrap(value), u8.wrap(value >> 8))
   } else {
     @push(op_set_long, to)
-    @words.extend([u32.wrap(value), u32.wrap(value >> 32)])
+    @code.put_le_i64(value)
   }
 }
 
@@ -139,10 +137,7 @@ fn Encoded.push_comparison(edit self, left: Register, comparison: Comparison, ri
 fn Encoded.push_print(edit self, text: Str) fails Flaw {
   size = u32.of(text.size) else fail Flaw.too_large
   @push(op_print)
-  @words.push(size)
-  for chunk in text.bytes.chunks(word_bytes) {
-    var padded = [u8(0); word_bytes]
-    padded[..chunk.size].copy_from(chunk)
-    @words.push(padded.load_le32(0))
-  }
+  @code.put_le32(size)
+  @code.extend(text)
+  @code.grow_to(@code.size.round_up(word_bytes), 0)
 }

@@ -1,27 +1,29 @@
+fn Encoded.words(self) -> List<u32> { @code.load_le32s(word => word) }
+
 test "a value takes one word if it fits in 16 bits, and three if it doesn't" {
-  words = encode([:set(1, -32768), :set(2, 32768), :return_value(3)], 0).words
-  expect words == [0x8000_0100, 0x0201, 0x8000, 0, 0x0316]
+  words = encode([:set(1, -32768), :set(2, 32768), :return_value(3)], 0).words()
+  expect words == [0x8000_0100, 0x0201, 0x8000, 0, 0x0315]
 }
 
 test "text is padded to a whole word" {
-  words = encode([:print("abcde"), :return_value(0)], 0).words
+  words = encode([:print("abcde"), :return_value(0)], 0).words()
   expect words == [op_print, 5, 0x6463_6261, 0x65, op_return]
 }
 
 test "a jump holds its distance, forward or back" {
-  words = encode([:label("top"), :jump("end"), :move(0, 0), :label("end"), :jump("top")], 0).words
+  words = encode([:label("top"), :jump("end"), :move(0, 0), :label("end"), :jump("top")], 0).words()
   expect words == [op_jump, 3, op_move, op_jump, u32.wrap(-3)]
 }
 
-test "calls are numbered, and stored unpatched" {
+test "calls are listed, and stored unpatched" {
   encoded = encode([:call("a", 4), :call("b", 5), :return_value(0)], 7)
-  expect encoded.words == [0x0715, call_stub, 0x0815, call_stub, op_return]
-  expect encoded.calls[1] == Call { callee: "b", window: 5, target_at: 3 }
+  expect encoded.words() == [0x0416, 0, 0x0516, 0, op_return]
+  expect encoded.calls[1] == Call { callee: "b", at: 2 }
 }
 
-test "a call site's number has to fit its field" {
+test "a program may have exactly max_call_sites calls" {
   body: List<Instruction> = [:call("a", 0), :return_value(0)]
-  expect encode(body, max_call_sites - 1).words[0] == 0xffff_ff15
+  expect encode(body, max_call_sites - 1).calls.size == 1
   expect encode(body, max_call_sites) fails :too_large
 }
 

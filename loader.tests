@@ -1,4 +1,5 @@
 import ./instruction { Instruction }
+import ./ring { CodeSize }
 
 // Makes a loader for procedures that do nothing but call the listed ones. A procedure that makes n
 // calls takes 2n + 1 words.
@@ -10,7 +11,7 @@ fn loader_for(callees: [List<Int>], pins: [Int], spare_words: Size) -> Loader {
 
   storage = builder.build().storage
   demands = List.filled_by(callees.size, id => {
-    ring.Demand { size: storage.procedures[id].words.size, is_pinned: pins.has(id) }
+    ring.Demand { size: storage.size_of(id), is_pinned: pins.has(id) }
   })
 
   Loader.new(
@@ -19,80 +20,101 @@ fn loader_for(callees: [List<Int>], pins: [Int], spare_words: Size) -> Loader {
   )
 }
 
-fn Loader.target_of(self, site_id: Size) -> Int? {
-  site = @storage.sites[site_id]
-  Int(@code[(try @address_of(site.caller)) + site.target_at])
+// Makes a procedure's nth call through the loader.
+fn Loader.call(edit self, caller: u32, n: u32) -> u32 {
+  @resolve_call(Site { caller, offset: 2 * n }, @stored(caller)[2 * n + 1])
+}
+
+fn Loader.stored(self, id: u32) -> List<u32> {
+  @storage.code.load_le32s(word => word)[@storage.starts[id]..@storage.starts[id + 1]].list()
+}
+
+fn Loader.loaded(self, id: u32) -> List<u32> {
+  @code.load_le32s(word => word)[@address_of(id)..][..@storage.size_of(id)].list()
+}
+
+// Where a procedure's nth call goes, if it's patched.
+fn Loader.target_of(self, caller: u32, n: u32) -> u32? {
+  words = @loaded(caller)
+  if words[2 * n] == op_patched_call { words[2 * n + 1] } else { none }
 }
 
 test "a call is patched until its callee is evicted" {
   var loader = loader_for([[1, 2], [], []], [0], 0)
-  expect loader.target_of(0) == call_stub
-  address = loader.resolve_call(0)
-  expect loader.target_of(0) == address
-  expect loader.resolve_call(1) == address
-  expect loader.target_of(0) == call_stub and loader.target_of(1) == address
+  expect loader.target_of(0, 0) is none
+  address = loader.call(0, 0)
+  expect loader.target_of(0, 0) == address
+  expect loader.call(0, 1) == address
+  expect loader.target_of(0, 0) is none and loader.target_of(0, 1) == address
   expect loader.stats == Stats { loads: 3, bytes_loaded: 28, evictions: 1, indirect_calls: 2 }
 }
 
 test "a callee that's loaded over its caller isn't patched by mistake" {
   var loader = loader_for([[1], [1]], [], 0)
   _ = loader.fetch(0)
-  expect loader.resolve_call(0) == area_start
-  expect loader.code[area_start..] == loader.storage.procedures[1].words
-  expect loader.links[0].return_point == return_stub
+  expect loader.call(0, 0) == 0
+  expect loader.loaded(1) == loader.stored(1)
+  expect loader.address_of(0) == absent
 }
 
 test "a return follows its caller to a new address" {
   var loader = loader_for([[1], []], [], 0)
   _ = loader.fetch(0)
-  _ = loader.resolve_call(0)
-  expect loader.resolve_return(0) == area_start + 2
+  _ = loader.call(0, 0)
+  expect loader.resolve_return(0) == 0
 
   loader = loader_for([[1], [2], []], [], 3)
   _ = loader.fetch(0)
-  _ = loader.resolve_call(0)
-  _ = loader.resolve_call(1)
-  expect loader.links[0].return_point == return_stub
-  expect loader.resolve_return(0) == area_start + 3
+  _ = loader.call(0, 0)
+  _ = loader.call(1, 0)
+  expect loader.address_of(0) == absent
+  expect loader.resolve_return(0) == 1
 }
 
 expect Stats { loads: 3, bytes_loaded: 500 }.load_time(10ms, 100us) == 80ms
 
-// Looks at every loaded word and every return point.
+// Looks at every loaded word, and at the lists of sites.
 fn Loader.audit(self) {
-  for id, procedure in @storage.procedures {
-    address = @address_of(id) else continue
-    var words = copy @code[address..address + procedure.words.size]
-    for site in @storage.sites {
-      if site.caller == id and @address_of(site.callee) == Int(words[site.target_at]) {
-        words[site.target_at] = call_stub
-      }
+  var listed = 0, free = @lists.size_of(@lists.free)
+  for id in 0..u32(@ring.slots.size) {
+    listed += @lists.size_of(@ring.slots[id].note)
+    if @address_of(id) == absent { continue }
+    var words = @loaded(id)
+    for n in 0..u32(words.size / 2) {
+      target = @target_of(id, n) else continue
+      callee = @stored(id)[2 * n + 1]
+      expect target == @address_of(callee) and @owners[target] == callee
+      (words[2 * n], words[2 * n + 1]) = (op_call, callee)
     }
 
-    expect words == procedure.words
+    expect words == @stored(id)
   }
 
-  for site_id, site in @storage.sites {
-    after_call = @address_of(site.caller).map(address => address + site.target_at + 1)
-    expect @links[site_id].return_point == (after_call else return_stub)
-  }
+  expect listed == @lists.is_listed.sum(bits => Int(bits.count_ones()))
+  expect 1 + listed + free == @lists.items.size
 }
 
-type Few = Int where 0 <= it < 12
-type Step = fetch(Few) | call(Few) | come_back(Few)
+fn Lists.size_of(self, list: u32) -> Int {
+  var size = 0, at = list
+  while at != 0 { (size, at) = (size + 1, @items[at].next) }
+  size
+}
+
+type Few = u32 where it < 12
+type Step = fetch(Few) | call(Few, Few) | come_back(Few)
 
 test "no address is ever stale" (steps: List<Step>, pin: Few, spare_words: Few) {
-  var loader = loader_for([[1, 2, 3], [1, 4], [], [0, 5, 5, 2], [3], [4, 2]], [pin], spare_words)
+  callees: List<List<Int>> = [[1, 2, 3], [1, 4], [], [0, 5, 5, 2], [3], [4, 2]]
+  var loader = loader_for(callees, [Int(pin)], spare_words)
   pinned_at = loader.address_of(pin % 6)
   for step in steps {
     _ = match step {
       :fetch(id) => loader.fetch(id % 6)
-      :call(site_id) => loader.resolve_call(site_id)
-      :come_back(site_id) => loader.resolve_return(site_id)
+      :call(id, n) => loader.call(id % 6, n % (CodeSize.of(callees[id % 6].size) else continue))
+      :come_back(id) => loader.resolve_return(id % 6)
     }
 
     loader.audit()
     expect pin >= 6 or loader.address_of(pin) == pinned_at
-    expect loader.patched.sum(sites => sites.size) == loader.is_listed.count(is_listed => is_listed)
   }
 }

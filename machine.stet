@@ -1,9 +1,9 @@
 // Joins the processor to the loader.
 import ./bytecode { word_bytes }
 import ./loader { Loader, Stats }
-import ./processor { Devices, FaultReason, Processor }
+import ./processor { Devices, Entry, FaultReason, Processor }
 import ./program { Program, Storage }
-import ./ring { Demand, Ring, Slot }
+import ./ring { Demand, Ring, absent }
 
 // Why a machine can't be made. Each number is the smallest area, in bytes, that would have done.
 pub type Refusal = unknown_pin(Text) | area_too_small(Int) | pins_leave_too_little(Int)
@@ -37,16 +37,16 @@ pub type Machine {
   loader: Loader,
   pub readonly steps: Int = 0,  // The instructions that all its runs have taken.
 }
-  claim @loader.is_sound()
+  tested claim @loader.is_sound()
 
 // Makes a machine with a code area of this size, and loads the procedures that are named in `pins`.
 pub fn Machine.new(program: Program, area_bytes: Size, pins: [Text] = []) -> Machine fails Refusal {
   spec wanted = demands_with(program.storage.value, pins)
-  spec are_known = every name in pins { program.storage.ids.has(name) }
+  spec are_known = every name in pins { program.storage.names.has(name) }
 
-  claim succeeds == (are_known and ring.leaves_room(wanted, area_bytes / word_bytes))
-  claim if succeeds { ring.starts_as(result.slots(), wanted) }
-  claim if succeeds { result.loader.ring.end * word_bytes <= area_bytes }
+  tested claim succeeds == (are_known and ring.leaves_room(wanted, area_bytes / word_bytes))
+  tested claim if succeeds { result.loader.ring.starts_as(wanted) }
+  tested claim if succeeds { result.loader.ring.end * word_bytes <= area_bytes }
 
   storage = program.storage
   unpinned = demands_of(storage.value)
@@ -54,7 +54,7 @@ pub fn Machine.new(program: Program, area_bytes: Size, pins: [Text] = []) -> Mac
   for at, name in pins {
     invariant demands == demands_with(storage.value, pins[..at])
 
-    id = storage.ids.get(name) else fail Refusal.unknown_pin(name)
+    id = storage.id_of(name) else fail Refusal.unknown_pin(name)
     demands[id].is_pinned = true
   }
 
@@ -72,7 +72,7 @@ pub fn Machine.new(program: Program, area_bytes: Size, pins: [Text] = []) -> Mac
 
 // What a program asks of the code area when nothing is pinned.
 pub fn demands_of(storage: Storage) -> List<Demand> {
-  storage.procedures.map(procedure => Demand { size: procedure.words.size, is_pinned: false })
+  List.filled_by(storage.names.size, id => Demand { size: storage.size_of(id), is_pinned: false })
 }
 
 // Calls a procedure, and returns its result. The registers after the arguments start at zero.
@@ -86,13 +86,10 @@ pub fn Machine.run(
   edit devices: Devices,
   limits: Limits = Limits {},
 ) -> Int fails RunError {
-  claim ring.keeps_pins((old self).slots(), @slots())
+  tested claim @loader.ring.keeps_pins((old self).loader.ring)
 
   @run_observed(name, arguments, edit devices, limits, _ => {})
 }
-
-// How control came into a procedure, with the procedure's number.
-pub type Entry = begin(u32) | call(u32) | return_to(u32)
 
 // Like `run`, and tells `on_entry` of each procedure that control comes into.
 internal fn Machine.run_observed(
@@ -103,39 +100,18 @@ internal fn Machine.run_observed(
   limits: Limits,
   on_entry: fn(Entry),
 ) -> Int fails RunError {
-  claim ring.keeps_pins((old self).slots(), @slots())
+  tested claim @loader.ring.keeps_pins((old self).loader.ring)
 
-  entry = @loader.storage.ids.get(name) else fail RunError.unknown_procedure(name)
+  entry = @loader.storage.id_of(name) else fail RunError.unknown_procedure(name)
   max_steps: Int = limits.max_steps else Int.max_value()
-  var processor = Processor.new(arguments, limits.max_depth, max_steps)
-  var address = @loader.fetch(entry)
-  on_entry(:begin(u32(entry)))
-
-  earlier_steps = @steps
-  loop {
-    // So the processor never sees a stale address.
-    invariant @loader.is_sound()
-    invariant ring.keeps_pins((old self).slots(), @loader.ring.slots)
-
-    stop = processor.resume(address, @loader.code, @loader.links, edit devices, transfer => {
-      on_entry(match transfer {
-        :call(site) => :call(u32(@loader.storage.sites[site].callee))
-        :return_from(site) => :return_to(u32(@loader.storage.sites[site].caller))
-      })
-    })
-
-    @steps = earlier_steps + (max_steps - processor.steps_left)
-    match stop {
-      :needs_callee(site) => address = @loader.resolve_call(site)
-      :needs_caller(site) => address = @loader.resolve_return(site)
-      :finished(value) => return value
-      :faulted(reason) => {
-        storage = @loader.storage
-        running = processor.current_call().map(site => storage.sites[site].callee) else entry
-        fail RunError.fault(reason, storage.procedures[running].name)
-      }
-    }
+  var processor = Processor.new(entry, arguments, limits.max_depth, max_steps)
+  value = processor.run(edit @loader, edit devices, on_entry) catch reason {
+    @steps += max_steps - processor.steps_left
+    fail RunError.fault(reason, @loader.storage.name_of(processor.running))
   }
+
+  @steps += max_steps - processor.steps_left
+  value
 }
 
 pub fn Machine.stats(self) -> Stats { @loader.stats }
@@ -147,12 +123,12 @@ pub data Resident { name: Text, offset: Int, size: Int, is_pinned: Bool }
 pub fn Machine.residents(self) -> List<Resident> {
   var residents = List<Resident>()
   for id, slot in @loader.ring.slots {
-    address = slot.address else continue
+    if slot.address == absent { continue }
     residents.push(Resident {
-      name: @loader.storage.procedures[id].name,
-      offset: address * word_bytes,
-      size: slot.size * word_bytes,
-      is_pinned: slot.is_pinned,
+      name: @loader.storage.name_of(id),
+      offset: Int(slot.address) * word_bytes,
+      size: Int(slot.size) * word_bytes,
+      is_pinned: slot.address < @loader.ring.start,
     })
   }
 
@@ -160,12 +136,10 @@ pub fn Machine.residents(self) -> List<Resident> {
   residents
 }
 
-spec fn Machine.slots(self) -> [Slot] { @loader.ring.slots }
-
 // What a program asks of the code area when the procedures with these names are pinned.
 spec fn demands_with(storage: Storage, pins: [Text]) -> [Demand] {
-  range_list(0, storage.procedures.size).map(id => Demand {
-    size: storage.procedures[id].words.size,
-    is_pinned: pins.any(name => storage.ids.get(name) == id),
+  range_list(0, storage.names.size).map(id => Demand {
+    size: storage.size_of(id),
+    is_pinned: pins.any(name => storage.names.position(name) == id),
   })
 }

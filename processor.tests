@@ -1,14 +1,29 @@
 import ./instruction { Comparison, Instruction }
+import ./machine { Limits, Machine }
+import ./program { Builder }
 
 const least = Int.min_value()
 const most = Int.max_value()
 
-// Runs one procedure, with no loader behind the stubs.
-fn run(body: [Instruction], arguments: [Int], edit devices: Devices, max_steps: Int = 100) -> Stop {
-  stubs: List<u32> = [bytecode.op_find_callee, bytecode.op_reload_caller]
-  code = stubs + bytecode.encode(body, 0).words
-  var processor = Processor.new(arguments, 10, max_steps)
-  processor.resume(stubs.size, code, [Link { return_point: 1, window: 0 }], edit devices, _ => {})
+type Stop = finished(Int) | faulted(FaultReason)
+
+// Runs one procedure. It may call "other", which doubles its argument.
+fn run(
+  body: [Instruction],
+  arguments: [Int],
+  edit devices: Devices,
+  max_steps: Size = 100,
+) -> Stop {
+  var builder = Builder.new()
+  builder.add("main", body)
+  builder.add("other", [:add(1, 0, 0), :return_value(1)])
+  var machine = Machine.new(builder.build(), 1 << 20)
+  value = machine.run("main", arguments, edit devices, Limits { max_steps }) catch error {
+    :fault(reason, _) = error else panic("main was added")
+    return :faulted(reason)
+  }
+
+  :finished(value)
 }
 
 // What an instruction leaves in r2, given r0 and r1.
@@ -39,7 +54,7 @@ test outcome {
   :load(2, 0), 1, 0                 => :finished(6)
   :load(2, 0), 2, 0                 => :faulted(:bad_address)
   :store(0, 1), -1, 0               => :faulted(:bad_address)
-  :call("other", 0), 0, 0           => :needs_callee(0)
+  :call("other", 2), 0, 0           => :finished(0)
 }
 
 test "any value can be set" (value: Int) {

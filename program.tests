@@ -4,10 +4,7 @@ test "a procedure may call itself, or one that's added later" {
   builder.add("later", [:return_value(0)])
   program = builder.build()
 
-  expect program.storage.sites == [
-    Site { caller: 0, callee: 1, window: 1, target_at: 1 },
-    Site { caller: 0, callee: 0, window: 2, target_at: 3 },
-  ]
+  expect program.storage.code.load_le32s(word => word) == [0x0116, 1, 0x0216, 0, 0x15, 0x15]
   expect program.names() == ["main", "later"]
   expect program.bytes() == 24
   expect program.bytes_of("later") == 4 and program.bytes_of("never") is none

@@ -9,7 +9,10 @@ data Case { demands: List<Demand>, capacity: Size, entries: List<u32>, recorded:
 // The procedures have very different sizes, so that the head often skips some.
 fn any_case(edit rng: Rng, max_entries: Int) -> Case {
   demands = List.filled_by(1 + rng.below(60), _ => {
-    Demand { size: 1 + rng.below(if rng.chance(0.2) { 60 } else { 6 }), is_pinned: rng.chance(0.1) }
+    Demand {
+      size: u32(1 + rng.below(if rng.chance(0.2) { 60 } else { 6 })),
+      is_pinned: rng.chance(0.1),
+    }
   })
 
   capacity = ring.room_needed(demands) + rng.below(1 + rng.below(400))
@@ -36,10 +39,10 @@ fn Case.ring_size(self) -> Size { @capacity - ring.pinned_words(@demands) }
 // How often a real ring loads each procedure that isn't pinned.
 fn Case.real_loads(self, demands: [Demand]) -> List<Int> {
   var layout = Ring.new(demands, @capacity) else panic("there's room")
-  var loads = List.filled(demands.size, 0), evicted = List<Size>()
+  var loads = List.filled(demands.size, 0)
   for id in @entries {
-    if layout.slots[id].address is none {
-      _ = layout.admit(id, edit evicted)
+    if layout.slots[id].address == ring.absent {
+      _ = layout.admit(id, (_, _, _) => {})
       loads[id] += 1
     }
   }
@@ -90,14 +93,18 @@ fn Case.compare_lanes(self, min_part_sizes: [Size]) {
 
 test "lanes' parts are joined when their warm-ups guess right" {
   var rng = random.new(each(0..3))
-  demands = List.filled_by(12, _ => Demand { size: 1 + rng.below(12), is_pinned: false })
+  demands = List.filled_by(12, _ => Demand { size: u32(1 + rng.below(12)), is_pinned: false })
   case_of(edit rng, demands, 30, 12_000).compare_lanes([2000])
 }
 
 test "lanes have room for the largest ring that they accept" {
   var rng = random.new(1)
   largest = ring_lanes.max_ring_size
-  demands = [largest, largest / 2, largest / 2, 1, 1].map(size => Demand { size, is_pinned: false })
+  demands = [largest, largest / 2, largest / 2, 1, 1].map(size => Demand {
+    size: u32(size),
+    is_pinned: false,
+  })
+
   case_of(edit rng, demands, largest, 500).compare_lanes([usual_min_part_size])
   case_of(edit rng, demands[1..].list(), largest, 500).compare_lanes([usual_min_part_size])
 }

@@ -8,40 +8,48 @@
 //
 // Nothing here touches code. Sizes are in words.
 
-pub type CodeSize = Size where it > 0
+pub type CodeSize = u32 where it > 0
 
 // What a procedure asks of the code area.
 pub data Demand { size: CodeSize, is_pinned: Bool }
 
-pub data Slot { size: CodeSize, is_pinned: Bool, address: Size? }
+// The address of a procedure that isn't loaded. It's past the end of any area.
+pub const absent: u32 = 0xffff_ffff
+
+// This is more than any procedure's id.
+const nobody: u32 = 0xffff_ffff
+
+// `next` is the procedure that follows this one in the ring. `note` is for the ring's user, and is
+// kept here so that a load touches one cache line for each procedure.
+pub data Slot { size: CodeSize, address: u32 = absent, next: u32 = nobody, note: u32 = 0 }
 
 pub type Ring {
   pub readonly slots: List<Slot>,  // There's one for each procedure.
-  start: Size,
-  head: Size,
-  pub readonly end: Size,
-  // The procedures on each side of the head. In both lists, the last is the nearest to it.
-  behind: List<Size>,
-  ahead: List<Size>,
+  pub readonly start: u32,
+  head: u32,
+  pub readonly end: u32,
+  first: u32,   // The procedure at the ring's start.
+  latest: u32,  // The procedure just behind the head.
 }
   // No two procedures share a word.
-  claim are_apart(@slots)
-  claim @start <= @head <= @end
-  // A pinned procedure is always present, and there's always room for any other.
-  claim every slot in @slots {
-    if slot.is_pinned { slot.lies_in(0, @start) } else { slot.size <= @end - @start }
+  tested claim are_apart(@slots)
+  tested claim @start <= @head <= @end < absent and @slots.size < nobody
+  // Each procedure is pinned or else has room in the ring.
+  tested claim every slot in @slots {
+    slot.lies_in(0, @start)
+      or (slot.size <= @end - @start and (slot.address == absent or slot.lies_in(@start, @end)))
   }
-  claim every id, slot in @slots {
-    if slot.address is not none and not slot.is_pinned { @behind.has(id) or @ahead.has(id) }
+  // The procedures in the ring are linked in order of address.
+  tested claim is_first_from(@slots, @start, @first)
+  tested claim every slot in @slots {
+    if slot.lies_in(@start, @end) {
+      is_first_from(@slots, Int(slot.address) + slot.size, slot.next)
+    }
   }
-  claim every id in @behind { id < @slots.size and @slots[id].lies_in(@start, @head) }
-  claim every id in @ahead { id < @slots.size and @slots[id].lies_in(@head, @end) }
-  claim every j in 0..@behind.size {
-    every i in 0..j { precedes(@slots, @behind[i], @behind[j]) }
-  }
-  claim every j in 0..@ahead.size {
-    every i in 0..j { precedes(@slots, @ahead[j], @ahead[i]) }
-  }
+  tested claim @head == @end
+    or (@slots.get(@latest) is some(slot)
+      and slot.lies_in(@start, @end)
+      and Int(slot.address) + slot.size == @head)
 
 // The smallest area that holds the pinned procedures, and still has room for any one of the rest.
 pub fn room_needed(demands: [Demand]) -> Int {
@@ -56,7 +64,7 @@ pub fn room_needed(demands: [Demand]) -> Int {
 }
 
 pub fn pinned_words(demands: [Demand]) -> Int {
-  demands.sum(demand => if demand.is_pinned { demand.size } else { 0 })
+  demands.sum(demand => if demand.is_pinned { Int(demand.size) } else { 0 })
 }
 
 pub fn with_pins(demands: [Demand], ids: [Size]) -> List<Demand> {
@@ -67,75 +75,66 @@ pub fn with_pins(demands: [Demand], ids: [Size]) -> List<Demand> {
 
 // Places the pinned procedures, or returns none if they'd leave too little room.
 pub fn Ring.new(demands: [Demand], capacity: Size) -> Ring? {
-  claim (result is not none) == leaves_room(demands, capacity)
-  claim if result is some(ring) { ring.end == capacity and starts_as(ring.slots, demands) }
+  require capacity < absent and demands.size < nobody
+  tested claim (result is not none) == leaves_room(demands, capacity)
+  tested claim if result is some(ring) { ring.end == capacity and ring.starts_as(demands) }
 
   if room_needed(demands) > capacity { return none }
 
-  var slots = List<Slot>(), start: Size = 0
-  for id, Demand { size, is_pinned } in demands {
-    invariant start == pinned_size(demands[..id]) and starts_as(slots, demands[..id])
-    invariant every slot in slots { slot.address is none or slot.lies_in(0, start) }
-
-    slots.push(Slot { size, is_pinned, address: if is_pinned { start } else { none } })
+  var slots = List<Slot>(), start: u32 = 0
+  slots.reserve_exact(demands.size)
+  for Demand { size, is_pinned } in demands {
+    slots.push(Slot { size, address: if is_pinned { start } else { absent } })
     if is_pinned { start += size }
   }
 
-  Ring { slots, start, head: start, end: capacity, behind: [], ahead: [] }
+  // With the head at the end, the first load begins a lap.
+  Ring { slots, start, head: u32(capacity), end: u32(capacity), first: nobody, latest: nobody }
 }
 
-// Gives an absent procedure an address. `evicted` is set to the procedures that were in its way.
-pub fn Ring.admit(edit self, id: Size, edit evicted: List<Size>) -> Size {
-  require id < @slots.size and @slots[id].address is none
-  claim @slots[id] == Slot { ..(old self).slots[id], address: result }
-  claim @slots.size == old @slots.size and @end == old @end
+// Gives an absent procedure an address. Each procedure that's in its way is evicted first, and its
+// note is cleared and passed to `on_evicted`, with the slots.
+pub inline fn Ring.admit(edit self, id: u32, on_evicted: fn(u32, u32, [Slot])) -> u32 {
+  require id < @slots.size and @slots[id].address == absent
+  tested claim @slots[id].address == result and result != absent
+  tested claim @slots.size == old @slots.size and @start == old @start and @end == old @end
 
   // It evicts exactly the procedures that it overlaps, and moves nothing.
-  claim every other, was in old @slots { evicted.has(other) == overlap(was, @slots[id]) }
-  claim every other in evicted { other < @slots.size }
-  claim every other, was in old @slots {
-    other == id
-      or @slots[other] == if evicted.has(other) { Slot { ..was, address: none } } else { was }
+  tested claim every other, was in old @slots {
+    @slots[other].size == was.size
+      and (other == id
+        or @slots[other].address == if overlap(was, @slots[id]) { absent } else { was.address })
   }
 
-  claim keeps_pins(old @slots, @slots)
+  tested claim @keeps_pins(old self)
 
   size = @slots[id].size
-  if @head + size > @end { @wrap() }
-  address = @head
-
-  evicted.clear()
-  while @ahead.last() is some(next) and @slots[next].address is some(at) and at < address + size {
-    invariant every other, was in old @slots {
-      @slots[other] == if evicted.has(other) { Slot { ..was, address: none } } else { was }
-    }
-
-    // `ahead` is in order of address, so each one that's popped really is in the way.
-    invariant every other in evicted {
-      other < @slots.size
-        and overlap((old self).slots[other], Slot { size, is_pinned: false, address })
-    }
-
-    @ahead.pop()
-    @slots[next].address = none
-    evicted.push(next)
+  edit link = if Int(@head) + size > @end { @first } else { @slots[@latest].next }
+  var next = replace(edit link, id)
+  address = if Int(@head) + size > @end { @start } else { @head }
+  head = address + size
+  while edit @slots.get(next) is some(slot) and slot.address < head {
+    (victim, note) = (next, slot.note)
+    (next, slot.address, slot.note) = (slot.next, absent, 0)
+    on_evicted(victim, note, @slots)
   }
 
-  @slots[id].address = address
-  @behind.push(id)
-  @head = address + size
+  edit slot = @slots[id]
+  (slot.address, slot.next) = (address, next)
+  (@head, @latest) = (head, id)
   address
 }
 
-// Moves the head back to the start. Whatever it skips stays loaded, until a later lap reaches it.
-fn Ring.wrap(edit self) {
-  for id in reverse @behind { @ahead.push(id) }
-  @behind.clear()
-  @head = @start
+pub inline fn Ring.set_note(edit self, id: u32, note: u32) { @slots[id].note = note }
+
+// Whether a procedure that's loaded at `address` will be there for as long as one at `other` is.
+// That's so if it's pinned, or if the head has to pass over the other to get to it.
+pub inline fn Ring.outlasts(self, address: u32, other: u32) -> Bool {
+  (address < @start) | ((@start <= other <= address) & ((address < @head) | (@head <= other)))
 }
 
 pub spec fn pinned_size(demands: [Demand]) -> Int {
-  demands.sum(demand => if demand.is_pinned { demand.size } else { 0 })
+  demands.sum(demand => if demand.is_pinned { Int(demand.size) } else { 0 })
 }
 
 pub spec fn leaves_room(demands: [Demand], capacity: Int) -> Bool {
@@ -145,21 +144,23 @@ pub spec fn leaves_room(demands: [Demand], capacity: Int) -> Bool {
 }
 
 pub spec fn Slot.lies_in(self, from: Int, to: Int) -> Bool {
-  @address is some(at) and from <= at and at + @size <= to
+  @address != absent and from <= @address and Int(@address) + @size <= to
 }
 
 // Whether the slots are the ones that were asked for, with only the pinned procedures present.
-pub spec fn starts_as(slots: [Slot], demands: [Demand]) -> Bool {
-  slots.size == demands.size and every id, slot in slots {
+pub spec fn Ring.starts_as(self, demands: [Demand]) -> Bool {
+  @slots.size == demands.size and every id, slot in @slots {
     slot.size == demands[id].size
-      and slot.is_pinned == demands[id].is_pinned
-      and slot.is_pinned == (slot.address is not none)
+      and slot.note == 0
+      and if demands[id].is_pinned { slot.address < @start } else { slot.address == absent }
   }
 }
 
 // Each pinned procedure is still pinned, and is where it was.
-pub spec fn keeps_pins(before: [Slot], after: [Slot]) -> Bool {
-  after.size == before.size and every id, was in before { not was.is_pinned or after[id] == was }
+pub spec fn Ring.keeps_pins(self, before: Ring) -> Bool {
+  @start == before.start
+    and @slots.size == before.slots.size
+    and every id, was in before.slots { was.address >= @start or @slots[id].address == was.address }
 }
 
 pub spec fn are_apart(slots: [Slot]) -> Bool {
@@ -169,16 +170,20 @@ pub spec fn are_apart(slots: [Slot]) -> Bool {
 }
 
 pub spec fn overlap(a: Slot, b: Slot) -> Bool {
-  a.address is some(x) and b.address is some(y) and x < y + b.size and y < x + a.size
+  (x, y) = (Int(a.address), Int(b.address))
+  x != absent and y != absent and x < y + b.size and y < x + a.size
 }
 
-spec fn precedes(slots: [Slot], first: Int, second: Int) -> Bool {
-  slots.get(first) is some(a) and slots.get(second)?.address is some(at) and a.lies_in(0, at)
+// Whether `id` is the first procedure at or after an address, or is `nobody` if there's none.
+spec fn is_first_from(slots: [Slot], from: Int, id: Int) -> Bool {
+  found = slots.get(id)?.address else absent
+  (id == nobody or from <= found < absent)
+    and every slot in slots { slot.address < from or found <= slot.address }
 }
 
 // An area as large as all the procedures together leaves room, whichever are pinned.
 pub proof fn everything_fits(demands: [Demand]) {
-  claim leaves_room(demands, demands.sum(demand => demand.size))
+  claim leaves_room(demands, demands.sum(demand => Int(demand.size)))
 
   if demands.size > 0 { everything_fits(demands[..demands.size - 1]) }
 }

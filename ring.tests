@@ -2,9 +2,9 @@ fn unpinned(size: CodeSize) -> Demand { Demand { size, is_pinned: false } }
 fn pinned(size: CodeSize) -> Demand { Demand { size, is_pinned: true } }
 
 // Admits a procedure, and returns its address and what it evicted.
-fn Ring.load(edit self, id: Size) -> (Size, List<Size>) {
-  var evicted = List<Size>()
-  address = @admit(id, edit evicted)
+fn Ring.load(edit self, id: u32) -> (u32, List<u32>) {
+  var evicted = List<u32>()
+  address = @admit(id, (victim, _, _) => evicted.push(victim))
   (address, evicted)
 }
 

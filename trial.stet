@@ -71,7 +71,7 @@ pub fn Trial.suggest(self, max_tries: Size = 100) -> Advice {
 
   var pins = List<Text>()
   for id, demand in best.demands {
-    if demand.is_pinned { pins.push(storage.procedures[id].name) }
+    if demand.is_pinned { pins.push(storage.name_of(id)) }
   }
 
   Advice {
