@@ -2,6 +2,7 @@
 //
 // An instruction's first byte is its opcode, and the next three are registers. Jumps are relative,
 // so a procedure runs at any address without being changed.
+import ./fusion
 import ./instruction { Comparison, Instruction, Register }
 
 pub const word_bytes = 4
@@ -56,8 +57,10 @@ pub fn encode(body: [Instruction], site_count: Size) -> Encoded fails Flaw {
   if last is not (:return_value(_) | :jump(_)) { fail Flaw.runs_off_the_end }
 
   var out = Encoded {}, labels = Map<Text, Size>(), jumps = List<(Size, Text)>()
+  var starts = List<Size>()
   for instruction in body {
     at = out.word_count()
+    if instruction is not :label(_) { starts.push(at) }
     match instruction {
       :set(to, value) => out.push_set(to, value)
       :move(to, from) => out.push(op_move, to, from)
@@ -107,7 +110,26 @@ pub fn encode(body: [Instruction], site_count: Size) -> Encoded fails Flaw {
     out.code.store_le32((at + 1) * word_bytes, u32.wrap(distance))
   }
 
+  out.fuse(starts)
   out
+}
+
+// Gives each instruction the opcode of the longest sequence that starts with it. `starts` has their
+// offsets, in words.
+fn Encoded.fuse(edit self, starts: [Size]) {
+  opcodes = starts.map(at => @code[at * word_bytes])
+
+  // The last instruction is a jump or a return, and no sequence goes on after a return.
+  followers = List.filled_by(starts.size, n => {
+    if opcodes[n] == op_return { return n }
+    if opcodes[n] != op_jump { return n + 1 }
+    target = starts[n] + i32.wrap(@code.load_le32((starts[n] + 1) * word_bytes))
+    starts.partition_point(at => at < target)
+  })
+
+  for n, next in followers {
+    @code[starts[n] * word_bytes] = fusion.fuse(opcodes[n], opcodes[next], opcodes[followers[next]])
+  }
 }
 
 fn Encoded.push(edit self, opcode: u8, a: Register = 0, b: Register = 0, c: Register = 0) {

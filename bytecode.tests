@@ -7,7 +7,7 @@ test "a value takes one word if it fits in 16 bits, and three if it doesn't" {
 
 test "text is padded to a whole word" {
   words = encode([:print("abcde"), :return_value(0)], 0).words()
-  expect words == [op_print, 5, 0x6463_6261, 0x65, op_return]
+  expect words == [fusion.fuse(op_print, op_return, op_return), 5, 0x6463_6261, 0x65, op_return]
 }
 
 test "a jump holds its distance, forward or back" {

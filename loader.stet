@@ -8,9 +8,11 @@
 import ./bytecode { op_call, op_patched_call, word_bytes }
 import ./program { Storage }
 import ./ring { Ring, Slot, absent }
+import ./site_lists { Site, SiteLists }
 
-// The interpreter may read this many bytes from the start of any instruction.
-pub const read_ahead = 64
+// The interpreter may read this many bytes from the start of any instruction. That's more than the
+// longest sequence takes, with its texts.
+pub const read_ahead = 256
 
 // What the loader has done since the machine was made. Loading the pins is included.
 pub data Stats {
@@ -28,30 +30,15 @@ pub fn Stats.load_time(self, per_load: Duration, per_byte: Duration) -> Duration
   per_load * @loads + per_byte * @bytes_loaded
 }
 
-// A call, by its procedure and its offset there in words.
-pub data Site { caller: u32, offset: u32 }
-
-// An item of a linked list of sites. A list is known by its first item's position, or 0 if it's
-// empty.
-data Item { site: Site, next: u32 }
-
-// For each loaded procedure, its note in the ring is a list of the sites to unpatch if it's
-// evicted. A site stays on the list when its own procedure is evicted, and `is_listed` keeps it
-// from being added twice.
-data Lists {
-  items: List<Item>,
-  free: u32,
-  // There's a bit for each two words of storage, which is the size of a call.
-  is_listed: List<u64>,
-}
-
 pub type Loader {
   pub readonly storage: Frozen<Storage>,
   pub readonly ring: Ring,
   pub readonly code: List<u8>,     // The code area, and then `read_ahead` bytes of padding.
   pub readonly owners: List<u32>,  // At each loaded procedure's address, this has its id.
   pub readonly stats: Stats,
-  lists: Lists,
+  // A loaded procedure's note in the ring is one of these, with the sites to unpatch if it's
+  // evicted. A site stays on it when its own procedure is evicted, so it may be added again.
+  lists: SiteLists,
 }
 
 // Makes a code area that's laid out as `ring` says, and loads the pinned procedures.
@@ -63,11 +50,7 @@ pub fn Loader.new(take storage: Frozen<Storage>, take ring: Ring) -> Loader {
     code: List.filled(Int(ring.end) * word_bytes + read_ahead, 0),
     owners: List.filled(ring.end, 0),
     stats: Stats {},
-    lists: Lists {
-      items: [Item { site: Site { caller: 0, offset: 0 }, next: 0 }],
-      free: 0,
-      is_listed: List.filled(storage.code.size / word_bytes / 128 + 1, 0),
-    },
+    lists: SiteLists.new(),
     storage,
     ring,
   }
@@ -97,11 +80,9 @@ pub inline fn Loader.fetch(edit self, id: u32) -> u32 {
   present = @address_of(id)
   if present != absent { return present }
 
-  address = @ring.admit(id, (victim, listed, slots) => {
+  address = @ring.admit(id, (victim, sites, slots) => {
     @stats.evictions += 1
-    if listed != 0 {
-      @lists.unpatch(listed, victim, slots, @storage.starts, edit @code)
-    }
+    if sites != site_lists.empty { unpatch(edit @lists, sites, victim, slots, edit @code) }
   })
 
   @copy_in(id, address)
@@ -109,7 +90,7 @@ pub inline fn Loader.fetch(edit self, id: u32) -> u32 {
 }
 
 // Handles a call that isn't patched, and returns the callee's address.
-pub fn Loader.resolve_call(edit self, site: Site, callee: u32) -> u32 {
+pub simd fn Loader.resolve_call(edit self, site: Site, callee: u32) -> u32 {
   tested claim if (old self).is_sound() and @is_stored_call(site, callee) { @is_sound() }
   tested claim @address_of(callee) == result and result != absent and @ring.keeps_pins(old @ring)
 
@@ -122,7 +103,8 @@ pub fn Loader.resolve_call(edit self, site: Site, callee: u32) -> u32 {
   write_call(edit @code, Int(caller) + site.offset, op_patched_call, target)
 
   // A caller that's sure to be evicted first takes its patches with it.
-  if not @ring.outlasts(target, caller) and @lists.mark(site, @storage.starts) {
+  if not @ring.outlasts(target, caller) {
+    if @lists.is_full(2 * @storage.site_count + @ring.slots.size) { @remove_repeats() }
     @ring.set_note(callee, @lists.prepend(site, @ring.slots[callee].note))
   }
 
@@ -130,7 +112,7 @@ pub fn Loader.resolve_call(edit self, site: Site, callee: u32) -> u32 {
 }
 
 // Handles a return that was redirected, and returns the caller's new address.
-pub fn Loader.resolve_return(edit self, caller: u32) -> u32 {
+pub simd fn Loader.resolve_return(edit self, caller: u32) -> u32 {
   tested claim if (old self).is_sound() { @is_sound() }
   tested claim @address_of(caller) == result and result != absent and @ring.keeps_pins(old @ring)
 
@@ -143,10 +125,23 @@ inline fn Loader.copy_in(edit self, id: u32, address: u32) {
   from = Int(@storage.starts[id]) * word_bytes
   to = Int(address) * word_bytes
   size = Int(@ring.slots[id].size) * word_bytes
-  @code[to..to + size].copy_from(@storage.code[from..from + size])
+  copy_bytes(@storage.code[from..from + size], edit @code[to..to + size])
   @owners[address] = id
   @stats.loads += 1
   @stats.bytes_loaded += size
+}
+
+// Most procedures that are loaded are small, and for those two moves of a fixed size beat a call.
+inline fn copy_bytes(from: [u8], edit to: [u8]) {
+  require from.size == to.size
+
+  size = from.size
+  if 32 <= size <= 64 {
+    to[..32].copy_from(from[..32])
+    to[size - 32..].copy_from(from[size - 32..])
+  } else {
+    to.copy_from(from)
+  }
 }
 
 inline fn write_call(edit code: [u8], address: Int, opcode: u8, operand: u32) {
@@ -155,54 +150,22 @@ inline fn write_call(edit code: [u8], address: Int, opcode: u8, operand: u32) {
   call.store_le32(word_bytes, operand)
 }
 
-// Where a site's flag is in `is_listed`, and its bit there.
-inline fn flag_of(site: Site, starts: [u32]) -> (Int, u64) {
-  number = (Int(starts[site.caller]) + site.offset) / 2
-  (number / 64, u64(1) << (number % 64))
-}
-
-// Flags a site as listed. Returns false if it already was.
-inline fn Lists.mark(edit self, site: Site, starts: [u32]) -> Bool {
-  (at, bit) = flag_of(site, starts)
-  was_listed = @is_listed[at] & bit != 0
-  @is_listed[at] |= bit
-  not was_listed
-}
-
-inline fn Lists.prepend(edit self, site: Site, list: u32) -> u32 {
-  if @free == 0 {
-    @items.push(Item { site, next: list })
-    return u32(@items.size - 1)
-  }
-
-  at = @free
-  @free = replace(edit @items[at], Item { site, next: list }).next
-  at
-}
-
-// Puts back a list's calls to an evicted procedure, and frees the list. A site's caller may have
-// been evicted or moved since it was patched. So this writes where the caller is now, and never to
-// a remembered address.
-inline fn Lists.unpatch(
-  edit self,
-  list: u32,
-  callee: u32,
-  slots: [Slot],
-  starts: [u32],
-  edit code: [u8],
-) {
-  var at = list
-  while at != 0 {
-    Item { site, next } = @items[at]
-    (flag_at, bit) = flag_of(site, starts)
-    @is_listed[flag_at] &= ~bit
+// Puts back the calls to an evicted procedure. A site's caller may have been evicted or moved since
+// it was patched. So this writes where the caller is now, and never to a remembered address.
+fn unpatch(edit lists: SiteLists, sites: u32, callee: u32, slots: [Slot], edit code: [u8]) {
+  lists.drain(sites, site => {
     caller = slots[site.caller].address
     if caller != absent {
       write_call(edit code, Int(caller) + site.offset, op_call, callee)
     }
+  })
+}
 
-    @items[at].next = replace(edit @free, at)
-    at = next
+// A list only keeps growing if the head keeps skipping its procedure, while its callers come and
+// go. This is called seldom enough to cost little for each site that's added.
+fn Loader.remove_repeats(edit self) {
+  for id in 0..u32(@ring.slots.size) {
+    @ring.set_note(id, @lists.without_repeats(@ring.slots[id].note))
   }
 }
 
@@ -229,12 +192,11 @@ spec fn Loader.is_patched_right(self, id: u32, at: Int) -> Bool {
   site = Site { caller: id, offset: u32(at) }
   callee = @stored_word(id, at + 1)
   target = @ring.slots.get(callee)?.address else absent
-  (flag_at, bit) = flag_of(site, @storage.starts)
   @is_stored_call(site, callee)
     and @loaded_word(id, at) == @stored_word(id, at) - op_call + op_patched_call
     and target != absent
     and @loaded_word(id, at + 1) == target
-    and (@ring.outlasts(target, @address_of(id)) or @lists.is_listed[flag_at] & bit != 0)
+    and (@ring.outlasts(target, @address_of(id)) or @lists.has(@ring.slots[callee].note, site))
 }
 
 spec fn Loader.is_stored_call(self, site: Site, callee: Int) -> Bool {

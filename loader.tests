@@ -73,11 +73,9 @@ test "a return follows its caller to a new address" {
 
 expect Stats { loads: 3, bytes_loaded: 500 }.load_time(10ms, 100us) == 80ms
 
-// Looks at every loaded word, and at the lists of sites.
+// Looks at every loaded word.
 fn Loader.audit(self) {
-  var listed = 0, free = @lists.size_of(@lists.free)
   for id in 0..u32(@ring.slots.size) {
-    listed += @lists.size_of(@ring.slots[id].note)
     if @address_of(id) == absent { continue }
     var words = @loaded(id)
     for n in 0..u32(words.size / 2) {
@@ -90,14 +88,20 @@ fn Loader.audit(self) {
     expect words == @stored(id)
   }
 
-  expect listed == @lists.is_listed.sum(bits => Int(bits.count_ones()))
-  expect 1 + listed + free == @lists.items.size
+  expect not @lists.is_full(2 * @storage.site_count + @ring.slots.size + 1)
 }
 
-fn Lists.size_of(self, list: u32) -> Int {
-  var size = 0, at = list
-  while at != 0 { (size, at) = (size + 1, @items[at].next) }
-  size
+test "a list of sites doesn't keep growing while the head skips its procedure" {
+  var loader = loader_for([[1, 1], [], [1, 1]], [], 1)
+  _ = loader.fetch(0)
+  skipped = loader.call(0, 0)
+  for _ in 0..50 {
+    for caller in [2, 0] {
+      _ = loader.fetch(u32(caller))
+      expect loader.call(u32(caller), 0) == skipped and loader.call(u32(caller), 1) == skipped
+      loader.audit()
+    }
+  }
 }
 
 type Few = u32 where it < 12

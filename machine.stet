@@ -34,10 +34,11 @@ RunError is Shown {
 pub data Limits { max_depth: Size = 100_000, max_steps: Size? = none }
 
 pub type Machine {
-  loader: Loader,
+  processor: Processor,
+  latest_entry: u32? = none,
   pub readonly steps: Int = 0,  // The instructions that all its runs have taken.
 }
-  tested claim @loader.is_sound()
+  tested claim @processor.loader.is_sound()
 
 // Makes a machine with a code area of this size, and loads the procedures that are named in `pins`.
 pub fn Machine.new(program: Program, area_bytes: Size, pins: [Text] = []) -> Machine fails Refusal {
@@ -45,8 +46,8 @@ pub fn Machine.new(program: Program, area_bytes: Size, pins: [Text] = []) -> Mac
   spec are_known = every name in pins { program.storage.names.has(name) }
 
   tested claim succeeds == (are_known and ring.leaves_room(wanted, area_bytes / word_bytes))
-  tested claim if succeeds { result.loader.ring.starts_as(wanted) }
-  tested claim if succeeds { result.loader.ring.end * word_bytes <= area_bytes }
+  tested claim if succeeds { result.processor.loader.ring.starts_as(wanted) }
+  tested claim if succeeds { result.processor.loader.ring.end * word_bytes <= area_bytes }
 
   storage = program.storage
   unpinned = demands_of(storage.value)
@@ -67,7 +68,7 @@ pub fn Machine.new(program: Program, area_bytes: Size, pins: [Text] = []) -> Mac
     fail Refusal.pins_leave_too_little(needed)
   }
 
-  Machine { loader: Loader.new(storage, layout) }
+  Machine { processor: Processor.new(Loader.new(storage, layout)) }
 }
 
 // What a program asks of the code area when nothing is pinned.
@@ -86,7 +87,7 @@ pub fn Machine.run(
   edit devices: Devices,
   limits: Limits = Limits {},
 ) -> Int fails RunError {
-  tested claim @loader.ring.keeps_pins((old self).loader.ring)
+  tested claim @processor.loader.ring.keeps_pins((old self).processor.loader.ring)
 
   @run_observed(name, arguments, edit devices, limits, _ => {})
 }
@@ -100,21 +101,36 @@ internal fn Machine.run_observed(
   limits: Limits,
   on_entry: fn(Entry),
 ) -> Int fails RunError {
-  tested claim @loader.ring.keeps_pins((old self).loader.ring)
+  tested claim @processor.loader.ring.keeps_pins((old self).processor.loader.ring)
 
-  entry = @loader.storage.id_of(name) else fail RunError.unknown_procedure(name)
+  entry = @find(name) else fail RunError.unknown_procedure(name)
+  @latest_entry = entry
   max_steps: Int = limits.max_steps else Int.max_value()
-  var processor = Processor.new(entry, arguments, limits.max_depth, max_steps)
-  value = processor.run(edit @loader, edit devices, on_entry) catch reason {
-    @steps += max_steps - processor.steps_left
-    fail RunError.fault(reason, @loader.storage.name_of(processor.running))
+  value = @processor.run(
+    entry,
+    arguments,
+    edit devices,
+    limits.max_depth,
+    max_steps,
+    on_entry,
+  ) catch reason {
+    @steps += max_steps - @processor.steps_left()
+    fail RunError.fault(reason, @storage().name_of(@processor.running))
   }
 
-  @steps += max_steps - processor.steps_left
+  @steps += max_steps - @processor.steps_left()
   value
 }
 
-pub fn Machine.stats(self) -> Stats { @loader.stats }
+// Most runs begin where the last one did, and that's quicker to test than to look up.
+fn Machine.find(self, name: Str) -> u32? {
+  if @latest_entry is some(id) and @storage().name_of(id) == name { return id }
+  @storage().id_of(name)
+}
+
+fn Machine.storage(self) -> read Storage { @processor.loader.storage.value }
+
+pub fn Machine.stats(self) -> Stats { @processor.loader.stats }
 
 // A procedure that's in the code area. Its offset there and its size are in bytes.
 pub data Resident { name: Text, offset: Int, size: Int, is_pinned: Bool }
@@ -122,13 +138,13 @@ pub data Resident { name: Text, offset: Int, size: Int, is_pinned: Bool }
 // What's in the code area now, in order of address.
 pub fn Machine.residents(self) -> List<Resident> {
   var residents = List<Resident>()
-  for id, slot in @loader.ring.slots {
+  for id, slot in @processor.loader.ring.slots {
     if slot.address == absent { continue }
     residents.push(Resident {
-      name: @loader.storage.name_of(id),
+      name: @storage().name_of(id),
       offset: Int(slot.address) * word_bytes,
       size: Int(slot.size) * word_bytes,
-      is_pinned: slot.address < @loader.ring.start,
+      is_pinned: slot.address < @processor.loader.ring.start,
     })
   }
 

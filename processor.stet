@@ -1,9 +1,17 @@
 // The interpreter. It only ever reads the code area, and asks the loader for what's absent.
+part cursor
+
 import ./bytecode { word_bytes }
-import ./loader { Loader, Site, read_ahead }
-import ./ring
+import ./fusion { Instructions }
+import ./loader { Loader, read_ahead }
+import ./printer { Printer, short_text_size }
+import ./site_lists { Site }
 
 const window_size = 256
+
+// The registers and the stack are kept for the next run, unless they've grown past these sizes.
+const max_kept_registers = 512
+const max_kept_frames = 1024
 
 // All that a program can change. The host sizes the memory, and may use it to pass data in and out.
 pub data Devices { memory: List<Int> = [], output: List<u8> = [] }
@@ -19,130 +27,138 @@ pub table FaultReason | description: Str {
 // How control came into a procedure, with the procedure's id.
 pub type Entry = begin(u32) | call(u32) | return_to(u32)
 
-pub type Steps = Int where it >= 0
+// Why `resume` stopped. Whatever is rare is done outside it, to keep its loop small. If it's an
+// instruction that stopped it, the cursor is still at that, and has counted its step.
+pub type Stop =
+  | finished
+  | faulted(FaultReason)
+  | few_steps_left
+  | redirected_return
+  | no_room_for_call
+  | hard_text
+  | hard_number
 
-// A call that hasn't returned.
-data Frame { site: Site, window: u8 }
+// A call that hasn't returned. Its offset in its caller is in bytes.
+data Frame { offset: Int = 0, caller: u32 = 0, window: u8 = 0 }
 
 pub type Processor {
-  registers: List<Int>,
-  stack: List<Frame>,
-  max_depth: Size,
-  pub readonly running: u32,
-  pub readonly steps_left: Steps,
-}
+  pub readonly loader: Loader,
+  cursor: Cursor = Cursor {},
+  // The procedure that's running, and its address in bytes.
+  pub readonly running: u32 = 0,
+  origin: Size = 0,
+  // The first `depth` frames are in use. There are never more frames than the run's `max_depth`.
+  stack: List<Frame> = [],
+  depth: Size = 0,
+  registers: List<Int> = [],
+  memory: List<Int> = [],  // This is the devices' during a run.
+  printer: Printer = Printer.new(),
+} where depth <= stack.size
 
-pub fn Processor.new(entry: u32, arguments: [Int], max_depth: Size, max_steps: Steps) -> Processor {
-  var registers = copy arguments
-  registers.grow_to(2 * window_size, 0)
-  Processor { registers, stack: [], max_depth, running: entry, steps_left: max_steps }
-}
+pub fn Processor.new(take loader: Loader) -> Processor { Processor { loader } }
 
-// Runs the procedure that it was made for, and returns its result.
+// How many more steps the latest run could have taken.
+pub fn Processor.steps_left(self) -> Int { @cursor.steps_left }
+
+// Runs a procedure, and returns its result.
 pub fn Processor.run(
   edit self,
-  edit loader: Loader,
+  entry: u32,
+  arguments: [Int],
   edit devices: Devices,
+  max_depth: Size,
+  max_steps: Int,
   observe: fn(Entry),
 ) -> Int fails FaultReason {
-  observe(:begin(@running))
-  var at = Int(loader.fetch(@running)) * word_bytes, base: Size = 0
+  @registers.grow_to(max(window_size, arguments.size), 0)
+  @registers.fill(0)
+  @registers[..arguments.size].copy_from(arguments)
+  @stack.truncate(max_depth)
+  @running = entry
+  @origin = Int(@loader.fetch(entry)) * word_bytes
+  @cursor = Cursor { at: @origin, steps_left: max_steps }
+  observe(:begin(entry))
+
+  swap(edit @memory, edit devices.memory)
+  fault = @interpret(max_depth, edit devices.output, observe)
+  swap(edit @memory, edit devices.memory)
+  @printer.flush(edit devices.output)
+
+  value = @registers[0]
+  @depth = 0
+  if @registers.size > max_kept_registers { @registers = [] }
+  if @stack.size > max_kept_frames { @stack = [] }
+  if fault is some(reason) { fail reason }
+  value
+}
+
+// Runs to the end, and leaves the result in the first register.
+fn Processor.interpret(
+  edit self,
+  max_depth: Size,
+  edit output: List<u8>,
+  observe: fn(Entry),
+) -> FaultReason? {
   loop {
-    if at > loader.code.size - read_ahead {
-      at += (Int(loader.resolve_return(@running)) - ring.absent) * word_bytes
-    }
+    var stop = @resume(observe)
+    if stop is :few_steps_left { stop = @step_once(observe) else continue }
+    Cursor { at, base, .. } = @cursor
+    match stop {
+      :finished => return none
+      :faulted(reason) => return reason
+      :few_steps_left => panic("a single step doesn't stop for this")
+      :redirected_return => {
+        offset = at - @origin
+        @origin = Int(@loader.resolve_return(@running)) * word_bytes
+        @cursor.at = @origin + offset
+      }
+      :no_room_for_call => {
+        if @depth == max_depth { return :too_deep }
+        if @depth == @stack.size { @stack.grow_to(min(2 * @depth + 1, max_depth), Frame {}) }
+        needed = base + @loader.code[at + 1] + window_size
+        if needed > @registers.size { @registers.grow_to(needed + needed / 8, 0) }
 
-    // A trip through the loader isn't a step, or the size of the code area would change where a run
-    // is cut off.
-    if @steps_left == 0 { fail :too_many_steps }
-    @steps_left -= 1
-
-    edit r = @registers[base..base + window_size]
-    code = loader.code[at..at + read_ahead]
-    at = match code[0] {
-      bytecode.op_call | bytecode.op_patched_call => {
-        if @stack.size == @max_depth { fail :too_deep }
-        (is_patched, window, operand) =
-          (code[0] == bytecode.op_patched_call, code[1], code.load_le32(4))
-        site = Site { caller: @running, offset: u32(at / word_bytes - loader.address_of(@running)) }
-        target = if is_patched { operand } else { loader.resolve_call(site, operand) }
-        @stack.push(Frame { site, window })
-        @running = loader.owners[target]
-        observe(:call(@running))
-        base += window
-        if base + window_size > @registers.size { @registers.grow_by(@registers.size, 0) }
-        Int(target) * word_bytes
+        // The call is made again.
+        @cursor.steps_left += 1
       }
-      bytecode.op_return => {
-        Frame { site, window } = @stack.pop() else return r[code[1]]
-        r[0] = r[code[1]]
-        base -= window
-        @running = site.caller
-        observe(:return_to(@running))
-        (Int(loader.address_of(@running)) + site.offset + 2) * word_bytes
+      :hard_text => {
+        size: Size = @loader.code.load_le32(at + 4)
+        @printer.add_text(@loader.code[at + 8..at + 8 + size], edit output)
+        @cursor.at += 8 + size.round_up(word_bytes)
       }
-      bytecode.op_print => {
-        size: Size = code.load_le32(4)
-        devices.output.extend(loader.code[at + 8..at + 8 + size])
-        at + 8 + size.round_up(word_bytes)
+      :hard_number => {
+        @printer.add_number(@registers[base + @loader.code[at + 1]], edit output)
+        @cursor.at += 4
       }
-      bytecode.op_print_number => {
-        devices.output.extend_number(r[code[1]], 10)
-        at + 4
-      }
-      else => at + step(code[0], code, edit r, edit devices.memory)
     }
   }
 }
 
-// Carries out an instruction that stays in its procedure, and returns how far on the next one is.
-inline fn step(opcode: u8, code: [u8], edit r: [Int], edit memory: [Int]) -> Int fails FaultReason {
-  require code.size >= 12 and r.size == window_size
+simd fn Processor.resume(edit self, observe: fn(Entry)) -> Stop {
+  require 0 <= @cursor.base <= @registers.size - window_size and @loader.code.size >= read_ahead
 
-  (a, b, c) = (code[1], code[2], code[3])
-  match opcode {
-    bytecode.op_set_short => r[a] = i16.wrap(code.load_le16(2))
-    bytecode.op_set_long => {
-      r[a] = Int.wrap(code.load_le64(4))
-      return 12
-    }
-    bytecode.op_move => r[a] = r[b]
-    bytecode.op_add => r[a] = r[b].checked_add(r[c]) else fail :overflow
-    bytecode.op_add_constant => {
-      r[a] = r[b].checked_add(i32.wrap(code.load_le32(4))) else fail :overflow
-      return 8
-    }
-    bytecode.op_subtract => r[a] = r[b].checked_sub(r[c]) else fail :overflow
-    bytecode.op_multiply => r[a] = r[b].checked_mul(r[c]) else fail :overflow
-    bytecode.op_divide => {
-      if r[c] == 0 { fail :division_by_zero }
-      r[a] = r[b].checked_div(r[c]) else fail :overflow
-    }
-    bytecode.op_remainder => {
-      if r[c] == 0 { fail :division_by_zero }
+  var cpu = Cursor { ..@cursor, end: @loader.code.size - read_ahead }
+  loop {
+    // These spare each instruction its tests of the code's and the registers' bounds.
+    invariant 0 <= cpu.base <= @registers.size - window_size
+    invariant cpu.end == @loader.code.size - read_ahead
 
-      // The least Int's quotient by -1 overflows, but its remainder is just 0.
-      r[a] = if r[c] == -1 { 0 } else { r[b] % r[c] }
+    cpu.step(edit self, observe) catch stop {
+      @cursor = cpu
+      return stop
     }
-    bytecode.op_bit_and => r[a] = r[b] & r[c]
-    bytecode.op_bit_or => r[a] = r[b] | r[c]
-    bytecode.op_bit_xor => r[a] = r[b] ^ r[c]
-    bytecode.op_load => r[a] = memory.get(r[b]) else fail :bad_address
-    bytecode.op_store => {
-      edit cell = memory.get(r[a]) else fail :bad_address
-      cell = r[b]
-    }
-    bytecode.op_jump => return jump(code, true)
-    bytecode.op_jump_if_equal => return jump(code, r[a] == r[b])
-    bytecode.op_jump_if_not_equal => return jump(code, r[a] != r[b])
-    bytecode.op_jump_if_less => return jump(code, r[a] < r[b])
-    bytecode.op_jump_if_at_most => return jump(code, r[a] <= r[b])
-    else => panic("the encoder writes no other opcode")
   }
-
-  4
 }
 
-inline fn jump(code: [u8], is_taken: Bool) -> Int {
-  if is_taken { Int(i32.wrap(code.load_le32(4))) * word_bytes } else { 8 }
+// A run's last few steps are taken one at a time, so that a sequence needn't test for them.
+fn Processor.step_once(edit self, observe: fn(Entry)) -> Stop? {
+  if @cursor.steps_left == 0 { return :faulted(:too_many_steps) }
+  var cpu = @cursor
+  fusion.perform(fusion.first_of(@loader.code[cpu.at]), edit cpu, edit self, observe) catch stop {
+    @cursor = cpu
+    return stop
+  }
+
+  @cursor = cpu
+  none
 }

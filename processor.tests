@@ -5,7 +5,7 @@ import ./program { Builder }
 const least = Int.min_value()
 const most = Int.max_value()
 
-type Stop = finished(Int) | faulted(FaultReason)
+type Ending = finished(Int) | faulted(FaultReason)
 
 // Runs one procedure. It may call "other", which doubles its argument.
 fn run(
@@ -13,7 +13,7 @@ fn run(
   arguments: [Int],
   edit devices: Devices,
   max_steps: Size = 100,
-) -> Stop {
+) -> Ending {
   var builder = Builder.new()
   builder.add("main", body)
   builder.add("other", [:add(1, 0, 0), :return_value(1)])
@@ -27,7 +27,7 @@ fn run(
 }
 
 // What an instruction leaves in r2, given r0 and r1.
-fn outcome(instruction: Instruction, left: Int, right: Int) -> Stop {
+fn outcome(instruction: Instruction, left: Int, right: Int) -> Ending {
   var devices = Devices { memory: [5, 6] }
   run([instruction, :return_value(2)], [left, right], edit devices)
 }

@@ -7,7 +7,14 @@ pub data Storage {
   code: List<u8>,
   starts: List<u32>,  // Where each procedure begins, in words, and then where the last one ends.
   names: Set<Text>,
+  site_count: Size,
 }
+  // These are checked once, when a program is built.
+  where starts.size == names.size + 1,
+    starts[0] == 0,
+    every id in 0..names.size { starts[id] < starts[id + 1] },
+    Int(starts[names.size]) * word_bytes == code.size,
+    starts[names.size] <= bytecode.max_program_words
 
 pub fn Storage.id_of(self, name: Str) -> u32? { u32(try @names.position(name)) }
 
@@ -49,22 +56,22 @@ BuildError is Shown {
 // A call to a procedure that hadn't been added yet.
 data Forward { caller: Size, call: Call }
 
-pub type Builder { storage: Storage, forwards: List<Forward>, site_count: Size, word_count: Size }
-
-pub fn Builder.new() -> Builder {
-  Builder {
-    storage: Storage { code: [], starts: [0], names: Set() },
-    forwards: [],
-    site_count: 0,
-    word_count: 0,
-  }
+pub type Builder {
+  code: List<u8> = [],
+  starts: List<u32> = [0],
+  names: Set<Text> = Set(),
+  forwards: List<Forward> = [],
+  site_count: Size = 0,
+  word_count: Size = 0,
 }
+
+pub fn Builder.new() -> Builder { Builder {} }
 
 // Adds a procedure, which may call itself or one that's added later.
 pub fn Builder.add(edit self, name: Str, body: [Instruction]) fails BuildError {
   claim if fails { identical(self, old self) }
 
-  if @storage.names.has(name) {
+  if @names.has(name) {
     fail BuildError { procedure: name, problem: :duplicate_name }
   }
 
@@ -76,33 +83,37 @@ pub fn Builder.add(edit self, name: Str, body: [Instruction]) fails BuildError {
     fail BuildError { procedure: name, problem: :bad_body(:too_large) }
   }
 
-  caller = @storage.names.size
+  caller = @names.size
   @word_count += code.size / word_bytes
   @site_count += calls.size
-  @storage.names.add(name)
-  @storage.code.extend(code)
-  @storage.starts.push(u32(@word_count))
+  @names.add(name)
+  @code.extend(code)
+  @starts.push(u32(@word_count))
   for call in take calls {
-    if not @storage.link(caller, call) { @forwards.push(Forward { caller, call }) }
+    if not @link(caller, call) { @forwards.push(Forward { caller, call }) }
   }
 }
 
 // Finishes the program, once every procedure that's called has been added.
 pub fn Builder.build(take self) -> Program fails BuildError {
-  var storage = take @storage
-  for Forward { caller, call } in @forwards {
-    if not storage.link(caller, call) {
-      fail BuildError { procedure: storage.name_of(caller), problem: :unknown_callee(call.callee) }
+  var done = self
+  for Forward { caller, call } in done.forwards.take() {
+    if not done.link(caller, call) {
+      fail BuildError {
+        procedure: done.names.key_at(caller),
+        problem: :unknown_callee(call.callee),
+      }
     }
   }
 
-  storage.code.shrink_to_fit()
-  Program { storage: Frozen.of(storage) }
+  done.code.shrink_to_fit()
+  Builder { code, starts, names, site_count, .. } = take done
+  Program { storage: Frozen.of(Storage { code, starts, names, site_count }) }
 }
 
-// Writes the callee's id into a call. Returns false if there's no such procedure.
-fn Storage.link(edit self, caller: Size, call: Call) -> Bool {
-  callee = @id_of(call.callee) else return false
-  @code.store_le32((@starts[caller] + call.at + 1) * word_bytes, callee)
+// Writes the callee's id into a call. Returns false if there's no such procedure yet.
+fn Builder.link(edit self, caller: Size, call: Call) -> Bool {
+  callee = @names.position(call.callee) else return false
+  @code.store_le32((@starts[caller] + call.at + 1) * word_bytes, u32(callee))
   true
 }

@@ -109,9 +109,14 @@ pub inline fn Ring.admit(edit self, id: u32, on_evicted: fn(u32, u32, [Slot])) -
   tested claim @keeps_pins(old self)
 
   size = @slots[id].size
-  edit link = if Int(@head) + size > @end { @first } else { @slots[@latest].next }
-  var next = replace(edit link, id)
-  address = if Int(@head) + size > @end { @start } else { @head }
+  var address = @head, next = id
+  if Int(address) + size > @end {
+    address = @start
+    swap(edit next, edit @first)
+  } else {
+    swap(edit next, edit @slots[@latest].next)
+  }
+
   head = address + size
   while edit @slots.get(next) is some(slot) and slot.address < head {
     (victim, note) = (next, slot.note)
@@ -130,7 +135,7 @@ pub inline fn Ring.set_note(edit self, id: u32, note: u32) { @slots[id].note = n
 // Whether a procedure that's loaded at `address` will be there for as long as one at `other` is.
 // That's so if it's pinned, or if the head has to pass over the other to get to it.
 pub inline fn Ring.outlasts(self, address: u32, other: u32) -> Bool {
-  (address < @start) | ((@start <= other <= address) & ((address < @head) | (@head <= other)))
+  (@start <= other <= address and (address < @head or @head <= other)) or address < @start
 }
 
 pub spec fn pinned_size(demands: [Demand]) -> Int {

@@ -107,3 +107,20 @@ expect "{RunError.unknown_procedure("fare")}" == "there's no procedure named far
 test "an empty program needs no room" {
   expect Machine.new(Builder.new().build(), 0).residents() == []
 }
+
+test "a run's registers start at zero, whatever the last one left there" {
+  var builder = Builder.new(), devices = Devices {}
+  builder.add("peek", [:call("last", 255), :return_value(255)])
+  builder.add("last", [:return_value(each(1, 255))])
+  var machine = Machine.new(builder.build(), 100)
+  expect machine.run("peek", List.filled(each(511, 2000), 7), edit devices) == 7
+  expect machine.run("peek", [], edit devices) == 0
+}
+
+test "a run keeps to its own max_depth, after a deeper one" {
+  var machine = Machine.new(sample(), 1000), devices = Devices {}
+  expect machine.run("is_even", [20], edit devices) == 1
+  limits = Limits { max_depth: 4 }
+  expect machine.run("is_even", [4], edit devices, limits) == 1
+  expect machine.run("is_even", [5], edit devices, limits) fails :fault(:too_deep, "is_even")
+}

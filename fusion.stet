@@ -1,0 +1,245 @@
+// Gives common sequences of instructions one opcode, so that they take one trip round the
+// interpreter's loop.
+//
+// Only a sequence's first opcode is replaced. The rest of it stays where it was, so the procedure
+// is the same size, and a jump can land in the middle. A sequence follows a `jump` to its target,
+// and is cut short by a `jump_if` that's taken.
+import ./bytecode
+import ./processor { Entry, Stop }
+
+pub const max_length = 3
+
+const plain_count = bytecode.op_patched_call + 1
+const opcode_count = 106
+
+// The plain instructions, which act on a Machine. Each returns whether a sequence may go on after
+// it.
+pub trait Instructions {
+  type Machine
+
+  set_short(edit self, edit m: Self.Machine) -> Bool fails Stop
+  set_long(edit self, edit m: Self.Machine) -> Bool fails Stop
+  move(edit self, edit m: Self.Machine) -> Bool fails Stop
+  add(edit self, edit m: Self.Machine) -> Bool fails Stop
+  add_constant(edit self, edit m: Self.Machine) -> Bool fails Stop
+  subtract(edit self, edit m: Self.Machine) -> Bool fails Stop
+  multiply(edit self, edit m: Self.Machine) -> Bool fails Stop
+  divide(edit self, edit m: Self.Machine) -> Bool fails Stop
+  remainder(edit self, edit m: Self.Machine) -> Bool fails Stop
+  bit_and(edit self, edit m: Self.Machine) -> Bool fails Stop
+  bit_or(edit self, edit m: Self.Machine) -> Bool fails Stop
+  bit_xor(edit self, edit m: Self.Machine) -> Bool fails Stop
+  load(edit self, edit m: Self.Machine) -> Bool fails Stop
+  store(edit self, edit m: Self.Machine) -> Bool fails Stop
+  print(edit self, edit m: Self.Machine) -> Bool fails Stop
+  print_number(edit self, edit m: Self.Machine) -> Bool fails Stop
+  jump(edit self, edit m: Self.Machine) -> Bool fails Stop
+  if_equal(edit self, edit m: Self.Machine) -> Bool fails Stop
+  if_not_equal(edit self, edit m: Self.Machine) -> Bool fails Stop
+  if_less(edit self, edit m: Self.Machine) -> Bool fails Stop
+  if_at_most(edit self, edit m: Self.Machine) -> Bool fails Stop
+  return_value(edit self, edit m: Self.Machine, observe: fn(Entry)) -> Bool fails Stop
+  call(edit self, edit m: Self.Machine, observe: fn(Entry)) -> Bool fails Stop
+}
+
+// Carries out the instructions that an opcode stands for.
+pub inline fn perform<C: Instructions>(
+  opcode: u8,
+  edit cpu: C,
+  edit m: C.Machine,
+  observe: fn(Entry),
+) fails Stop {
+  _ = match opcode {
+    bytecode.op_set_short => cpu.set_short(edit m)
+    bytecode.op_set_long => cpu.set_long(edit m)
+    bytecode.op_move => cpu.move(edit m)
+    bytecode.op_add => cpu.add(edit m)
+    bytecode.op_add_constant => cpu.add_constant(edit m)
+    bytecode.op_subtract => cpu.subtract(edit m)
+    bytecode.op_multiply => cpu.multiply(edit m)
+    bytecode.op_divide => cpu.divide(edit m)
+    bytecode.op_remainder => cpu.remainder(edit m)
+    bytecode.op_bit_and => cpu.bit_and(edit m)
+    bytecode.op_bit_or => cpu.bit_or(edit m)
+    bytecode.op_bit_xor => cpu.bit_xor(edit m)
+    bytecode.op_load => cpu.load(edit m)
+    bytecode.op_store => cpu.store(edit m)
+    bytecode.op_print => cpu.print(edit m)
+    bytecode.op_print_number => cpu.print_number(edit m)
+    bytecode.op_jump => cpu.jump(edit m)
+    bytecode.op_jump_if_equal => cpu.if_equal(edit m)
+    bytecode.op_jump_if_not_equal => cpu.if_not_equal(edit m)
+    bytecode.op_jump_if_less => cpu.if_less(edit m)
+    bytecode.op_jump_if_at_most => cpu.if_at_most(edit m)
+    bytecode.op_return => cpu.return_value(edit m, observe)
+    bytecode.op_call | bytecode.op_patched_call => cpu.call(edit m, observe)
+
+    // A constant is set, and then used.
+    24 => cpu.set_short(edit m) and cpu.add(edit m)
+    25 => cpu.set_short(edit m) and cpu.subtract(edit m)
+    26 => cpu.set_short(edit m) and cpu.multiply(edit m)
+    27 => cpu.set_short(edit m) and cpu.divide(edit m)
+    28 => cpu.set_short(edit m) and cpu.remainder(edit m)
+    29 => cpu.set_short(edit m) and cpu.bit_and(edit m)
+    30 => cpu.set_short(edit m) and cpu.load(edit m)
+    31 => cpu.set_short(edit m) and cpu.store(edit m)
+    32 => cpu.set_short(edit m) and cpu.set_short(edit m)
+    33 => cpu.set_short(edit m) and cpu.if_equal(edit m)
+    34 => cpu.set_short(edit m) and cpu.if_not_equal(edit m)
+    35 => cpu.set_short(edit m) and cpu.if_less(edit m)
+    36 => cpu.set_short(edit m) and cpu.if_at_most(edit m)
+
+    // A loop counts, and goes round again.
+    37 => cpu.add_constant(edit m) and cpu.if_equal(edit m)
+    38 => cpu.add_constant(edit m) and cpu.if_not_equal(edit m)
+    39 => cpu.add_constant(edit m) and cpu.if_less(edit m)
+    40 => cpu.add_constant(edit m) and cpu.if_at_most(edit m)
+    41 => cpu.add_constant(edit m) and cpu.jump(edit m)
+    42 => cpu.jump(edit m) and cpu.if_equal(edit m)
+    43 => cpu.jump(edit m) and cpu.if_not_equal(edit m)
+    44 => cpu.jump(edit m) and cpu.if_less(edit m)
+    45 => cpu.jump(edit m) and cpu.if_at_most(edit m)
+    46 => cpu.add_constant(edit m) and cpu.jump(edit m) and cpu.if_equal(edit m)
+    47 => cpu.add_constant(edit m) and cpu.jump(edit m) and cpu.if_not_equal(edit m)
+    48 => cpu.add_constant(edit m) and cpu.jump(edit m) and cpu.if_less(edit m)
+    49 => cpu.add_constant(edit m) and cpu.jump(edit m) and cpu.if_at_most(edit m)
+    50 => cpu.add(edit m) and cpu.add_constant(edit m)
+    51 => cpu.add(edit m) and cpu.jump(edit m)
+
+    // An address is worked out, and used.
+    52 => cpu.add_constant(edit m) and cpu.load(edit m)
+    53 => cpu.add(edit m) and cpu.load(edit m)
+    54 => cpu.add_constant(edit m) and cpu.store(edit m)
+    55 => cpu.add(edit m) and cpu.store(edit m)
+    56 => cpu.add_constant(edit m) and cpu.load(edit m) and cpu.add(edit m)
+    57 => cpu.add(edit m) and cpu.load(edit m) and cpu.add(edit m)
+    58 => cpu.add_constant(edit m) and cpu.load(edit m) and cpu.multiply(edit m)
+    59 => cpu.add(edit m) and cpu.load(edit m) and cpu.multiply(edit m)
+    60 => cpu.add_constant(edit m) and cpu.load(edit m) and cpu.if_equal(edit m)
+    61 => cpu.add_constant(edit m) and cpu.load(edit m) and cpu.if_not_equal(edit m)
+    62 => cpu.add_constant(edit m) and cpu.load(edit m) and cpu.if_less(edit m)
+    63 => cpu.add_constant(edit m) and cpu.load(edit m) and cpu.if_at_most(edit m)
+    64 => cpu.add(edit m) and cpu.load(edit m) and cpu.if_equal(edit m)
+    65 => cpu.add(edit m) and cpu.load(edit m) and cpu.if_not_equal(edit m)
+    66 => cpu.add(edit m) and cpu.load(edit m) and cpu.if_less(edit m)
+    67 => cpu.add(edit m) and cpu.load(edit m) and cpu.if_at_most(edit m)
+
+    // What's loaded or worked out is used at once.
+    68 => cpu.load(edit m) and cpu.add(edit m)
+    69 => cpu.load(edit m) and cpu.subtract(edit m)
+    70 => cpu.load(edit m) and cpu.multiply(edit m)
+    71 => cpu.load(edit m) and cpu.add_constant(edit m)
+    72 => cpu.load(edit m) and cpu.set_short(edit m)
+    73 => cpu.load(edit m) and cpu.if_equal(edit m)
+    74 => cpu.load(edit m) and cpu.if_not_equal(edit m)
+    75 => cpu.load(edit m) and cpu.if_less(edit m)
+    76 => cpu.load(edit m) and cpu.if_at_most(edit m)
+    77 => cpu.add(edit m) and cpu.add(edit m)
+    78 => cpu.add(edit m) and cpu.set_short(edit m)
+    79 => cpu.add_constant(edit m) and cpu.add_constant(edit m)
+    80 => cpu.add_constant(edit m) and cpu.set_short(edit m)
+    81 => cpu.multiply(edit m) and cpu.add(edit m)
+    82 => cpu.multiply(edit m) and cpu.add_constant(edit m)
+    83 => cpu.multiply(edit m) and cpu.set_short(edit m)
+    84 => cpu.divide(edit m) and cpu.remainder(edit m)
+    85 => cpu.divide(edit m) and cpu.multiply(edit m)
+    86 => cpu.move(edit m) and cpu.move(edit m)
+    87 => cpu.move(edit m) and cpu.set_short(edit m)
+
+    // Arguments are set up for a call, or a result for a return.
+    88 => cpu.set_short(edit m) and cpu.call(edit m, observe)
+    89 => cpu.move(edit m) and cpu.call(edit m, observe)
+    90 => cpu.add_constant(edit m) and cpu.call(edit m, observe)
+    91 => cpu.subtract(edit m) and cpu.call(edit m, observe)
+    92 => cpu.set_short(edit m) and cpu.return_value(edit m, observe)
+    93 => cpu.move(edit m) and cpu.return_value(edit m, observe)
+    94 => cpu.add(edit m) and cpu.return_value(edit m, observe)
+    95 => cpu.add_constant(edit m) and cpu.return_value(edit m, observe)
+    96 => cpu.multiply(edit m) and cpu.return_value(edit m, observe)
+    97 => cpu.set_short(edit m) and cpu.if_equal(edit m) and cpu.call(edit m, observe)
+    98 => cpu.set_short(edit m) and cpu.if_not_equal(edit m) and cpu.call(edit m, observe)
+    99 => cpu.set_short(edit m) and cpu.if_less(edit m) and cpu.call(edit m, observe)
+    100 => cpu.set_short(edit m) and cpu.if_at_most(edit m) and cpu.call(edit m, observe)
+
+    // A line is printed in pieces.
+    101 => cpu.print(edit m) and cpu.print_number(edit m)
+    102 => cpu.print_number(edit m) and cpu.print(edit m)
+    103 => cpu.print(edit m) and cpu.print_number(edit m) and cpu.print(edit m)
+    104 => cpu.print(edit m) and cpu.call(edit m, observe)
+    105 => cpu.print(edit m) and cpu.return_value(edit m, observe)
+    else => panic("the encoder writes no other opcode")
+  }
+}
+
+// The opcode for the longest sequence that these plain ones begin with.
+pub fn fuse(first: u8, second: u8, third: u8) -> u8 {
+  longest[(Int(first) * plain_count + second) * plain_count + third]
+}
+
+// The plain opcode that this one begins with.
+pub inline fn first_of(opcode: u8) -> u8 { firsts[opcode] }
+
+const firsts: List<u8> = List.filled_by(opcode_count, opcode => parts_of(u8(opcode))[0])
+
+const longest: List<u8> = tabulate()
+
+fn tabulate() -> List<u8> {
+  var opcodes = List.filled(plain_count.pow(max_length), u8(0))
+  for length in 1..=max_length {
+    for opcode in 0..u8(opcode_count) {
+      parts = parts_of(opcode)
+      if parts.size != length or opcode == bytecode.op_patched_call { continue }
+      var position = 0
+      for part in parts { position = position * plain_count + part }
+      opcodes.chunk(position, plain_count.pow(max_length - length)).fill(opcode)
+    }
+  }
+
+  opcodes
+}
+
+// The encoder learns the sequences by performing them on a Listener, so they're only listed once.
+fn parts_of(opcode: u8) -> List<u8> {
+  var listener = Listener {}, nothing = Nothing {}
+  perform(opcode, edit listener, edit nothing, _ => {}) catch _ { panic("a listener never stops") }
+
+  listener.heard
+}
+
+type Nothing {}
+type Listener { heard: List<u8> = [] }
+
+fn Listener.note(edit self, opcode: u8) -> Bool {
+  @heard.push(opcode)
+  true
+}
+
+Listener is Instructions {
+  fn set_short(edit self, edit _m: Nothing) -> Bool { @note(bytecode.op_set_short) }
+  fn set_long(edit self, edit _m: Nothing) -> Bool { @note(bytecode.op_set_long) }
+  fn move(edit self, edit _m: Nothing) -> Bool { @note(bytecode.op_move) }
+  fn add(edit self, edit _m: Nothing) -> Bool { @note(bytecode.op_add) }
+  fn add_constant(edit self, edit _m: Nothing) -> Bool { @note(bytecode.op_add_constant) }
+  fn subtract(edit self, edit _m: Nothing) -> Bool { @note(bytecode.op_subtract) }
+  fn multiply(edit self, edit _m: Nothing) -> Bool { @note(bytecode.op_multiply) }
+  fn divide(edit self, edit _m: Nothing) -> Bool { @note(bytecode.op_divide) }
+  fn remainder(edit self, edit _m: Nothing) -> Bool { @note(bytecode.op_remainder) }
+  fn bit_and(edit self, edit _m: Nothing) -> Bool { @note(bytecode.op_bit_and) }
+  fn bit_or(edit self, edit _m: Nothing) -> Bool { @note(bytecode.op_bit_or) }
+  fn bit_xor(edit self, edit _m: Nothing) -> Bool { @note(bytecode.op_bit_xor) }
+  fn load(edit self, edit _m: Nothing) -> Bool { @note(bytecode.op_load) }
+  fn store(edit self, edit _m: Nothing) -> Bool { @note(bytecode.op_store) }
+  fn print(edit self, edit _m: Nothing) -> Bool { @note(bytecode.op_print) }
+  fn print_number(edit self, edit _m: Nothing) -> Bool { @note(bytecode.op_print_number) }
+  fn jump(edit self, edit _m: Nothing) -> Bool { @note(bytecode.op_jump) }
+  fn if_equal(edit self, edit _m: Nothing) -> Bool { @note(bytecode.op_jump_if_equal) }
+  fn if_not_equal(edit self, edit _m: Nothing) -> Bool { @note(bytecode.op_jump_if_not_equal) }
+  fn if_less(edit self, edit _m: Nothing) -> Bool { @note(bytecode.op_jump_if_less) }
+  fn if_at_most(edit self, edit _m: Nothing) -> Bool { @note(bytecode.op_jump_if_at_most) }
+
+  fn return_value(edit self, edit _m: Nothing, _observe: fn(Entry)) -> Bool {
+    @note(bytecode.op_return)
+  }
+
+  fn call(edit self, edit _m: Nothing, _observe: fn(Entry)) -> Bool { @note(bytecode.op_call) }
+}
