@@ -106,7 +106,6 @@ pub fn Builder.build(take self) -> Program fails BuildError {
     }
   }
 
-  done.code.shrink_to_fit()
   Builder { code, starts, names, site_count, .. } = take done
   Program { storage: Frozen.of(Storage { code, starts, names, site_count }) }
 }

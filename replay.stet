@@ -7,13 +7,11 @@ import parallel
 import ./history { Phrases }
 import ./ring { Demand }
 
-const max_parts = 8
+// Each part has a model of its own, with a few bytes for each procedure.
+const max_parts = 4
 
 // In bytes of a history's order. A smaller part isn't worth a thread.
 const usual_min_part_size = 1 << 15
-
-// A part is this many times as long as its warm-up.
-const warm_up_ratio = 32
 
 // A model is given about this many entries at a time, so that they stay in the cache.
 const block_size = 2048
@@ -58,17 +56,17 @@ pub fn Script.new(recorded: Phrases, order: [u8], demands: [Demand]) -> Script {
   Script { phrases: Phrases { ids, bounds }, order }
 }
 
-// Returns the model as it would be after all the entries.
-pub fn Script.play<M: Model + Copy + Owned>(
+// Returns a model that has been given all the entries. `empty` makes one that's had none.
+pub fn Script.play<M: Model + Owned>(
   self,
-  empty: M,
+  empty: pure fn() -> M,
   min_part_size: Size = usual_min_part_size,
 ) -> M {
   count = (@order.size / min_part_size).clamp(1, max_parts)
   starts = List.filled_by(count + 1, part => @phrase_start(@order.size * part / count))
-  parts = parallel.filled_by(count, part => {
-    var model = copy empty
-    warm_up_start = @phrase_start(max(0, starts[part] - @order.size / count / warm_up_ratio))
+  var parts = parallel.filled_by(count, part => {
+    var model = empty()
+    warm_up_start = @phrase_start(max(0, starts[part] - warm_up_size(@order.size / count)))
     @feed(edit model, @order[warm_up_start..starts[part]])
     guess = model.contents()
     model.forget_counts()
@@ -76,18 +74,21 @@ pub fn Script.play<M: Model + Copy + Owned>(
     (guess, model)
   })
 
-  var whole = copy empty
-  for part, (guess, model) in take parts {
+  var whole = parts.remove(0).1
+  for at, (guess, model) in take parts {
     if guess == whole.contents() {
       earlier = replace(edit whole, model)
       whole.add_counts(earlier)
     } else {
-      @feed(edit whole, @order[starts[part]..starts[part + 1]])
+      @feed(edit whole, @order[starts[at + 1]..starts[at + 2]])
     }
   }
 
   whole
 }
+
+// A ring of a few kilobytes takes a few thousand phrases to forget, and a larger one takes longer.
+fn warm_up_size(part_size: Size) -> Size { max(min(part_size / 4, 1 << 14), part_size / 32) }
 
 // Where the phrase number that includes this byte of the order begins.
 fn Script.phrase_start(self, at: Size) -> Size {

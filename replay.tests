@@ -56,7 +56,8 @@ test "a replay counts what a real ring loads, however it's divided" (seed: u64) 
   case = any_case(edit rng, each(20, 10_000))
   real = case.real_loads(case.demands)
   for min_part_size in [1, 1000, usual_min_part_size] {
-    counter = case.script().play(LoadCounter.new(case.demands, case.ring_size()), min_part_size)
+    counter =
+      case.script().play(() => LoadCounter.new(case.demands, case.ring_size()), min_part_size)
     expect counter.tallies.map(tally => tally.loads) == real
   }
 }
@@ -86,7 +87,7 @@ fn Case.compare_lanes(self, min_part_sizes: [Size]) {
   })
 
   for min_part_size in min_part_sizes {
-    lanes = @script().play(RingLanes.new(@demands, @ring_size(), ids), min_part_size)
+    lanes = @script().play(() => RingLanes.new(@demands, @ring_size(), ids), min_part_size)
     expect List.filled_by(ids.size, lane => lanes.words_loaded(lane)) == real
   }
 }

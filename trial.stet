@@ -89,8 +89,8 @@ fn measure(take demands: List<Demand>, capacity: Size, recorded: History) -> Pla
   if ring.room_needed(demands) > capacity { return none }
 
   ring_size = capacity - ring.pinned_words(demands)
-  counter =
-    Script.new(recorded.phrases, recorded.order, demands).play(LoadCounter.new(demands, ring_size))
+  script = Script.new(recorded.phrases, recorded.order, demands)
+  counter = script.play(() => LoadCounter.new(demands, ring_size))
   loads = List.filled_by(demands.size, id => counter.tallies[id].loads + Int(demands[id].is_pinned))
 
   var words_loaded = 0
@@ -141,7 +141,7 @@ fn count_useless(best: Plan, ids: [Size], capacity: Size, recorded: History) -> 
   var count: Size = 0
   for group in ids.chunks(ring_lanes.lane_count) {
     fitting = group.filter(id => ring.room_needed(ring.with_pins(best.demands, [id])) <= capacity)
-    lanes = script.play(RingLanes.new(best.demands, ring_size, fitting))
+    lanes = script.play(() => RingLanes.new(best.demands, ring_size, fitting))
     for id in group {
       if fitting.find(id) is some(lane) {
         pinned = capacity - ring_size + best.demands[id].size
