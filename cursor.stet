@@ -89,8 +89,8 @@ Cursor is Instructions {
     @count_step()
     word = @bytes(m.loader, 4)
     address = m.registers[@base + word[2]]
-    if not is_below(address, m.memory.size) { fail :faulted(:bad_address) }
-    m.registers[@base + word[1]] = m.memory[address]
+    if not is_below(address, m.devices.memory.size) { fail :faulted(:bad_address) }
+    m.registers[@base + word[1]] = m.devices.memory[address]
     @advance(4)
   }
 
@@ -98,8 +98,8 @@ Cursor is Instructions {
     @count_step()
     word = @bytes(m.loader, 4)
     address = m.registers[@base + word[1]]
-    if not is_below(address, m.memory.size) { fail :faulted(:bad_address) }
-    m.memory[address] = m.registers[@base + word[2]]
+    if not is_below(address, m.devices.memory.size) { fail :faulted(:bad_address) }
+    m.devices.memory[address] = m.registers[@base + word[2]]
     @advance(4)
   }
 
@@ -107,13 +107,17 @@ Cursor is Instructions {
     @count_step()
     words = @bytes(m.loader, 8 + short_text_size)
     size: Size = words.load_le32(4)
-    if not m.printer.try_text(words[8..], size) { fail :hard_text }
+    if not m.printer.try_text(words[8..], size) {
+      m.printer.add_text(m.loader.code[@at + 8..@at + 8 + size], edit m.devices.output)
+    }
+
     @advance(8 + size.round_up(word_bytes))
   }
 
   inline fn print_number(edit self, edit m: Processor) -> Bool fails Stop {
     @count_step()
-    if not m.printer.try_number(m.registers[@base + @bytes(m.loader, 4)[1]]) { fail :hard_number }
+    number = m.registers[@base + @bytes(m.loader, 4)[1]]
+    if not m.printer.try_number(number) { m.printer.add_number(number, edit m.devices.output) }
     @advance(4)
   }
 

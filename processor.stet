@@ -35,8 +35,6 @@ pub type Stop =
   | few_steps_left
   | redirected_return
   | no_room_for_call
-  | hard_text
-  | hard_number
 
 // A call that hasn't returned. Its offset in its caller is in bytes.
 data Frame { offset: Int = 0, caller: u32 = 0, window: u8 = 0 }
@@ -51,7 +49,7 @@ pub type Processor {
   stack: List<Frame> = [],
   depth: Size = 0,
   registers: List<Int> = [],
-  memory: List<Int> = [],  // This is the devices' during a run.
+  devices: Devices = Devices {},  // These are the caller's during a run.
   printer: Printer = Printer.new(),
 } where depth <= stack.size
 
@@ -79,9 +77,9 @@ pub fn Processor.run(
   @cursor = Cursor { at: @origin, steps_left: max_steps }
   observe(:begin(entry))
 
-  swap(edit @memory, edit devices.memory)
-  fault = @interpret(max_depth, edit devices.output, observe)
-  swap(edit @memory, edit devices.memory)
+  swap(edit @devices, edit devices)
+  fault = @interpret(max_depth, observe)
+  swap(edit @devices, edit devices)
   @printer.flush(edit devices.output)
 
   value = @registers[0]
@@ -93,12 +91,7 @@ pub fn Processor.run(
 }
 
 // Runs to the end, and leaves the result in the first register.
-fn Processor.interpret(
-  edit self,
-  max_depth: Size,
-  edit output: List<u8>,
-  observe: fn(Entry),
-) -> FaultReason? {
+fn Processor.interpret(edit self, max_depth: Size, observe: fn(Entry)) -> FaultReason? {
   loop {
     var stop = @resume(observe)
     if stop is :few_steps_left { stop = @step_once(observe) else continue }
@@ -114,21 +107,15 @@ fn Processor.interpret(
       }
       :no_room_for_call => {
         if @depth == max_depth { return :too_deep }
-        if @depth == @stack.size { @stack.grow_to(min(2 * @depth + 1, max_depth), Frame {}) }
+        if @depth == @stack.size {
+          @stack.grow_to(min(@depth + @depth / 8 + 16, max_depth), Frame {})
+        }
+
         needed = base + @loader.code[at + 1] + window_size
         if needed > @registers.size { @registers.grow_to(needed + needed / 8, 0) }
 
         // The call is made again.
         @cursor.steps_left += 1
-      }
-      :hard_text => {
-        size: Size = @loader.code.load_le32(at + 4)
-        @printer.add_text(@loader.code[at + 8..at + 8 + size], edit output)
-        @cursor.at += 8 + size.round_up(word_bytes)
-      }
-      :hard_number => {
-        @printer.add_number(@registers[base + @loader.code[at + 1]], edit output)
-        @cursor.at += 4
       }
     }
   }
