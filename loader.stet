@@ -44,7 +44,8 @@ pub type Loader {
 // Makes a code area that's laid out as `ring` says, and loads the pinned procedures.
 pub fn Loader.new(take storage: Frozen<Storage>, take ring: Ring) -> Loader {
   require has_slots_for(ring.slots, storage.value)
-  tested claim result.is_sound() and result.ring.slots == old ring.slots
+  tested claim result.is_sound()
+  claim result.ring == old ring
 
   var loader = Loader {
     code: List.filled(Int(ring.end) * word_bytes + read_ahead, 0),
@@ -75,7 +76,7 @@ pub inline fn Loader.address_of(self, id: u32) -> u32 { @ring.slots[id].address 
 // Returns a procedure's address, and first loads it if it's absent.
 pub inline fn Loader.fetch(edit self, id: u32) -> u32 {
   tested claim if (old self).is_sound() { @is_sound() }
-  tested claim @address_of(id) == result and result != absent and @ring.keeps_pins(old @ring)
+  claim @address_of(id) == result and result != absent and @ring.keeps_pins(old @ring)
 
   present = @address_of(id)
   if present != absent { return present }
@@ -92,7 +93,7 @@ pub inline fn Loader.fetch(edit self, id: u32) -> u32 {
 // Handles a call that isn't patched, and returns the callee's address.
 pub simd fn Loader.resolve_call(edit self, site: Site, callee: u32) -> u32 {
   tested claim if (old self).is_sound() and @is_stored_call(site, callee) { @is_sound() }
-  tested claim @address_of(callee) == result and result != absent and @ring.keeps_pins(old @ring)
+  claim @address_of(callee) == result and result != absent and @ring.keeps_pins(old @ring)
 
   @stats.indirect_calls += 1
   target = @fetch(callee)
@@ -114,7 +115,7 @@ pub simd fn Loader.resolve_call(edit self, site: Site, callee: u32) -> u32 {
 // Handles a return that was redirected, and returns the caller's new address.
 pub simd fn Loader.resolve_return(edit self, caller: u32) -> u32 {
   tested claim if (old self).is_sound() { @is_sound() }
-  tested claim @address_of(caller) == result and result != absent and @ring.keeps_pins(old @ring)
+  claim @address_of(caller) == result and result != absent and @ring.keeps_pins(old @ring)
 
   @stats.redirected_returns += 1
   @fetch(caller)

@@ -45,9 +45,9 @@ pub fn Machine.new(program: Program, area_bytes: Size, pins: [Text] = []) -> Mac
   spec wanted = demands_with(program.storage.value, pins)
   spec are_known = every name in pins { program.storage.names.has(name) }
 
-  tested claim succeeds == (are_known and ring.leaves_room(wanted, area_bytes / word_bytes))
-  tested claim if succeeds { result.processor.loader.ring.starts_as(wanted) }
-  tested claim if succeeds { result.processor.loader.ring.end * word_bytes <= area_bytes }
+  claim succeeds == (are_known and ring.leaves_room(wanted, area_bytes / word_bytes))
+  claim if succeeds { result.processor.loader.ring.starts_as(wanted) }
+  claim if succeeds { result.processor.loader.ring.end * word_bytes <= area_bytes }
 
   storage = program.storage
   unpinned = demands_of(storage.value)
@@ -60,7 +60,7 @@ pub fn Machine.new(program: Program, area_bytes: Size, pins: [Text] = []) -> Mac
   }
 
   // Nothing is evicted from an area that holds the whole program, so any more would go unused.
-  capacity = min(area_bytes, program.bytes()) / word_bytes
+  capacity = min(area_bytes / word_bytes, demands.sum(demand => Int(demand.size)))
   proof ring.everything_fits(wanted)
   layout = Ring.new(demands, capacity) else {
     needed = ring.room_needed(demands) * word_bytes
@@ -87,7 +87,7 @@ pub fn Machine.run(
   edit devices: Devices,
   limits: Limits = Limits {},
 ) -> Int fails RunError {
-  tested claim @processor.loader.ring.keeps_pins((old self).processor.loader.ring)
+  claim @processor.loader.ring.keeps_pins((old self).processor.loader.ring)
 
   @run_observed(name, arguments, edit devices, limits, _ => {})
 }
@@ -101,7 +101,7 @@ internal fn Machine.run_observed(
   limits: Limits,
   on_entry: fn(Entry),
 ) -> Int fails RunError {
-  tested claim @processor.loader.ring.keeps_pins((old self).processor.loader.ring)
+  claim @processor.loader.ring.keeps_pins((old self).processor.loader.ring)
 
   entry = @find(name) else fail RunError.unknown_procedure(name)
   @latest_entry = entry

@@ -1,6 +1,7 @@
 // Builds a program, and keeps it in simulated storage.
 import ./bytecode { Call, Encoded, Flaw, word_bytes }
 import ./instruction { Instruction }
+import ./ring { CodeSize }
 
 // Procedures are numbered in the order they were added, and their code is laid end to end.
 pub data Storage {
@@ -21,7 +22,11 @@ pub fn Storage.id_of(self, name: Str) -> u32? { u32(try @names.position(name)) }
 pub fn Storage.name_of(self, id: Int) -> Str { @names.key_at(id) }
 
 // The size of a procedure, in words.
-pub fn Storage.size_of(self, id: Int) -> u32 { @starts[id + 1] - @starts[id] }
+pub fn Storage.size_of(self, id: Int) -> CodeSize {
+  require 0 <= id < @names.size
+
+  @starts[id + 1] - @starts[id]
+}
 
 // A finished program. It never changes, and its copies share one storage.
 pub type Program { internal storage: Frozen<Storage> }

@@ -32,21 +32,21 @@ pub type Ring {
   latest: u32,  // The procedure just behind the head.
 }
   // No two procedures share a word.
-  tested claim are_apart(@slots)
-  tested claim @start <= @head <= @end < absent and @slots.size < nobody
+  claim are_apart(@slots)
+  claim @start <= @head <= @end < absent and @slots.size < nobody
   // Each procedure is pinned or else has room in the ring.
-  tested claim every slot in @slots {
+  claim every slot in @slots {
     slot.lies_in(0, @start)
       or (slot.size <= @end - @start and (slot.address == absent or slot.lies_in(@start, @end)))
   }
   // The procedures in the ring are linked in order of address.
-  tested claim is_first_from(@slots, @start, @first)
-  tested claim every slot in @slots {
+  claim is_first_from(@slots, @start, @first)
+  claim every slot in @slots {
     if slot.lies_in(@start, @end) {
       is_first_from(@slots, Int(slot.address) + slot.size, slot.next)
     }
   }
-  tested claim @head == @end
+  claim @head == @end
     or (@slots.get(@latest) is some(slot)
       and slot.lies_in(@start, @end)
       and Int(slot.address) + slot.size == @head)
@@ -76,8 +76,8 @@ pub fn with_pins(demands: [Demand], ids: [Size]) -> List<Demand> {
 // Places the pinned procedures, or returns none if they'd leave too little room.
 pub fn Ring.new(demands: [Demand], capacity: Size) -> Ring? {
   require capacity < absent and demands.size < nobody
-  tested claim (result is not none) == leaves_room(demands, capacity)
-  tested claim if result is some(ring) { ring.end == capacity and ring.starts_as(demands) }
+  claim (result is not none) == leaves_room(demands, capacity)
+  claim if result is some(ring) { ring.end == capacity and ring.starts_as(demands) }
 
   if room_needed(demands) > capacity { return none }
 
@@ -96,17 +96,17 @@ pub fn Ring.new(demands: [Demand], capacity: Size) -> Ring? {
 // note is cleared and passed to `on_evicted`, with the slots.
 pub inline fn Ring.admit(edit self, id: u32, on_evicted: fn(u32, u32, [Slot])) -> u32 {
   require id < @slots.size and @slots[id].address == absent
-  tested claim @slots[id].address == result and result != absent
-  tested claim @slots.size == old @slots.size and @start == old @start and @end == old @end
+  claim @slots[id].address == result and result != absent
+  claim @slots.size == old @slots.size and @start == old @start and @end == old @end
 
   // It evicts exactly the procedures that it overlaps, and moves nothing.
-  tested claim every other, was in old @slots {
+  claim every other, was in old @slots {
     @slots[other].size == was.size
       and (other == id
         or @slots[other].address == if overlap(was, @slots[id]) { absent } else { was.address })
   }
 
-  tested claim @keeps_pins(old self)
+  claim @keeps_pins(old self)
 
   size = @slots[id].size
   var address = @head, next = id
@@ -118,7 +118,18 @@ pub inline fn Ring.admit(edit self, id: u32, on_evicted: fn(u32, u32, [Slot])) -
   }
 
   head = address + size
+  spec linked = @slots
   while edit @slots.get(next) is some(slot) and slot.address < head {
+    // So far, it has evicted all that lay between `address` and the next procedure.
+    invariant @slots.size == linked.size and is_first_from(@slots, address, next)
+    invariant every other, was in linked {
+      is_passed = address <= was.address < (linked.get(next)?.address else absent)
+      @slots[other].size == was.size
+        and @slots[other].next == was.next
+        and @slots[other].address == (if is_passed { absent } else { was.address })
+        and (not is_passed or was.address < head)
+    }
+
     (victim, note) = (next, slot.note)
     (next, slot.address, slot.note) = (slot.next, absent, 0)
     on_evicted(victim, note, @slots)
