@@ -126,8 +126,10 @@ simd fn Processor.resume(edit self, observe: fn(Entry)) -> Stop {
 
   var cpu = Cursor { ..@cursor, end: @loader.code.size - read_ahead }
   loop {
-    // These spare each instruction its tests of the code's and the registers' bounds.
+    // This spares each instruction its tests of the registers' bounds.
     invariant 0 <= cpu.base <= @registers.size - window_size
+
+    // And this, of the code's.
     invariant cpu.end == @loader.code.size - read_ahead
 
     cpu.step(edit self, observe) catch stop {

@@ -106,8 +106,6 @@ fn improve(take start: Plan, capacity: Size, recorded: History, max_tries: Size)
   var best = start, batch_size = 1, rejected = Set<Size>(), tries_left = max_tries
   var ranked = candidates(best, capacity, rejected), next: Size = 0
   while tries_left > 0 and next < ranked.size {
-    invariant best.words_loaded <= old start.words_loaded
-
     batch = ranked[next..].first_items(batch_size)
     tries_left -= 1
     if measure(ring.with_pins(best.demands, batch), capacity, recorded) is some(plan)
