@@ -4,7 +4,8 @@
 - **Which "another procedure" must pins leave room for?** We take it to be every procedure that
   isn't pinned, even one that nothing calls, since the host may start a run at any of them.
 - **Does the loader's own bookkeeping count as code memory?** We say no. The code area holds
-  procedures only. Registers, the call stack, the loader's tables and its two stubs are outside it.
+  procedures only. Registers, the call stack, the output's buffer and the loader's tables are outside
+  it, and so are 256 bytes of padding that the interpreter reads ahead into.
 - **How slow is the storage?** The spec gives no speed. Reads are counted, and nothing waits.
 
 ## Rules that must always hold
