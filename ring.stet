@@ -107,6 +107,21 @@ pub inline fn Ring.admit(edit self, id: u32, on_evicted: fn(u32, u32, [Slot])) -
   }
 
   claim @keeps_pins(old self)
+  claim every other, was in old @slots {
+    @slots[other].note == if overlap(was, @slots[id]) { 0 } else { was.note }
+  }
+
+  // What `outlasts` said of two procedures comes true, and it goes on saying so.
+  claim every a, lasting in old @slots {
+    every b, other in old @slots {
+      if lasting.address != absent
+          and other.address != absent
+          and (old self).outlasts(lasting.address, other.address)
+          and @slots[b].address != absent {
+        @slots[a].address == lasting.address and @outlasts(lasting.address, other.address)
+      }
+    }
+  }
 
   size = @slots[id].size
   var address = @head, next = id
@@ -127,6 +142,7 @@ pub inline fn Ring.admit(edit self, id: u32, on_evicted: fn(u32, u32, [Slot])) -
       @slots[other].size == was.size
         and @slots[other].next == was.next
         and @slots[other].address == (if is_passed { absent } else { was.address })
+        and @slots[other].note == (if is_passed { 0 } else { was.note })
         and (not is_passed or was.address < head)
     }
 
