@@ -106,7 +106,7 @@ pub simd fn Loader.resolve_call(edit self, site: Site, callee: u32) -> u32 {
   // A caller that's sure to be evicted first takes its patches with it.
   if not @ring.outlasts(target, caller) {
     if @lists.is_full(2 * @storage.site_count + @ring.slots.size) { @remove_repeats() }
-    @ring.set_note(callee, @lists.prepend(site, @ring.slots[callee].note))
+    @ring.set_note(callee, @lists.prepend(site, @ring.slots[callee].note, callee))
   }
 
   target
@@ -154,19 +154,21 @@ inline fn write_call(edit code: [u8], address: Int, opcode: u8, operand: u32) {
 // Puts back the calls to an evicted procedure. A site's caller may have been evicted or moved since
 // it was patched. So this writes where the caller is now, and never to a remembered address.
 fn unpatch(edit lists: SiteLists, sites: u32, callee: u32, slots: [Slot], edit code: [u8]) {
-  lists.drain(sites, site => {
+  var rest = sites
+  while rest != site_lists.empty {
+    site = lists.pop(edit rest, callee)
     caller = slots[site.caller].address
     if caller != absent {
       write_call(edit code, Int(caller) + site.offset, op_call, callee)
     }
-  })
+  }
 }
 
 // A list only keeps growing if the head keeps skipping its procedure, while its callers come and
 // go. This is called seldom enough to cost little for each site that's added.
 fn Loader.remove_repeats(edit self) {
   for id in 0..u32(@ring.slots.size) {
-    @ring.set_note(id, @lists.without_repeats(@ring.slots[id].note))
+    @ring.set_note(id, @lists.without_repeats(@ring.slots[id].note, id))
   }
 }
 
@@ -197,7 +199,7 @@ spec fn Loader.is_patched_right(self, id: u32, at: Int) -> Bool {
     and @loaded_word(id, at) == @stored_word(id, at) - op_call + op_patched_call
     and target != absent
     and @loaded_word(id, at + 1) == target
-    and (@ring.outlasts(target, @address_of(id)) or @lists.has(@ring.slots[callee].note, site))
+    and (@ring.outlasts(target, @address_of(id)) or @lists.holds(callee, site))
 }
 
 spec fn Loader.is_stored_call(self, site: Site, callee: Int) -> Bool {
