@@ -2,8 +2,11 @@
 //
 // An instruction's first byte is its opcode, and the next three are registers. Jumps are relative,
 // so a procedure runs at any address without being changed.
+part proofs/bytecode
+
 import ./fusion
 import ./instruction { Comparison, Instruction, Register }
+import ./layout { is_instruction, offset_of, place_of }
 
 pub const word_bytes = 4
 
@@ -42,8 +45,15 @@ pub const max_program_words = 0xffff_fffd
 
 pub type Flaw = runs_off_the_end | unknown_label(Text) | duplicate_label(Text) | too_large
 
-// `at` is the offset of the call in its procedure, in words.
-pub data Call { callee: Text, at: Size }
+// `at` is the offset of the call in its procedure, in words, and `line` is its position in the
+// body.
+pub data Call { callee: Text, at: Size, line: ProofOnly<Int> }
+
+// The same for a jump, and for any instruction.
+data Jump { label: Text, at: Size, line: ProofOnly<Int> }
+data Start { at: Size, line: ProofOnly<Int> }
+
+type Body = ProofOnly<List<Instruction>>
 
 // The calls' second words are left for the builder to fill in.
 pub data Encoded { code: List<u8> = [], calls: List<Call> = [] }
@@ -52,83 +62,176 @@ pub fn Encoded.word_count(self) -> Size { @code.size / word_bytes }
 
 // Encodes a procedure, for a program that already has `site_count` calls.
 pub fn encode(body: [Instruction], site_count: Size) -> Encoded fails Flaw {
+  claim if succeeds {
+    layout.is_closed(body)
+      and result.code.size == place_of(0, body, body.size)
+      and lists_calls(result.calls, body, body.size)
+      and every line in 0..body.size {
+        if is_instruction(body, line) {
+          layout.has_line(result.code, 0, body, line)
+            and if body[line] is :call(_, _) { result.code.get(place_of(0, body, line)) == op_call }
+        }
+      }
+  }
+
   // Whatever is loaded next to the procedure would run otherwise.
   last = body.last() else fail Flaw.runs_off_the_end
   if last is not (:return_value(_) | :jump(_)) { fail Flaw.runs_off_the_end }
 
-  var out = Encoded {}, labels = Map<Text, Size>(), jumps = List<(Size, Text)>()
-  var starts = List<Size>()
-  for instruction in body {
+  var out = Encoded {}, labels = Map<Text, Size>(), jumps = List<Jump>(), starts = List<Start>()
+  for line, instruction in body {
+    invariant is_draft(out.code, body, line)
+    invariant lists_starts(starts, body, line)
+    invariant lists_labels(labels, body, line)
+    invariant lists_jumps(jumps, body, line)
+    invariant lists_calls(out.calls, body, line)
+
     at = out.word_count()
-    if instruction is not :label(_) { starts.push(at) }
+    if instruction is not :label(_) { starts.push(Start { at, line: proof_only(line) }) }
     match instruction {
-      :set(to, value) => out.push_set(to, value)
-      :move(to, from) => out.push(op_move, to, from)
-      :add(to, left, right) => out.push(op_add, to, left, right)
-      :add_constant(to, from, constant) => {
-        out.push(op_add_constant, to, from)
-        out.code.put_le32(u32.wrap(constant))
-      }
-      :subtract(to, left, right) => out.push(op_subtract, to, left, right)
-      :multiply(to, left, right) => out.push(op_multiply, to, left, right)
-      :divide(to, left, right) => out.push(op_divide, to, left, right)
-      :remainder(to, left, right) => out.push(op_remainder, to, left, right)
-      :bit_and(to, left, right) => out.push(op_bit_and, to, left, right)
-      :bit_or(to, left, right) => out.push(op_bit_or, to, left, right)
-      :bit_xor(to, left, right) => out.push(op_bit_xor, to, left, right)
-      :load(to, address) => out.push(op_load, to, address)
-      :store(address, from) => out.push(op_store, address, from)
-      :print(text) => out.push_print(text)
-      :print_number(from) => out.push(op_print_number, from)
       :label(name) => {
         if labels.has(name) { fail Flaw.duplicate_label(name) }
         labels[name] = at
       }
-      :jump(label) => {
-        out.push(op_jump)
-        out.code.put_le32(0)
-        jumps.push((at, label))
-      }
-      :jump_if(left, comparison, right, label) => {
-        out.push_comparison(left, comparison, right)
-        out.code.put_le32(0)
-        jumps.push((at, label))
-      }
-      :call(callee, window) => {
+      :jump(label) | :jump_if(_, _, _, label) =>
+        jumps.push(Jump { label, at, line: proof_only(line) })
+      :call(callee, _) => {
         if site_count + out.calls.size >= max_call_sites { fail Flaw.too_large }
-        out.push(op_call, window)
-        out.code.put_le32(0)
-        out.calls.push(Call { callee, at })
+        out.calls.push(Call { callee, at, line: proof_only(line) })
       }
-      :return_value(from) => out.push(op_return, from)
+      else => {}
     }
+
+    spec before = out.code
+    out.push_instruction(instruction)
+    proof draft_grows(before, out.code, body, line)
   }
 
-  for (at, label) in jumps {
-    target = labels.get(label) else fail Flaw.unknown_label(label)
-    distance = i32.of(target - at) else fail Flaw.too_large
-    out.code.store_le32((at + 1) * word_bytes, u32.wrap(distance))
-  }
-
-  out.fuse(starts)
+  aim_jumps(edit out.code, jumps, labels, proof_only(body))
+  fuse(edit out.code, starts, proof_only(body))
   out
 }
 
-// Gives each instruction the opcode of the longest sequence that starts with it. `starts` has their
-// offsets, in words.
-fn Encoded.fuse(edit self, starts: [Size]) {
-  opcodes = starts.map(at => @code[at * word_bytes])
+// Writes each jump's distance.
+fn aim_jumps(edit code: [u8], jumps: [Jump], labels: Map<Text, Size>, body: Body) fails Flaw {
+  proved require is_draft(code, body, body.size)
+  proved require lists_jumps(jumps, body, body.size) and lists_labels(labels, body, body.size)
+  claim if succeeds {
+    is_draft(code, body, body.size) and has_distances(code, body)
+  }
+
+  claim if succeeds {
+    every jump in jumps { labels.has(jump.label) }
+  }
+
+  proof layout.lines_are_apart(body)
+  for n, Jump { label, at, .. } in jumps {
+    invariant is_draft(code, body, body.size)
+    invariant every done in jumps[..n] {
+      labels.has(done.label)
+        and layout.has_distance(code, place_of(0, body, done.line), body, done.line)
+    }
+
+    target = labels.get(label) else fail Flaw.unknown_label(label)
+    code.store_le32((at + 1) * word_bytes, distance_word(target - at))
+  }
+}
+
+fn distance_word(words: Int) -> u32 fails Flaw {
+  claim if succeeds { i32.wrap(result) == words }
+
+  u32.wrap(i32.of(words) else fail Flaw.too_large)
+}
+
+fn size_word(bytes: Size) -> u32 fails Flaw { u32.of(bytes) else fail Flaw.too_large }
+
+// Gives each instruction the opcode of the longest sequence that starts with it.
+fn fuse(edit code: [u8], starts: [Start], body: Body) {
+  proved require layout.is_closed(body) and lists_starts(starts, body, body.size)
+  proved require is_draft(code, body, body.size) and has_distances(code, body)
+  claim every line in 0..body.size {
+    if is_instruction(body, line) {
+      layout.has_line(code, 0, body, line)
+        and if body[line] is :call(_, _) { code.get(place_of(0, body, line)) == op_call }
+    }
+  }
+
+  proof layout.lines_are_apart(body)
+  opcodes = starts.map(start => code[start.at * word_bytes])
+  followers = List.filled_by(starts.size, n => find_follower(code, starts, n, body))
+  prove every n, start in starts { opcodes[n] == layout.opcode_at(body, start.line) }
+  for n, next in followers {
+    invariant code.size == old code.size
+    invariant every other, start in starts {
+      at = place_of(0, body, start.line)
+      layout.has_operands(code, at, body[start.line])
+        and layout.has_distance(code, at, body, start.line)
+        and (other >= n or layout.is_opcode_for(code[at], body, start.line))
+    }
+
+    opcode = fusion.fuse(opcodes[n], opcodes[next], opcodes[followers[next]])
+    prove layout.is_opcode_for(opcode, body, starts[n].line)
+    code[starts[n].at * word_bytes] = opcode
+  }
+}
+
+// Where in `starts` the instruction is that a sequence would go on to, after the nth.
+inline fn find_follower(code: [u8], starts: [Start], n: Int, body: Body) -> Int {
+  proved require 0 <= n < starts.size
+  proved require layout.is_closed(body) and lists_starts(starts, body, body.size)
+  proved require is_draft(code, body, body.size) and has_distances(code, body)
+  claim 0 <= result < starts.size
+  claim body[starts[n].line] is :return_value(_)
+    or starts[result].line == layout.follower_of(body, starts[n].line)
+
+  proof layout.lines_are_apart(body)
+  proof layout.control_stays_inside(body, starts[n].line)
 
   // The last instruction is a jump or a return, and no sequence goes on after a return.
-  followers = List.filled_by(starts.size, n => {
-    if opcodes[n] == op_return { return n }
-    if opcodes[n] != op_jump { return n + 1 }
-    target = starts[n] + i32.wrap(@code.load_le32((starts[n] + 1) * word_bytes))
-    starts.partition_point(at => at < target)
-  })
+  at = starts[n].at
+  if code[at * word_bytes] == op_return { return n }
+  if code[at * word_bytes] != op_jump { return n + 1 }
+  target = at + i32.wrap(code.load_le32((at + 1) * word_bytes))
+  starts.partition_point(start => start.at < target)
+}
 
-  for n, next in followers {
-    @code[starts[n] * word_bytes] = fusion.fuse(opcodes[n], opcodes[next], opcodes[followers[next]])
+// A jump's or a call's second word is left as zero.
+inline fn Encoded.push_instruction(edit self, instruction: Instruction) fails Flaw {
+  claim if succeeds { is_appended(old @code, @code, instruction) }
+
+  match instruction {
+    :set(to, value) => @push_set(to, value)
+    :move(to, from) => @push(op_move, to, from)
+    :add(to, left, right) => @push(op_add, to, left, right)
+    :add_constant(to, from, constant) => {
+      @push(op_add_constant, to, from)
+      @code.put_le32(u32.wrap(constant))
+    }
+    :subtract(to, left, right) => @push(op_subtract, to, left, right)
+    :multiply(to, left, right) => @push(op_multiply, to, left, right)
+    :divide(to, left, right) => @push(op_divide, to, left, right)
+    :remainder(to, left, right) => @push(op_remainder, to, left, right)
+    :bit_and(to, left, right) => @push(op_bit_and, to, left, right)
+    :bit_or(to, left, right) => @push(op_bit_or, to, left, right)
+    :bit_xor(to, left, right) => @push(op_bit_xor, to, left, right)
+    :load(to, address) => @push(op_load, to, address)
+    :store(address, from) => @push(op_store, address, from)
+    :print(text) => @push_print(text)
+    :print_number(from) => @push(op_print_number, from)
+    :label(_) => {}
+    :jump(_) => {
+      @push(op_jump)
+      @code.put_le32(0)
+    }
+    :jump_if(left, comparison, right, _) => {
+      @push_comparison(left, comparison, right)
+      @code.put_le32(0)
+    }
+    :call(_, window) => {
+      @push(op_call, window)
+      @code.put_le32(0)
+    }
+    :return_value(from) => @push(op_return, from)
   }
 }
 
@@ -157,7 +260,7 @@ fn Encoded.push_comparison(edit self, left: Register, comparison: Comparison, ri
 }
 
 fn Encoded.push_print(edit self, text: Str) fails Flaw {
-  size = u32.of(text.size) else fail Flaw.too_large
+  size = size_word(text.size)
   @push(op_print)
   @code.put_le32(size)
   @code.extend(text)

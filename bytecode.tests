@@ -18,7 +18,7 @@ test "a jump holds its distance, forward or back" {
 test "calls are listed, and stored unpatched" {
   encoded = encode([:call("a", 4), :call("b", 5), :return_value(0)], 7)
   expect encoded.words() == [0x0416, 0, 0x0516, 0, op_return]
-  expect encoded.calls[1] == Call { callee: "b", at: 2 }
+  expect encoded.calls[1] is Call { callee: "b", at: 2, .. }
 }
 
 test "a program may have exactly max_call_sites calls" {

@@ -4,7 +4,7 @@
 // Only a sequence's first opcode is replaced. The rest of it stays where it was, so the procedure
 // is the same size, and a jump can land in the middle. A sequence follows a `jump` to its target,
 // and is cut short by a `jump_if` that's taken.
-import ./bytecode
+import ./bytecode { op_patched_call, op_return }
 import ./processor { Entry, Stop }
 
 pub const max_length = 3
@@ -173,15 +173,53 @@ pub inline fn perform<C: Instructions>(
 
 // The opcode for the longest sequence that these plain ones begin with.
 pub fn fuse(first: u8, second: u8, third: u8) -> u8 {
-  longest[(Int(first) * plain_count + second) * plain_count + third]
+  proved require first < op_patched_call and second < op_patched_call and third < op_patched_call
+  claim stands_for(result, first, second, third)
+
+  longest.get((Int(first) * plain_count + second) * plain_count + third)
+}
+
+// Whether an opcode's sequence is the first one, two or three of these plain ones.
+pub fn stands_for(opcode: u8, first: Int, second: Int, third: Int) -> Bool {
+  opcode < opcode_count
+    and opcode != op_patched_call
+    and firsts[opcode] == first
+    and (seconds[opcode] == no_part
+      or (first < op_return
+        and seconds[opcode] == second
+        and (thirds[opcode] == no_part or (second < op_return and thirds[opcode] == third))))
 }
 
 // The plain opcode that this one begins with.
 pub inline fn first_of(opcode: u8) -> u8 { firsts[opcode] }
 
-const firsts: List<u8> = List.filled_by(opcode_count, opcode => parts_of(u8(opcode))[0])
+const no_part: u8 = 0xff
+const firsts: List<u8> = nth_parts(0)
+const seconds: List<u8> = nth_parts(1)
+const thirds: List<u8> = nth_parts(2)
 
-const longest: List<u8> = tabulate()
+fn nth_parts(n: Size) -> List<u8> {
+  List.filled_by(opcode_count, opcode => parts_of(u8(opcode)).get(n) else no_part)
+}
+
+const longest = Sequences { opcodes: tabulate() }
+
+// An opcode for every three plain ones. The build checks this, so no proof has to follow
+// `tabulate`.
+type Sequences { opcodes: List<u8> }
+  where every position, opcode in opcodes { is_right_at(position, opcode) }
+
+fn Sequences.get(self, position: Int) -> u8 {
+  claim is_right_at(position, result)
+
+  @opcodes[position]
+}
+
+fn is_right_at(position: Int, opcode: u8) -> Bool {
+  (pair, third) = (position / plain_count, position % plain_count)
+  (first, second) = (pair / plain_count, pair % plain_count)
+  first == op_patched_call or stands_for(opcode, first, second, third)
+}
 
 fn tabulate() -> List<u8> {
   var opcodes = List.filled(plain_count.pow(max_length), u8(0))
