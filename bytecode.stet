@@ -62,17 +62,7 @@ pub fn Encoded.word_count(self) -> Size { @code.size / word_bytes }
 
 // Encodes a procedure, for a program that already has `site_count` calls.
 pub fn encode(body: [Instruction], site_count: Size) -> Encoded fails Flaw {
-  claim if succeeds {
-    layout.is_closed(body)
-      and result.code.size == place_of(0, body, body.size)
-      and lists_calls(result.calls, body, body.size)
-      and every line in 0..body.size {
-        if is_instruction(body, line) {
-          layout.has_line(result.code, 0, body, line)
-            and if body[line] is :call(_, _) { result.code.get(place_of(0, body, line)) == op_call }
-        }
-      }
-  }
+  claim if succeeds { encodes(result.code, result.calls, body) }
 
   // Whatever is loaded next to the procedure would run otherwise.
   last = body.last() else fail Flaw.runs_off_the_end
@@ -149,12 +139,7 @@ fn size_word(bytes: Size) -> u32 fails Flaw { u32.of(bytes) else fail Flaw.too_l
 fn fuse(edit code: [u8], starts: [Start], body: Body) {
   proved require layout.is_closed(body) and lists_starts(starts, body, body.size)
   proved require is_draft(code, body, body.size) and has_distances(code, body)
-  claim every line in 0..body.size {
-    if is_instruction(body, line) {
-      layout.has_line(code, 0, body, line)
-        and if body[line] is :call(_, _) { code.get(place_of(0, body, line)) == op_call }
-    }
-  }
+  claim has_lines(code, body)
 
   proof layout.lines_are_apart(body)
   opcodes = starts.map(start => code[start.at * word_bytes])
@@ -265,4 +250,21 @@ fn Encoded.push_print(edit self, text: Str) fails Flaw {
   @code.put_le32(size)
   @code.extend(text)
   @code.grow_to(@code.size.round_up(word_bytes), 0)
+}
+
+// Whether this is a procedure's code, and these are all its calls.
+pub spec fn encodes(code: [u8], calls: [Call], body: [Instruction]) -> Bool {
+  layout.is_closed(body)
+    and code.size == place_of(0, body, body.size)
+    and has_lines(code, body)
+    and lists_calls(calls, body, body.size)
+}
+
+spec fn has_lines(code: [u8], body: [Instruction]) -> Bool {
+  every line in 0..body.size {
+    if is_instruction(body, line) {
+      layout.has_line(code, 0, body, line)
+        and if body[line] is :call(_, _) { code.get(place_of(0, body, line)) == op_call }
+    }
+  }
 }

@@ -54,6 +54,7 @@ pub spec fn words_of(instruction: Instruction) -> Int {
   opaque
 
   claim if instruction is :label(_) { result == 0 } else { result > 0 }
+  claim if instruction is :call(_, _) { result == 2 }
 
   match instruction {
     :label(_) => 0
@@ -161,6 +162,9 @@ pub spec fn opcode_at(body: [Instruction], line: Int) -> Int {
 // that can be patched.
 pub spec fn has_line(code: [u8], origin: Int, body: [Instruction], line: Int) -> Bool {
   opaque
+
+  claim if result { is_instruction(body, line) }
+
   at = place_of(origin, body, line)
   is_instruction(body, line)
     and has_operands(code, at, body[line])
@@ -168,9 +172,10 @@ pub spec fn has_line(code: [u8], origin: Int, body: [Instruction], line: Int) ->
     and (body[line] is :call(_, _) or is_opcode_for(code[at], body, line))
 }
 
-// Whether those parts of the call at this byte are as given.
-pub spec fn has_call(code: [u8], at: Int, opcode: u8, operand: Int) -> Bool {
-  code.get(at) == opcode and code.le32(at + word_bytes) is some(word) and word == operand
+// Those parts of the call at this word: its opcode and its second word.
+pub spec fn call_at(code: [u8], at: Int) -> (u8, u32)? {
+  opaque
+  (try code.get(at * word_bytes), try code.le32((at + 1) * word_bytes))
 }
 
 // No two lines share a word.
@@ -189,4 +194,25 @@ pub proof fn control_stays_inside(body: [Instruction], line: Int) {
   claim if label_of(body[line]) is some(label) { is_instruction(body, target_of(body, label)) }
 
   prove is_instruction(body, body.size - 1)
+}
+
+// Whether two pieces of code have the same words at these origins.
+pub spec fn have_same_words(a: [u8], a_at: Int, b: [u8], b_at: Int, words: Int) -> Bool {
+  0 <= a_at <= a_at + words
+    and 0 <= b_at
+    and (a_at + words) * word_bytes <= a.size
+    and (b_at + words) * word_bytes <= b.size
+    and a[a_at * word_bytes..(a_at + words) * word_bytes]
+      == b[b_at * word_bytes..(b_at + words) * word_bytes]
+}
+
+// A line means the same wherever its words are.
+pub proof fn line_moves(a: [u8], from: Int, b: [u8], to: Int, body: [Instruction], line: Int) {
+  offset = offset_of(body, line)
+
+  require has_line(a, from, body, line), is_instruction(body, line)
+  require have_same_words(a, from + offset, b, to + offset, words_of(body[line]))
+
+  claim has_line(b, to, body, line)
+  claim if body[line] is :call(_, _) { call_at(b, to + offset) == call_at(a, from + offset) }
 }

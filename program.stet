@@ -1,14 +1,22 @@
 // Builds a program, and keeps it in simulated storage.
-import ./bytecode { Call, Encoded, Flaw, word_bytes }
+part proofs/program
+
+import ./bytecode { Call, Encoded, Flaw, op_call, word_bytes }
 import ./instruction { Instruction }
+import ./layout { is_instruction, offset_of }
 import ./ring { CodeSize }
 
+// The procedures as they were written.
+type Bodies = ProofOnly<List<List<Instruction>>>
+
 // Procedures are numbered in the order they were added, and their code is laid end to end.
-pub data Storage {
-  code: List<u8>,
-  starts: List<u32>,  // Where each procedure begins, in words, and then where the last one ends.
-  names: Set<Text>,
-  site_count: Size,
+pub type Storage {
+  pub readonly code: List<u8>,
+  // Where each procedure begins, in words, and then where the last one ends.
+  pub readonly starts: List<u32>,
+  pub readonly names: Set<Text>,
+  pub readonly site_count: Size,
+  pub readonly bodies: Bodies,
 }
   // These are checked once, when a program is built.
   where starts.size == names.size + 1,
@@ -16,6 +24,8 @@ pub data Storage {
     every id in 0..names.size { starts[id] < starts[id + 1] },
     Int(starts[names.size]) * word_bytes == code.size,
     starts[names.size] <= bytecode.max_program_words
+  // The code is what the procedures say, and each call has its callee's id.
+  claim is_stored(@code, @starts, @names, @bodies, [])
 
 pub fn Storage.id_of(self, name: Str) -> u32? { u32(try @names.position(name)) }
 
@@ -68,13 +78,23 @@ pub type Builder {
   forwards: List<Forward> = [],
   site_count: Size = 0,
   word_count: Size = 0,
+  bodies: Bodies = proof_only([]),
 }
+  claim @starts.last() is some(end) and end == @word_count and @code.size == end * word_bytes
+  claim is_stored(@code, @starts, @names, @bodies, @forwards)
 
 pub fn Builder.new() -> Builder { Builder {} }
 
 // Adds a procedure, which may call itself or one that's added later.
 pub fn Builder.add(edit self, name: Str, body: [Instruction]) fails BuildError {
   claim if fails { identical(self, old self) }
+  claim if succeeds {
+    @bodies == old @bodies + [body] and @names.position(name) == old @bodies.size
+  }
+
+  claim every other: Text {
+    other == name or @names.position(other) == (old @names).position(other)
+  }
 
   if @names.has(name) {
     fail BuildError { procedure: name, problem: :duplicate_name }
@@ -94,30 +114,117 @@ pub fn Builder.add(edit self, name: Str, body: [Instruction]) fails BuildError {
   @names.add(name)
   @code.extend(code)
   @starts.push(u32(@word_count))
-  for call in take calls {
-    if not @link(caller, call) { @forwards.push(Forward { caller, call }) }
+  @bodies = proof_only(@bodies + [body])
+
+  spec unlinked = calls.map(call => Forward { caller, call })
+  proof procedure_is_added(old self, @names, code, body, calls)
+  for n, call in take calls {
+    invariant is_stored(@code, @starts, @names, @bodies, @forwards + unlinked[n..])
+
+    spec before = @code
+    forward = Forward { caller, call }
+    if link(edit @code, @starts, @names, forward) {
+      proof call_is_linked(
+        before,
+        @code,
+        @starts,
+        @names,
+        @bodies,
+        @forwards,
+        forward,
+        unlinked[n + 1..],
+      )
+    } else {
+      @forwards.push(forward)
+    }
   }
 }
 
 // Finishes the program, once every procedure that's called has been added.
 pub fn Builder.build(take self) -> Program fails BuildError {
-  var done = self
-  for Forward { caller, call } in done.forwards.take() {
-    if not done.link(caller, call) {
-      fail BuildError {
-        procedure: done.names.key_at(caller),
-        problem: :unknown_callee(call.callee),
-      }
-    }
+  claim if succeeds {
+    result.storage.bodies == old @bodies and identical(result.storage.names, old @names)
   }
 
-  Builder { code, starts, names, site_count, .. } = take done
-  Program { storage: Frozen.of(Storage { code, starts, names, site_count }) }
+  Builder { code: unlinked, starts, names, forwards, site_count, bodies, .. } = take self
+  var code = unlinked
+  for n, forward in forwards {
+    invariant is_stored(code, starts, names, bodies, forwards[n..])
+
+    spec before = code
+    if not link(edit code, starts, names, forward) {
+      fail BuildError {
+        procedure: names.key_at(forward.caller),
+        problem: :unknown_callee(forward.call.callee),
+      }
+    }
+
+    proof call_is_linked(before, code, starts, names, bodies, [], forward, forwards[n + 1..])
+  }
+
+  Program { storage: Frozen.of(Storage { code, starts, names, site_count, bodies }) }
 }
 
 // Writes the callee's id into a call. Returns false if there's no such procedure yet.
-fn Builder.link(edit self, caller: Size, call: Call) -> Bool {
-  callee = @names.position(call.callee) else return false
-  @code.store_le32((@starts[caller] + call.at + 1) * word_bytes, u32(callee))
+fn link(edit code: [u8], starts: [u32], names: Set<Text>, forward: Forward) -> Bool {
+  claim if result { is_linked(old code, code, starts, names, forward) } else { code == old code }
+
+  callee = names.position(forward.call.callee) else return false
+  code.store_le32((starts[forward.caller] + forward.call.at + 1) * word_bytes, u32(callee))
   true
+}
+
+// A procedure as it was written.
+pub spec fn Storage.body(self, id: Int) -> [Instruction] { @bodies.get(id) else [] }
+
+// The procedure that a line calls, if it's a call.
+pub spec fn Storage.callee_at(self, id: Int, line: Int) -> u32? {
+  if @body(id).get(line) is some(:call(name, _)) { @id_of(name) } else { none }
+}
+
+// Whether `code` has these procedures, with an id in every call but the `unlinked` ones.
+spec fn is_stored(
+  code: [u8],
+  starts: [u32],
+  names: Set<Text>,
+  bodies: [List<Instruction>],
+  unlinked: [Forward],
+) -> Bool {
+  opaque
+  bodies.size == names.size
+    and starts.size == bodies.size + 1
+    and (every forward in unlinked {
+      bodies.get(forward.caller) is some(body) and forward.call.is_in(body)
+    })
+    and (every id in 0..starts.size {
+      every earlier in 0..id { starts[earlier] <= starts[id] }
+    })
+    and every id, body in bodies {
+      layout.is_closed(body)
+        and starts[id] + offset_of(body, body.size) == starts[id + 1]
+        and every line in 0..body.size {
+          is_pending = any forward in unlinked {
+            forward.caller == id and forward.call.line == line
+          }
+
+          has_stored_line(code, starts[id], names, body, line, is_pending)
+        }
+    }
+}
+
+spec fn has_stored_line(
+  code: [u8],
+  origin: Int,
+  names: Set<Text>,
+  body: [Instruction],
+  line: Int,
+  is_pending: Bool,
+) -> Bool {
+  if is_instruction(body, line) {
+    layout.has_line(code, origin, body, line)
+      and if body[line] is :call(name, _) {
+        layout.call_at(code, origin + offset_of(body, line)) is some((bytecode.op_call, callee))
+          and (is_pending or names.position(name) == Int(callee))
+      }
+  }
 }
