@@ -216,3 +216,30 @@ pub proof fn line_moves(a: [u8], from: Int, b: [u8], to: Int, body: [Instruction
   claim has_line(b, to, body, line)
   claim if body[line] is :call(_, _) { call_at(b, to + offset) == call_at(a, from + offset) }
 }
+
+// Whether each line of a body that `a` has at one origin, `b` has at another.
+pub spec fn is_moved(a: [u8], from: Int, b: [u8], to: Int, body: [Instruction]) -> Bool {
+  every line in 0..body.size {
+    offset = offset_of(body, line)
+    if has_line(a, from, body, line) {
+      has_line(b, to, body, line)
+        and if body[line] is :call(_, _) { call_at(b, to + offset) == call_at(a, from + offset) }
+    }
+  }
+}
+
+pub proof fn body_moves(a: [u8], from: Int, b: [u8], to: Int, body: [Instruction]) {
+  require have_same_words(a, from, b, to, offset_of(body, body.size))
+  claim is_moved(a, from, b, to, body)
+
+  lines_are_apart(body)
+  prove every line in 0..body.size {
+    offset = offset_of(body, line)
+    if has_line(a, from, body, line) {
+      has_line(b, to, body, line)
+        and if body[line] is :call(_, _) { call_at(b, to + offset) == call_at(a, from + offset) }
+    }
+  } by {
+    line_moves(a, from, b, to, body, line)
+  }
+}

@@ -5,7 +5,10 @@
 // - A return point, which is an offset from its caller's address in the ring's table. Evicting the
 //   caller sets that to `absent`, and so redirects all its pending returns at once, however deep
 //   the stack is. They then lead past the end of the area, where the loader takes over.
+part proofs/loader
+
 import ./bytecode { op_call, op_patched_call, word_bytes }
+import ./layout { is_instruction, offset_of }
 import ./program { Storage }
 import ./ring { Ring, Slot, absent }
 import ./site_lists { Site, SiteLists }
@@ -44,8 +47,9 @@ pub type Loader {
 // Makes a code area that's laid out as `ring` says, and loads the pinned procedures.
 pub fn Loader.new(take storage: Frozen<Storage>, take ring: Ring) -> Loader {
   require has_slots_for(ring.slots, storage.value)
-  tested claim result.is_sound()
-  claim result.ring == old ring
+  proved require every slot in ring.slots { slot.note == site_lists.empty }
+  claim result.is_sound()
+  claim result.ring == old ring and identical(result.storage, old storage)
 
   var loader = Loader {
     code: List.filled(Int(ring.end) * word_bytes + read_ahead, 0),
@@ -57,10 +61,19 @@ pub fn Loader.new(take storage: Frozen<Storage>, take ring: Ring) -> Loader {
   }
 
   for id in 0..loader.ring.slots.size {
+    invariant loader.has_tables()
+    invariant every done in 0..id {
+      at = loader.ring.slots[done].address
+      at == absent
+        or (loader.owners.get(at) == u32(done)
+          and is_copied(loader.storage.value, loader.code, done, at))
+    }
+
     address = loader.address_of(u32(id))
     if address != absent { loader.copy_in(u32(id), address) }
   }
 
+  proof pins_are_loaded(loader.storage.value, loader.ring.slots, loader.code)
   loader
 }
 
@@ -75,24 +88,41 @@ pub inline fn Loader.address_of(self, id: u32) -> u32 { @ring.slots[id].address 
 
 // Returns a procedure's address, and first loads it if it's absent.
 pub inline fn Loader.fetch(edit self, id: u32) -> u32 {
-  tested claim if (old self).is_sound() { @is_sound() }
+  proved require @is_sound()
+  claim @is_sound()
   claim @address_of(id) == result and result != absent and @ring.keeps_pins(old @ring)
 
   present = @address_of(id)
   if present != absent { return present }
 
+  storage: ProofOnly<Storage> = proof_only(@storage.value)
   address = @ring.admit(id, (victim, sites, slots) => {
+    invariant @ring.slots.size == old @ring.slots.size and every other, was in old @ring.slots {
+      @ring.slots[other].size == was.size
+        and (@ring.slots[other].address == was.address or @ring.slots[other].address == absent)
+    }
+
+    invariant @code.size == old @code.size and has_procedures(storage, @ring.slots, @code)
+    invariant lists_are_right(storage, @ring.slots, @lists)
+    invariant calls_are_right(storage, @ring.slots, @code, @lists, old @ring)
+
     @stats.evictions += 1
-    if sites != site_lists.empty { unpatch(edit @lists, sites, victim, slots, edit @code) }
+    if sites != site_lists.empty {
+      unpatch(edit @lists, sites, victim, slots, edit @code, storage)
+    }
   })
 
+  spec evicted = @code
   @copy_in(id, address)
+  proof copy_is_fresh(storage, @code, id, address)
+  proof others_are_kept(storage, @ring.slots, evicted, @code, id)
   address
 }
 
 // Handles a call that isn't patched, and returns the callee's address.
 pub simd fn Loader.resolve_call(edit self, site: Site, callee: u32) -> u32 {
-  tested claim if (old self).is_sound() and @is_stored_call(site, callee) { @is_sound() }
+  proved require @is_sound() and is_call_to(@storage.value, site, callee)
+  claim @is_sound()
   claim @address_of(callee) == result and result != absent and @ring.keeps_pins(old @ring)
 
   @stats.indirect_calls += 1
@@ -101,7 +131,9 @@ pub simd fn Loader.resolve_call(edit self, site: Site, callee: u32) -> u32 {
   // The callee may have been loaded over its caller, and then there's no site left to patch.
   caller = @address_of(site.caller)
   if caller == absent { return target }
+  spec unpatched = @code
   write_call(edit @code, Int(caller) + site.offset, op_patched_call, target)
+  proof one_call_changes(@storage.value, @ring.slots, unpatched, @code, site, callee)
 
   // A caller that's sure to be evicted first takes its patches with it.
   if not @ring.outlasts(target, caller) {
@@ -114,7 +146,8 @@ pub simd fn Loader.resolve_call(edit self, site: Site, callee: u32) -> u32 {
 
 // Handles a return that was redirected, and returns the caller's new address.
 pub simd fn Loader.resolve_return(edit self, caller: u32) -> u32 {
-  tested claim if (old self).is_sound() { @is_sound() }
+  proved require @is_sound()
+  claim @is_sound()
   claim @address_of(caller) == result and result != absent and @ring.keeps_pins(old @ring)
 
   @stats.redirected_returns += 1
@@ -123,6 +156,10 @@ pub simd fn Loader.resolve_return(edit self, caller: u32) -> u32 {
 
 // This is the only place that reads code from storage.
 inline fn Loader.copy_in(edit self, id: u32, address: u32) {
+  proved require has_slots_for(@ring.slots, @storage.value)
+  claim is_copied(@storage.value, @code, id, address)
+  claim differ_within(old @code, @code, address, @ring.slots[id].size)
+
   from = Int(@storage.starts[id]) * word_bytes
   to = Int(address) * word_bytes
   size = Int(@ring.slots[id].size) * word_bytes
@@ -135,6 +172,7 @@ inline fn Loader.copy_in(edit self, id: u32, address: u32) {
 // Most procedures that are loaded are small, and for those two moves of a fixed size beat a call.
 inline fn copy_bytes(from: [u8], edit to: [u8]) {
   require from.size == to.size
+  claim to == from
 
   size = from.size
   if 32 <= size <= 64 {
@@ -146,6 +184,8 @@ inline fn copy_bytes(from: [u8], edit to: [u8]) {
 }
 
 inline fn write_call(edit code: [u8], address: Int, opcode: u8, operand: u32) {
+  claim layout.call_at(code, address) == (opcode, operand) and is_rewritten(old code, code, address)
+
   edit call = code[address * word_bytes..(address + 2) * word_bytes]
   call[0] = opcode
   call.store_le32(word_bytes, operand)
@@ -153,13 +193,48 @@ inline fn write_call(edit code: [u8], address: Int, opcode: u8, operand: u32) {
 
 // Puts back the calls to an evicted procedure. A site's caller may have been evicted or moved since
 // it was patched. So this writes where the caller is now, and never to a remembered address.
-fn unpatch(edit lists: SiteLists, sites: u32, callee: u32, slots: [Slot], edit code: [u8]) {
+fn unpatch(
+  edit lists: SiteLists,
+  sites: u32,
+  callee: u32,
+  slots: [Slot],
+  edit code: [u8],
+  storage: ProofOnly<Storage>,
+) {
+  spec was_right = fits(storage, slots, old code)
+    and has_procedures(storage, slots, old code)
+    and (old lists).begins_at(callee, sites)
+    and every site: Site {
+      not (old lists).holds(callee, site) or is_call_to(storage, site, callee)
+    }
+
+  claim if was_right {
+    has_procedures(storage, slots, code)
+      and lists.begins_at(callee, site_lists.empty)
+      and lists.keeps_others(old lists, callee)
+      and is_unpatched(storage, slots, old code, code, callee, old lists, lists)
+  }
+
   var rest = sites
   while rest != site_lists.empty {
+    invariant if was_right {
+      has_procedures(storage, slots, code)
+        and lists.begins_at(callee, rest)
+        and lists.keeps_others(old lists, callee)
+        and is_unpatched(storage, slots, old code, code, callee, old lists, lists)
+        and every site: Site {
+          not lists.holds(callee, site) or (old lists).holds(callee, site)
+        }
+    }
+
     site = lists.pop(edit rest, callee)
     caller = slots[site.caller].address
     if caller != absent {
+      spec patched = code
       write_call(edit code, Int(caller) + site.offset, op_call, callee)
+      proof if was_right {
+        one_call_changes(storage, slots, patched, code, site, callee)
+      }
     }
   }
 }
@@ -167,7 +242,14 @@ fn unpatch(edit lists: SiteLists, sites: u32, callee: u32, slots: [Slot], edit c
 // A list only keeps growing if the head keeps skipping its procedure, while its callers come and
 // go. This is called seldom enough to cost little for each site that's added.
 fn Loader.remove_repeats(edit self) {
+  proved require lists_are_right(@storage.value, @ring.slots, @lists)
+  claim lists_are_right(@storage.value, @ring.slots, @lists)
+    and @has_same_places_and_sites(old self)
+
   for id in 0..u32(@ring.slots.size) {
+    invariant lists_are_right(@storage.value, @ring.slots, @lists)
+    invariant @has_same_places_and_sites(old self)
+
     @ring.set_note(id, @lists.without_repeats(@ring.slots[id].note, id))
   }
 }
@@ -176,42 +258,79 @@ fn Loader.remove_repeats(edit self) {
 
 // Every loaded procedure is intact, and no call leads to space that has been reused.
 pub spec fn Loader.is_sound(self) -> Bool {
-  @code.size == Int(@ring.end) * word_bytes + read_ahead
-    and has_slots_for(@ring.slots, @storage.value)
-    and every id, slot in @ring.slots { slot.address == absent or @is_intact(u32(id)) }
+  opaque
+  @has_tables()
+    and (every id, slot in @ring.slots {
+      slot.address == absent or @owners.get(slot.address) == u32(id)
+    })
+    and has_procedures(@storage.value, @ring.slots, @code)
+    and lists_are_right(@storage.value, @ring.slots, @lists)
+    and calls_are_right(@storage.value, @ring.slots, @code, @lists, @ring)
 }
 
-// A loaded procedure has its stored words, apart from its patched calls.
-spec fn Loader.is_intact(self, id: u32) -> Bool {
-  @owners.get(@address_of(id)) == id and every at in 0..Int(@ring.slots[id].size) {
-    @loaded_word(id, at) == @stored_word(id, at)
-      or @is_patched_right(id, at)
-      or (at > 0 and @is_patched_right(id, at - 1))
+spec fn Loader.has_tables(self) -> Bool {
+  @code.size == Int(@ring.end) * word_bytes + read_ahead
+    and has_slots_for(@ring.slots, @storage.value)
+}
+
+spec fn has_procedures(storage: Storage, slots: [Slot], code: [u8]) -> Bool {
+  every id, slot in slots {
+    slot.address == absent or is_intact(storage, code, id, slot.address)
   }
 }
 
-// A patched call leads to its callee's first word, and won't outlive the callee there.
-spec fn Loader.is_patched_right(self, id: u32, at: Int) -> Bool {
-  site = Site { caller: id, offset: u32(at) }
-  callee = @stored_word(id, at + 1)
-  target = @ring.slots.get(callee)?.address else absent
-  @is_stored_call(site, callee)
-    and @loaded_word(id, at) == @stored_word(id, at) - op_call + op_patched_call
-    and target != absent
-    and @loaded_word(id, at + 1) == target
-    and (@ring.outlasts(target, @address_of(id)) or @lists.holds(callee, site))
+// Whether `code` has every line of a procedure, at this address.
+spec fn is_intact(storage: Storage, code: [u8], id: Int, address: Int) -> Bool {
+  opaque
+  body = storage.body(id)
+  every line in 0..body.size {
+    not is_instruction(body, line) or layout.has_line(code, address, body, line)
+  }
 }
 
-spec fn Loader.is_stored_call(self, site: Site, callee: Int) -> Bool {
-  @stored_word(site.caller, site.offset) % 256 == op_call
-    and @stored_word(site.caller, Int(site.offset) + 1) == callee
+// Each procedure's note is its list, and each site on that is a call to it.
+spec fn lists_are_right(storage: Storage, slots: [Slot], lists: SiteLists) -> Bool {
+  every id, slot in slots {
+    lists.begins_at(id, slot.note)
+      and every site: Site { not lists.holds(id, site) or is_call_to(storage, site, id) }
+  }
 }
 
-// These two are -1 outside the code.
-spec fn Loader.loaded_word(self, id: u32, at: Int) -> Int {
-  @code.le32((@address_of(id) + at) * word_bytes).map(word => Int(word)) else -1
+// Each loaded call has its callee's id, or else is patched with the address that its callee has
+// now. It's then listed to be put back, unless it's sure to be evicted first.
+spec fn calls_are_right(
+  storage: Storage,
+  slots: [Slot],
+  code: [u8],
+  lists: SiteLists,
+  ring: Ring,
+) -> Bool {
+  every site: Site {
+    every callee: u32 {
+      if is_call_to(storage, site, callee) and address_in(slots, site.caller) != absent {
+        (caller, target) = (address_in(slots, site.caller), address_in(slots, callee))
+        call_in(slots, code, site) == (op_call, callee)
+          or (call_in(slots, code, site) == (op_patched_call, target)
+            and target != absent
+            and (ring.outlasts(target, caller) or lists.holds(callee, site)))
+      }
+    }
+  }
 }
 
-spec fn Loader.stored_word(self, id: u32, at: Int) -> Int {
-  @storage.code.le32((@storage.starts[id] + at) * word_bytes).map(word => Int(word)) else -1
+// Whether a site is where its procedure really has a call to this callee.
+pub spec fn is_call_to(storage: Storage, site: Site, callee: Int) -> Bool {
+  opaque
+  body = storage.body(site.caller)
+  any line in 0..body.size {
+    offset_of(body, line) == site.offset
+      and storage.callee_at(site.caller, line) is some(id)
+      and id == callee
+  }
+}
+
+spec fn address_in(slots: [Slot], id: Int) -> u32 { slots.get(id)?.address else absent }
+
+spec fn call_in(slots: [Slot], code: [u8], site: Site) -> (u8, u32)? {
+  layout.call_at(code, address_in(slots, site.caller) + site.offset)
 }

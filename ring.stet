@@ -93,8 +93,8 @@ pub fn Ring.new(demands: [Demand], capacity: Size) -> Ring? {
 }
 
 // Gives an absent procedure an address. Each procedure that's in its way is evicted first, and its
-// note is cleared and passed to `on_evicted`, with the slots.
-pub inline fn Ring.admit(edit self, id: u32, on_evicted: fn(u32, u32, [Slot])) -> u32 {
+// note is cleared. Just before that, `on_evicting` is given its id, its note and the slots.
+pub inline fn Ring.admit(edit self, id: u32, on_evicting: fn(u32, u32, [Slot])) -> u32 {
   require id < @slots.size and @slots[id].address == absent
   claim @slots[id].address == result and result != absent
   claim @slots.size == old @slots.size and @start == old @start and @end == old @end
@@ -134,7 +134,7 @@ pub inline fn Ring.admit(edit self, id: u32, on_evicted: fn(u32, u32, [Slot])) -
 
   head = address + size
   spec linked = @slots
-  while edit @slots.get(next) is some(slot) and slot.address < head {
+  while @slots.get(next) is some(slot) and slot.address < head {
     // So far, it has evicted all that lay between `address` and the next procedure.
     invariant @slots.size == linked.size and is_first_from(@slots, address, next)
     invariant every other, was in linked {
@@ -146,9 +146,9 @@ pub inline fn Ring.admit(edit self, id: u32, on_evicted: fn(u32, u32, [Slot])) -
         and (not is_passed or was.address < head)
     }
 
-    (victim, note) = (next, slot.note)
-    (next, slot.address, slot.note) = (slot.next, absent, 0)
-    on_evicted(victim, note, @slots)
+    on_evicting(next, slot.note, @slots)
+    edit victim = @slots[next]
+    (next, victim.address, victim.note) = (victim.next, absent, 0)
   }
 
   edit slot = @slots[id]
@@ -193,6 +193,14 @@ pub spec fn Ring.keeps_pins(self, before: Ring) -> Bool {
   @start == before.start
     and @slots.size == before.slots.size
     and every id, was in before.slots { was.address >= @start or @slots[id].address == was.address }
+}
+
+// Whether nothing has changed but the notes.
+pub spec fn Ring.has_same_places(self, before: Ring) -> Bool {
+  (@start, @head, @end, @slots.size) == (before.start, before.head, before.end, before.slots.size)
+    and every id, was in before.slots {
+      @slots[id].address == was.address and @slots[id].size == was.size
+    }
 }
 
 pub spec fn are_apart(slots: [Slot]) -> Bool {

@@ -15,18 +15,6 @@ spec data Tag { owner: Int = no_owner, rank: Int }
 data Item { site: Site = Site { caller: 0, offset: 0 }, next: u32 = empty, tag: ProofOnly<Tag> }
 
 pub type SiteLists { items: List<Item>, free: u32 }
-  claim @items.size > 0 and @items[empty].tag.rank == 0
-  // Each item leads to the next of its own list, so no list has a loop or shares an item.
-  claim every at in 1..@items.size {
-    Item { next, tag, .. } = @items[at]
-    next < @items.size
-      and 0 < tag.rank == @items[next].tag.rank + 1
-      and (next == empty or @items[next].tag.owner == tag.owner)
-  }
-  claim every a in 1..@items.size {
-    every b in 1..@items.size { a == b or @items[a].tag != @items[b].tag }
-  }
-  claim is_first(@items, @free, no_owner)
 
 pub fn SiteLists.new() -> SiteLists {
   claim every owner: u32 { result.begins_at(owner, empty) }
@@ -53,21 +41,19 @@ pub inline fn SiteLists.prepend(edit self, site: Site, list: u32, owner: u32) ->
 }
 
 fn SiteLists.grow(edit self) {
-  proved require @free == empty
-
   @free = u32(@items.size)
   @items.push(Item { tag: proof_only(Tag { rank: 1 }) })
 }
 
 // Removes a list's first site.
 pub inline fn SiteLists.pop(edit self, edit list: u32, owner: u32) -> Site {
-  proved require @begins_at(owner, list) and list != empty
-  claim @begins_at(owner, list) and @keeps_others(old self, owner)
-  claim every other: Site {
-    (old self).holds(owner, other) == (other == result or @holds(owner, other))
+  claim if (old self).begins_at(owner, old list) and old list != empty {
+    @begins_at(owner, list) and @keeps_others(old self, owner) and every other: Site {
+      (old self).holds(owner, other) == (other == result or @holds(owner, other))
+    }
   }
 
-  spec tag = Tag { rank: @items[@free].tag.rank + 1 }
+  spec tag = Tag { rank: (@items.get(@free)?.tag.rank else 0) + 1 }
   edit item = @items[list]
   (list, item.next, item.tag, @free) = (item.next, @free, proof_only(tag), list)
   item.site
@@ -101,10 +87,10 @@ pub fn SiteLists.without_repeats(edit self, list: u32, owner: u32) -> u32 {
   rest
 }
 
-// Whether `list` is the whole of an owner's list.
+// Whether the pool is in order, and `list` is the whole of an owner's list.
 pub spec fn SiteLists.begins_at(self, owner: Int, list: Int) -> Bool {
   opaque
-  is_first(@items, list, owner)
+  are_linked(@items) and is_first(@items, @free, no_owner) and is_first(@items, list, owner)
 }
 
 // Whether an owner's list has a site.
@@ -122,6 +108,17 @@ pub spec fn SiteLists.keeps_others(self, before: SiteLists, changed: Int) -> Boo
     owner == changed
       or ((every site: Site { @holds(owner, site) == before.holds(owner, site) })
         and every list: u32 { @begins_at(owner, list) == before.begins_at(owner, list) })
+  }
+}
+
+// Each item leads to the next of its own list, so no list has a loop or shares an item.
+spec fn are_linked(items: [Item]) -> Bool {
+  items.size > 0 and items[empty].tag.rank == 0 and every at in 1..items.size {
+    Item { next, tag, .. } = items[at]
+    next < items.size
+      and 0 < tag.rank == items[next].tag.rank + 1
+      and (next == empty or items[next].tag.owner == tag.owner)
+      and every other in 1..items.size { other == at or items[other].tag != tag }
   }
 }
 

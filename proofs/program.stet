@@ -19,9 +19,10 @@ pub proof fn line_is_stored(storage: Storage, id: Int, line: Int) {
   layout.lines_are_apart(body)
 }
 
-pub proof fn body_is_closed(storage: Storage, id: Int) {
+pub proof fn body_is_stored(storage: Storage, id: Int) {
   require 0 <= id < storage.names.size
   claim layout.is_closed(storage.body(id))
+  claim offset_of(storage.body(id), storage.body(id).size) == storage.size_of(id)
 }
 
 proof fn procedure_is_added(
@@ -49,42 +50,12 @@ proof fn procedure_is_added(
 
   whole = was.code + code
   prove every id, earlier in was.bodies {
-    is_moved(was.code, was.starts[id], whole, was.starts[id], earlier)
+    layout.is_moved(was.code, was.starts[id], whole, was.starts[id], earlier)
   } by {
-    body_moves(was.code, was.starts[id], whole, was.starts[id], earlier)
+    layout.body_moves(was.code, was.starts[id], whole, was.starts[id], earlier)
   }
 
-  body_moves(code, 0, whole, was.word_count, body)
-}
-
-spec fn is_moved(a: [u8], from: Int, b: [u8], to: Int, body: [Instruction]) -> Bool {
-  every line in 0..body.size {
-    offset = offset_of(body, line)
-    if layout.has_line(a, from, body, line) {
-      layout.has_line(b, to, body, line)
-        and if body[line] is :call(_, _) {
-          layout.call_at(b, to + offset) == layout.call_at(a, from + offset)
-        }
-    }
-  }
-}
-
-proof fn body_moves(a: [u8], from: Int, b: [u8], to: Int, body: [Instruction]) {
-  require layout.have_same_words(a, from, b, to, offset_of(body, body.size))
-  claim is_moved(a, from, b, to, body)
-
-  layout.lines_are_apart(body)
-  prove every line in 0..body.size {
-    offset = offset_of(body, line)
-    if layout.has_line(a, from, body, line) {
-      layout.has_line(b, to, body, line)
-        and if body[line] is :call(_, _) {
-          layout.call_at(b, to + offset) == layout.call_at(a, from + offset)
-        }
-    }
-  } by {
-    layout.line_moves(a, from, b, to, body, line)
-  }
+  layout.body_moves(code, 0, whole, was.word_count, body)
 }
 
 // Whether the only change is that this call has been given its callee's id.
