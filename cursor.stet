@@ -3,7 +3,7 @@ part of processor
 
 // Where a run has got to. It's kept apart from the Processor, so that it can stay in the host's
 // registers.
-data Cursor {
+type Cursor {
   at: Int = 0,    // The address of the next instruction, in bytes.
   end: Size = 0,  // The size of the code area, in bytes.
   base: Int = 0,  // Where the running procedure's r0 is.
@@ -12,6 +12,12 @@ data Cursor {
 
 // Carries out the next instruction, or the sequence that it's been fused with.
 inline fn Cursor.step(edit self, edit m: Processor, observe: fn(Entry)) fails Stop {
+  proved require @is_in_step(m) and @end == m.loader.code.size - read_ahead
+  claim if fails stop { @has_stopped(m, stop) } else { @is_in_step(m) }
+
+  proof loader.address_is_right(m.loader, m.running)
+  proof if m.is_present() { opcode_is_right(self, m) }
+
   // This comes first. A trip through the loader isn't a step, or the size of the code area would
   // change where a run is cut off.
   if not @is_in_area() { fail :redirected_return }
@@ -19,29 +25,63 @@ inline fn Cursor.step(edit self, edit m: Processor, observe: fn(Entry)) fails St
   fusion.perform(m.loader.code[@at], edit self, edit m, observe)
 }
 
+// Carries out just the next instruction, even if it's been fused.
+inline fn Cursor.step_alone(edit self, edit m: Processor, observe: fn(Entry)) fails Stop {
+  proved require @is_in_step(m) and m.is_present() and @steps_left > 0
+  claim if fails stop { @has_stopped(m, stop) } else { @is_in_step(m) }
+
+  proof opcode_is_right(self, m)
+  fusion.perform(fusion.first_of(m.loader.code[@at]), edit self, edit m, observe)
+}
+
 Cursor is Instructions {
+  spec fn is_at(self, m: Processor, opcode: u8) -> Bool {
+    Place { procedure, line, .. } = m.meant.state(@steps_left).here
+    @is_in_step(m)
+      and m.is_present()
+      and @steps_left > 0
+      and layout.opcode_at(m.meant.storage.body(procedure), line) == opcode
+  }
+
   inline fn set_short(edit self, edit m: Processor) -> Bool fails Stop {
-    @count_step()
+    claim if succeeds { @has_stepped(m, old self, result) }
+    claim if fails stop { @has_stopped(m, stop) }
+
+    @count_step(m)
     word = @bytes(m.loader, 4)
     m.registers[@base + word[1]] = i16.wrap(word.load_le16(2))
     @advance(4)
   }
 
   inline fn set_long(edit self, edit m: Processor) -> Bool fails Stop {
-    @count_step()
+    claim if succeeds { @has_stepped(m, old self, result) }
+    claim if fails stop { @has_stopped(m, stop) }
+
+    @count_step(m)
     words = @bytes(m.loader, 12)
     m.registers[@base + words[1]] = Int.wrap(words.load_le64(4))
     @advance(12)
   }
 
-  inline fn move(edit self, edit m: Processor) -> Bool fails Stop { @compute(edit m, (x, _) => x) }
+  inline fn move(edit self, edit m: Processor) -> Bool fails Stop {
+    claim if succeeds { @has_stepped(m, old self, result) }
+    claim if fails stop { @has_stopped(m, stop) }
+
+    @compute(edit m, (x, _) => x)
+  }
 
   inline fn add(edit self, edit m: Processor) -> Bool fails Stop {
+    claim if succeeds { @has_stepped(m, old self, result) }
+    claim if fails stop { @has_stopped(m, stop) }
+
     @compute(edit m, (x, y) => x.checked_add(y) else fail Stop.faulted(:overflow))
   }
 
   inline fn add_constant(edit self, edit m: Processor) -> Bool fails Stop {
-    @count_step()
+    claim if succeeds { @has_stepped(m, old self, result) }
+    claim if fails stop { @has_stopped(m, stop) }
+
+    @count_step(m)
     words = @bytes(m.loader, 8)
     constant = i32.wrap(words.load_le32(4))
     sum = m.registers[@base + words[2]].checked_add(constant) else fail :faulted(:overflow)
@@ -50,14 +90,23 @@ Cursor is Instructions {
   }
 
   inline fn subtract(edit self, edit m: Processor) -> Bool fails Stop {
+    claim if succeeds { @has_stepped(m, old self, result) }
+    claim if fails stop { @has_stopped(m, stop) }
+
     @compute(edit m, (x, y) => x.checked_sub(y) else fail Stop.faulted(:overflow))
   }
 
   inline fn multiply(edit self, edit m: Processor) -> Bool fails Stop {
+    claim if succeeds { @has_stepped(m, old self, result) }
+    claim if fails stop { @has_stopped(m, stop) }
+
     @compute(edit m, (x, y) => x.checked_mul(y) else fail Stop.faulted(:overflow))
   }
 
   inline fn divide(edit self, edit m: Processor) -> Bool fails Stop {
+    claim if succeeds { @has_stepped(m, old self, result) }
+    claim if fails stop { @has_stopped(m, stop) }
+
     @compute(edit m, (x, y) => {
       if y == 0 { fail Stop.faulted(:division_by_zero) }
       x.checked_div(y) else fail Stop.faulted(:overflow)
@@ -65,6 +114,9 @@ Cursor is Instructions {
   }
 
   inline fn remainder(edit self, edit m: Processor) -> Bool fails Stop {
+    claim if succeeds { @has_stepped(m, old self, result) }
+    claim if fails stop { @has_stopped(m, stop) }
+
     @compute(edit m, (x, y) => {
       if y == 0 { fail Stop.faulted(:division_by_zero) }
 
@@ -74,19 +126,31 @@ Cursor is Instructions {
   }
 
   inline fn bit_and(edit self, edit m: Processor) -> Bool fails Stop {
+    claim if succeeds { @has_stepped(m, old self, result) }
+    claim if fails stop { @has_stopped(m, stop) }
+
     @compute(edit m, (x, y) => x & y)
   }
 
   inline fn bit_or(edit self, edit m: Processor) -> Bool fails Stop {
+    claim if succeeds { @has_stepped(m, old self, result) }
+    claim if fails stop { @has_stopped(m, stop) }
+
     @compute(edit m, (x, y) => x | y)
   }
 
   inline fn bit_xor(edit self, edit m: Processor) -> Bool fails Stop {
+    claim if succeeds { @has_stepped(m, old self, result) }
+    claim if fails stop { @has_stopped(m, stop) }
+
     @compute(edit m, (x, y) => x ^ y)
   }
 
   inline fn load(edit self, edit m: Processor) -> Bool fails Stop {
-    @count_step()
+    claim if succeeds { @has_stepped(m, old self, result) }
+    claim if fails stop { @has_stopped(m, stop) }
+
+    @count_step(m)
     word = @bytes(m.loader, 4)
     address = m.registers[@base + word[2]]
     if not is_below(address, m.devices.memory.size) { fail :faulted(:bad_address) }
@@ -95,7 +159,10 @@ Cursor is Instructions {
   }
 
   inline fn store(edit self, edit m: Processor) -> Bool fails Stop {
-    @count_step()
+    claim if succeeds { @has_stepped(m, old self, result) }
+    claim if fails stop { @has_stopped(m, stop) }
+
+    @count_step(m)
     word = @bytes(m.loader, 4)
     address = m.registers[@base + word[1]]
     if not is_below(address, m.devices.memory.size) { fail :faulted(:bad_address) }
@@ -104,7 +171,10 @@ Cursor is Instructions {
   }
 
   inline fn print(edit self, edit m: Processor) -> Bool fails Stop {
-    @count_step()
+    claim if succeeds { @has_stepped(m, old self, result) }
+    claim if fails stop { @has_stopped(m, stop) }
+
+    @count_step(m)
     words = @bytes(m.loader, 8 + short_text_size)
     size: Size = words.load_le32(4)
     if not m.printer.try_text(words[8..], size) {
@@ -115,14 +185,20 @@ Cursor is Instructions {
   }
 
   inline fn print_number(edit self, edit m: Processor) -> Bool fails Stop {
-    @count_step()
+    claim if succeeds { @has_stepped(m, old self, result) }
+    claim if fails stop { @has_stopped(m, stop) }
+
+    @count_step(m)
     number = m.registers[@base + @bytes(m.loader, 4)[1]]
     if not m.printer.try_number(number) { m.printer.add_number(number, edit m.devices.output) }
     @advance(4)
   }
 
   inline fn jump(edit self, edit m: Processor) -> Bool fails Stop {
-    @count_step()
+    claim if succeeds { @has_stepped(m, old self, result) }
+    claim if fails stop { @has_stopped(m, stop) }
+
+    @count_step(m)
     @at += distance(@bytes(m.loader, 8))
 
     // It always is, but knowing so saves the rest of a sequence its tests.
@@ -130,21 +206,39 @@ Cursor is Instructions {
   }
 
   inline fn if_equal(edit self, edit m: Processor) -> Bool fails Stop {
+    claim if succeeds { @has_stepped(m, old self, result) }
+    claim if fails stop { @has_stopped(m, stop) }
+
     @branch(m, (x, y) => x == y)
   }
 
   inline fn if_not_equal(edit self, edit m: Processor) -> Bool fails Stop {
+    claim if succeeds { @has_stepped(m, old self, result) }
+    claim if fails stop { @has_stopped(m, stop) }
+
     @branch(m, (x, y) => x != y)
   }
 
-  inline fn if_less(edit self, edit m: Processor) -> Bool fails Stop { @branch(m, (x, y) => x < y) }
+  inline fn if_less(edit self, edit m: Processor) -> Bool fails Stop {
+    claim if succeeds { @has_stepped(m, old self, result) }
+    claim if fails stop { @has_stopped(m, stop) }
+
+    @branch(m, (x, y) => x < y)
+  }
 
   inline fn if_at_most(edit self, edit m: Processor) -> Bool fails Stop {
+    claim if succeeds { @has_stepped(m, old self, result) }
+    claim if fails stop { @has_stopped(m, stop) }
+
     @branch(m, (x, y) => x <= y)
   }
 
   inline fn return_value(edit self, edit m: Processor, observe: fn(Entry)) -> Bool fails Stop {
-    @count_step()
+    claim if succeeds { @has_stepped(m, old self, result) }
+    claim if fails stop { @has_stopped(m, stop) }
+
+    proof next_return(self, m)
+    @count_step(m)
     m.registers[@base] = m.registers[@base + @bytes(m.loader, 4)[1]]
     if m.depth == 0 { fail :finished }
 
@@ -162,7 +256,11 @@ Cursor is Instructions {
   }
 
   inline fn call(edit self, edit m: Processor, observe: fn(Entry)) -> Bool fails Stop {
-    @count_step()
+    claim if succeeds { @has_stepped(m, old self, result) }
+    claim if fails stop { @has_stopped(m, stop) }
+
+    proof next_call(self, m)
+    @count_step(m)
     words = @bytes(m.loader, 8)
     is_patched = words[0] == bytecode.op_patched_call
     (window, operand, depth) = (words[1], words.load_le32(4), m.depth)
@@ -173,12 +271,15 @@ Cursor is Instructions {
     offset = @at - m.origin
     m.stack[depth] = Frame { offset, caller: m.running, window }
     m.depth = depth + 1
+    spec next = m.meant.state(@steps_left)
+    prove has_frames(m.meant, m.stack, next.callers, next.here.base)
     target = if is_patched {
       operand
     } else {
       m.loader.resolve_call(Site { caller: m.running, offset: u32(offset / word_bytes) }, operand)
     }
 
+    proof loader.address_is_right(m.loader, u32(next.here.procedure))
     m.running = m.loader.owners[target]
     observe(:call(m.running))
     m.origin = Int(target) * word_bytes
@@ -188,11 +289,19 @@ Cursor is Instructions {
   }
 }
 
-inline fn Cursor.count_step(edit self) { @steps_left -= 1 }
+inline fn Cursor.count_step(edit self, m: Processor) {
+  proof if @is_in_step(m) and m.is_present() and @steps_left > 0 { next_instruction(self, m) }
+  @steps_left -= 1
+}
 
 inline fn Cursor.is_in_area(self) -> Bool { is_below(@at, @end) }
 
-inline fn Cursor.bytes(self, loader: Loader, size: Int) -> [u8] { loader.code[@at..@at + size] }
+inline fn Cursor.bytes(self, loader: Loader, size: Int) -> [u8] {
+  // Every instruction starts in the area, even in a sequence, and the padding covers what it reads.
+  proved require 0 <= @at < loader.code.size - read_ahead and size <= read_ahead
+
+  loader.code[@at..@at + size]
+}
 
 inline fn Cursor.advance(edit self, bytes: Int) -> Bool {
   @at += bytes
@@ -201,7 +310,7 @@ inline fn Cursor.advance(edit self, bytes: Int) -> Bool {
 
 inline fn Cursor.compute(edit self, edit m: Processor, f: fn(Int, Int) -> Int fails Stop) -> Bool
     fails Stop {
-  @count_step()
+  @count_step(m)
   word = @bytes(m.loader, 4)
   m.registers[@base + word[1]] = f(m.registers[@base + word[2]], m.registers[@base + word[3]])
   @advance(4)
@@ -209,7 +318,7 @@ inline fn Cursor.compute(edit self, edit m: Processor, f: fn(Int, Int) -> Int fa
 
 inline fn Cursor.branch(edit self, m: Processor, is_taken: fn(Int, Int) -> Bool) -> Bool
     fails Stop {
-  @count_step()
+  @count_step(m)
   words = @bytes(m.loader, 8)
   if not is_taken(m.registers[@base + words[1]], m.registers[@base + words[2]]) {
     return @advance(8)

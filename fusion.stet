@@ -13,37 +13,85 @@ const plain_count = bytecode.op_patched_call + 1
 const opcode_count = 106
 
 // The plain instructions, which act on a Machine. Each returns whether a sequence may go on after
-// it.
-pub trait Instructions {
+// it. Without `inline` here, their clauses would bring guards back into the interpreter's loop.
+internal trait Instructions {
   type Machine
 
-  set_short(edit self, edit m: Self.Machine) -> Bool fails Stop
-  set_long(edit self, edit m: Self.Machine) -> Bool fails Stop
-  move(edit self, edit m: Self.Machine) -> Bool fails Stop
-  add(edit self, edit m: Self.Machine) -> Bool fails Stop
-  add_constant(edit self, edit m: Self.Machine) -> Bool fails Stop
-  subtract(edit self, edit m: Self.Machine) -> Bool fails Stop
-  multiply(edit self, edit m: Self.Machine) -> Bool fails Stop
-  divide(edit self, edit m: Self.Machine) -> Bool fails Stop
-  remainder(edit self, edit m: Self.Machine) -> Bool fails Stop
-  bit_and(edit self, edit m: Self.Machine) -> Bool fails Stop
-  bit_or(edit self, edit m: Self.Machine) -> Bool fails Stop
-  bit_xor(edit self, edit m: Self.Machine) -> Bool fails Stop
-  load(edit self, edit m: Self.Machine) -> Bool fails Stop
-  store(edit self, edit m: Self.Machine) -> Bool fails Stop
-  print(edit self, edit m: Self.Machine) -> Bool fails Stop
-  print_number(edit self, edit m: Self.Machine) -> Bool fails Stop
-  jump(edit self, edit m: Self.Machine) -> Bool fails Stop
-  if_equal(edit self, edit m: Self.Machine) -> Bool fails Stop
-  if_not_equal(edit self, edit m: Self.Machine) -> Bool fails Stop
-  if_less(edit self, edit m: Self.Machine) -> Bool fails Stop
-  if_at_most(edit self, edit m: Self.Machine) -> Bool fails Stop
-  return_value(edit self, edit m: Self.Machine, observe: fn(Entry)) -> Bool fails Stop
-  call(edit self, edit m: Self.Machine, observe: fn(Entry)) -> Bool fails Stop
+  // Whether the instruction that's due has this plain opcode, and may be carried out.
+  spec is_at(self, m: Self.Machine, opcode: u8) -> Bool
+
+  inline set_short(edit self, edit m: Self.Machine) -> Bool fails Stop
+    proved require @is_at(m, bytecode.op_set_short)
+
+  inline set_long(edit self, edit m: Self.Machine) -> Bool fails Stop
+    proved require @is_at(m, bytecode.op_set_long)
+
+  inline move(edit self, edit m: Self.Machine) -> Bool fails Stop
+    proved require @is_at(m, bytecode.op_move)
+
+  inline add(edit self, edit m: Self.Machine) -> Bool fails Stop
+    proved require @is_at(m, bytecode.op_add)
+
+  inline add_constant(edit self, edit m: Self.Machine) -> Bool fails Stop
+    proved require @is_at(m, bytecode.op_add_constant)
+
+  inline subtract(edit self, edit m: Self.Machine) -> Bool fails Stop
+    proved require @is_at(m, bytecode.op_subtract)
+
+  inline multiply(edit self, edit m: Self.Machine) -> Bool fails Stop
+    proved require @is_at(m, bytecode.op_multiply)
+
+  inline divide(edit self, edit m: Self.Machine) -> Bool fails Stop
+    proved require @is_at(m, bytecode.op_divide)
+
+  inline remainder(edit self, edit m: Self.Machine) -> Bool fails Stop
+    proved require @is_at(m, bytecode.op_remainder)
+
+  inline bit_and(edit self, edit m: Self.Machine) -> Bool fails Stop
+    proved require @is_at(m, bytecode.op_bit_and)
+
+  inline bit_or(edit self, edit m: Self.Machine) -> Bool fails Stop
+    proved require @is_at(m, bytecode.op_bit_or)
+
+  inline bit_xor(edit self, edit m: Self.Machine) -> Bool fails Stop
+    proved require @is_at(m, bytecode.op_bit_xor)
+
+  inline load(edit self, edit m: Self.Machine) -> Bool fails Stop
+    proved require @is_at(m, bytecode.op_load)
+
+  inline store(edit self, edit m: Self.Machine) -> Bool fails Stop
+    proved require @is_at(m, bytecode.op_store)
+
+  inline print(edit self, edit m: Self.Machine) -> Bool fails Stop
+    proved require @is_at(m, bytecode.op_print)
+
+  inline print_number(edit self, edit m: Self.Machine) -> Bool fails Stop
+    proved require @is_at(m, bytecode.op_print_number)
+
+  inline jump(edit self, edit m: Self.Machine) -> Bool fails Stop
+    proved require @is_at(m, bytecode.op_jump)
+
+  inline if_equal(edit self, edit m: Self.Machine) -> Bool fails Stop
+    proved require @is_at(m, bytecode.op_jump_if_equal)
+
+  inline if_not_equal(edit self, edit m: Self.Machine) -> Bool fails Stop
+    proved require @is_at(m, bytecode.op_jump_if_not_equal)
+
+  inline if_less(edit self, edit m: Self.Machine) -> Bool fails Stop
+    proved require @is_at(m, bytecode.op_jump_if_less)
+
+  inline if_at_most(edit self, edit m: Self.Machine) -> Bool fails Stop
+    proved require @is_at(m, bytecode.op_jump_if_at_most)
+
+  inline return_value(edit self, edit m: Self.Machine, observe: fn(Entry)) -> Bool fails Stop
+    proved require @is_at(m, bytecode.op_return)
+
+  inline call(edit self, edit m: Self.Machine, observe: fn(Entry)) -> Bool fails Stop
+    proved require @is_at(m, bytecode.op_call)
 }
 
 // Carries out the instructions that an opcode stands for.
-pub inline fn perform<C: Instructions>(
+internal inline fn perform<C: Instructions>(
   opcode: u8,
   edit cpu: C,
   edit m: C.Machine,
@@ -253,6 +301,8 @@ fn Listener.note(edit self, opcode: u8) -> Bool {
 }
 
 Listener is Instructions {
+  spec fn is_at(self, _m: Nothing, _opcode: u8) -> Bool { true }
+
   fn set_short(edit self, edit _m: Nothing) -> Bool { @note(bytecode.op_set_short) }
   fn set_long(edit self, edit _m: Nothing) -> Bool { @note(bytecode.op_set_long) }
   fn move(edit self, edit _m: Nothing) -> Bool { @note(bytecode.op_move) }

@@ -329,6 +329,9 @@ pub spec fn is_call_to(storage: Storage, site: Site, callee: Int) -> Bool {
   }
 }
 
+// This is `address_of`, for any id.
+pub spec fn Loader.place_of(self, id: Int) -> u32 { address_in(@ring.slots, id) }
+
 spec fn address_in(slots: [Slot], id: Int) -> u32 { slots.get(id)?.address else absent }
 
 spec fn call_in(slots: [Slot], code: [u8], site: Site) -> (u8, u32)? {

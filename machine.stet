@@ -38,7 +38,7 @@ pub type Machine {
   latest_entry: u32? = none,
   pub readonly steps: Int = 0,  // The instructions that all its runs have taken.
 }
-  tested claim @processor.loader.is_sound()
+  claim @processor.is_idle()
 
 // Makes a machine with a code area of this size, and loads the procedures that are named in `pins`.
 pub fn Machine.new(program: Program, area_bytes: Size, pins: [Text] = []) -> Machine fails Refusal {

@@ -1,10 +1,14 @@
 // The interpreter. It only ever reads the code area, and asks the loader for what's absent.
-part cursor
+part cursor, proofs/processor
 
 import ./bytecode { word_bytes }
 import ./fusion { Instructions }
+import ./layout
 import ./loader { Loader, read_ahead }
+import ./meaning { Place, Run, State }
 import ./printer { Printer, short_text_size }
+import ./program
+import ./ring { Ring }
 import ./site_lists { Site }
 
 const window_size = 256
@@ -51,9 +55,23 @@ pub type Processor {
   registers: List<Int> = [],
   devices: Devices = Devices {},  // These are the caller's during a run.
   printer: Printer = Printer.new(),
+  // The latest run, and the ring as that began.
+  meant: ProofOnly<Run>,
+  first_ring: ProofOnly<Ring>,
 } where depth <= stack.size
 
-pub fn Processor.new(take loader: Loader) -> Processor { Processor { loader } }
+pub fn Processor.new(take loader: Loader) -> Processor {
+  Processor {
+    meant: proof_only(Run { storage: loader.storage.value, entry: 0 }),
+    first_ring: proof_only(loader.ring),
+    loader,
+  }
+}
+
+// Whether it's fit to begin a run.
+pub spec fn Processor.is_idle(self) -> Bool {
+  @loader.is_sound() and @depth == 0 and @printer.pending().is_empty()
+}
 
 // How many more steps the latest run could have taken.
 pub fn Processor.steps_left(self) -> Int { @cursor.steps_left }
@@ -68,6 +86,26 @@ pub fn Processor.run(
   max_steps: Int,
   observe: fn(Entry),
 ) -> Int fails FaultReason {
+  spec meant = Run {
+    storage: old @loader.storage.value,
+    entry,
+    arguments,
+    memory: old devices.memory,
+    output: old devices.output,
+    max_depth,
+    max_steps,
+  }
+
+  spec outcome = meant.outcome()
+
+  proved require @is_idle() and max_steps >= 0
+  claim @is_idle() and @loader.ring.keeps_pins(old @loader.ring)
+  claim if fails reason { outcome.ending == :fault(reason) }
+  claim if succeeds { outcome.ending == :value(result) }
+  claim devices.memory == outcome.memory and devices.output == outcome.output
+  claim @running == outcome.here.procedure and @steps_left() == max_steps - outcome.steps
+
+  (@meant, @first_ring) = (proof_only(meant), proof_only(@loader.ring))
   @registers.grow_to(max(window_size, arguments.size), 0)
   @registers.fill(0)
   @registers[..arguments.size].copy_from(arguments)
@@ -79,6 +117,7 @@ pub fn Processor.run(
 
   swap(edit @devices, edit devices)
   fault = @interpret(max_depth, observe)
+  proof ending_lasts(@meant, @cursor.steps_left)
   swap(edit @devices, edit devices)
   @printer.flush(edit devices.output)
 
@@ -92,7 +131,12 @@ pub fn Processor.run(
 
 // Runs to the end, and leaves the result in the first register.
 fn Processor.interpret(edit self, max_depth: Size, observe: fn(Entry)) -> FaultReason? {
+  proved require @cursor.is_in_step(self) and max_depth == @meant.max_depth
+  claim @cursor.has_stopped(self, if result is some(reason) { :faulted(reason) } else { :finished })
+
   loop {
+    invariant @cursor.is_in_step(self)
+
     var stop = @resume(observe)
     if stop is :few_steps_left { stop = @step_once(observe) else continue }
     Cursor { at, base, .. } = @cursor
@@ -123,6 +167,8 @@ fn Processor.interpret(edit self, max_depth: Size, observe: fn(Entry)) -> FaultR
 
 simd fn Processor.resume(edit self, observe: fn(Entry)) -> Stop {
   require 0 <= @cursor.base <= @registers.size - window_size and @loader.code.size >= read_ahead
+  proved require @cursor.is_in_step(self)
+  claim @cursor.has_stopped(self, result)
 
   var cpu = Cursor { ..@cursor, end: @loader.code.size - read_ahead }
   loop {
@@ -131,6 +177,8 @@ simd fn Processor.resume(edit self, observe: fn(Entry)) -> Stop {
 
     // And this, of the code's.
     invariant cpu.end == @loader.code.size - read_ahead
+
+    invariant cpu.is_in_step(self)
 
     cpu.step(edit self, observe) catch stop {
       @cursor = cpu
@@ -141,9 +189,16 @@ simd fn Processor.resume(edit self, observe: fn(Entry)) -> Stop {
 
 // A run's last few steps are taken one at a time, so that a sequence needn't test for them.
 fn Processor.step_once(edit self, observe: fn(Entry)) -> Stop? {
+  proved require @cursor.is_in_step(self) and @is_present()
+  claim if result is some(stop) {
+    @cursor.has_stopped(self, stop)
+  } else {
+    @cursor.is_in_step(self)
+  }
+
   if @cursor.steps_left == 0 { return :faulted(:too_many_steps) }
   var cpu = @cursor
-  fusion.perform(fusion.first_of(@loader.code[cpu.at]), edit cpu, edit self, observe) catch stop {
+  cpu.step_alone(edit self, observe) catch stop {
     @cursor = cpu
     return stop
   }

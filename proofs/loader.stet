@@ -165,3 +165,37 @@ spec fn Loader.has_same_places_and_sites(self, before: Loader) -> Bool {
     every site: Site { @lists.holds(id, site) == before.lists.holds(id, site) }
   }
 }
+
+// What a sound loader promises the interpreter about one line.
+pub proof fn line_is_loaded(loader: Loader, id: u32, line: Int) {
+  (storage, address) = (loader.storage.value, loader.place_of(id))
+  body = storage.body(id)
+
+  require loader.is_sound(), address != absent, is_instruction(body, line)
+
+  claim id < storage.names.size and layout.has_line(loader.code, address, body, line)
+  claim layout.place_of(address, body, line) < loader.code.size - read_ahead
+  claim if body[line] is :call(_, _) {
+    storage.callee_at(id, line) is some(callee)
+      and offset_of(body, line) < absent
+      and is_call_to(storage, Site { caller: id, offset: u32(offset_of(body, line)) }, callee)
+      and layout.call_at(loader.code, address + offset_of(body, line)) is some(call)
+      and (call == (op_call, callee)
+        or (call == (op_patched_call, loader.place_of(callee)) and call.1 != absent))
+  }
+
+  program.line_is_stored(storage, id, line)
+}
+
+// And about one procedure. If it's absent, its address is past the end of the area.
+pub proof fn address_is_right(loader: Loader, id: u32) {
+  address = loader.place_of(id)
+
+  require loader.is_sound()
+
+  claim if address == absent {
+    address * word_bytes >= loader.code.size - read_ahead
+  } else {
+    loader.owners.get(address) == id
+  }
+}

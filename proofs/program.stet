@@ -22,6 +22,7 @@ pub proof fn line_is_stored(storage: Storage, id: Int, line: Int) {
 pub proof fn body_is_stored(storage: Storage, id: Int) {
   require 0 <= id < storage.names.size
   claim layout.is_closed(storage.body(id))
+  claim is_instruction(storage.body(id), layout.skip_labels(storage.body(id), 0))
   claim offset_of(storage.body(id), storage.body(id).size) == storage.size_of(id)
 }
 
