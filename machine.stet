@@ -1,6 +1,7 @@
 // Joins the processor to the loader.
 import ./bytecode { word_bytes }
 import ./loader { Loader, Stats }
+import ./meaning { Run, State }
 import ./processor { Devices, Entry, FaultReason, Processor }
 import ./program { Program, Storage }
 import ./ring { Demand, Ring, absent }
@@ -48,6 +49,9 @@ pub fn Machine.new(program: Program, area_bytes: Size, pins: [Text] = []) -> Mac
   claim succeeds == (are_known and ring.leaves_room(wanted, area_bytes / word_bytes))
   claim if succeeds { result.processor.loader.ring.starts_as(wanted) }
   claim if succeeds { result.processor.loader.ring.end * word_bytes <= area_bytes }
+  claim if succeeds {
+    identical(result.storage(), program.storage.value) and result.steps == 0
+  }
 
   storage = program.storage
   unpinned = demands_of(storage.value)
@@ -88,6 +92,21 @@ pub fn Machine.run(
   limits: Limits = Limits {},
 ) -> Int fails RunError {
   claim @processor.loader.ring.keeps_pins((old self).processor.loader.ring)
+  claim identical(@storage(), (old self).storage())
+
+  // It does what the instructions say, so the area, the pins and earlier runs make no difference.
+  claim if outcome_of(@storage(), name, arguments, old devices, limits) is some(end) {
+    devices.memory == end.memory
+      and devices.output == end.output
+      and @steps == old @steps + end.steps
+      and (if succeeds { end.ending == :value(result) })
+      and (if fails error { is_error_for(error, end, @storage()) })
+  } else {
+    fails :unknown_procedure(unknown)
+      and unknown == name
+      and devices == old devices
+      and @steps == old @steps
+  }
 
   @run_observed(name, arguments, edit devices, limits, _ => {})
 }
@@ -102,6 +121,21 @@ internal fn Machine.run_observed(
   on_entry: fn(Entry),
 ) -> Int fails RunError {
   claim @processor.loader.ring.keeps_pins((old self).processor.loader.ring)
+  claim identical(@storage(), (old self).storage())
+
+  // It does what the instructions say, so the area, the pins and earlier runs make no difference.
+  claim if outcome_of(@storage(), name, arguments, old devices, limits) is some(end) {
+    devices.memory == end.memory
+      and devices.output == end.output
+      and @steps == old @steps + end.steps
+      and (if succeeds { end.ending == :value(result) })
+      and (if fails error { is_error_for(error, end, @storage()) })
+  } else {
+    fails :unknown_procedure(unknown)
+      and unknown == name
+      and devices == old devices
+      and @steps == old @steps
+  }
 
   entry = @find(name) else fail RunError.unknown_procedure(name)
   @latest_entry = entry
@@ -128,7 +162,7 @@ fn Machine.find(self, name: Str) -> u32? {
   @storage().id_of(name)
 }
 
-fn Machine.storage(self) -> read Storage { @processor.loader.storage.value }
+internal fn Machine.storage(self) -> read Storage { @processor.loader.storage.value }
 
 pub fn Machine.stats(self) -> Stats { @processor.loader.stats }
 
@@ -158,4 +192,29 @@ spec fn demands_with(storage: Storage, pins: [Text]) -> [Demand] {
     size: storage.size_of(id),
     is_pinned: pins.any(name => storage.names.position(name) == id),
   })
+}
+
+// The state that a run should end in, or none if there's no such procedure.
+spec fn outcome_of(
+  storage: Storage,
+  name: Str,
+  arguments: [Int],
+  devices: Devices,
+  limits: Limits,
+) -> State? {
+  Run {
+    storage,
+    entry: try storage.names.position(name),
+    arguments,
+    memory: devices.memory,
+    output: devices.output,
+    max_depth: limits.max_depth,
+    max_steps: if limits.max_steps is some(steps) { Int(steps) } else { Int.max_value() },
+  }.outcome()
+}
+
+spec fn is_error_for(error: RunError, end: State, storage: Storage) -> Bool {
+  error is :fault(reason, procedure)
+    and end.ending == :fault(reason)
+    and storage.names.position(procedure) == end.here.procedure
 }
