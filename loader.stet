@@ -89,7 +89,7 @@ pub inline fn Loader.address_of(self, id: u32) -> u32 { @ring.slots[id].address 
 // Returns a procedure's address, and first loads it if it's absent.
 pub inline fn Loader.fetch(edit self, id: u32) -> u32 {
   proved require @is_sound()
-  claim @is_sound()
+  claim @is_sound() and @keeps_patches(old self)
   claim @address_of(id) == result and result != absent and @ring.keeps_pins(old @ring)
 
   present = @address_of(id)
@@ -105,6 +105,7 @@ pub inline fn Loader.fetch(edit self, id: u32) -> u32 {
     invariant @code.size == old @code.size and has_procedures(storage, @ring.slots, @code)
     invariant lists_are_right(storage, @ring.slots, @lists)
     invariant calls_are_right(storage, @ring.slots, @code, @lists, old @ring)
+    invariant has_patches_of(old self, @ring.slots, @code)
 
     @stats.evictions += 1
     if sites != site_lists.empty {
@@ -122,7 +123,9 @@ pub inline fn Loader.fetch(edit self, id: u32) -> u32 {
 // Handles a call that isn't patched, and returns the callee's address.
 pub simd fn Loader.resolve_call(edit self, site: Site, callee: u32) -> u32 {
   proved require @is_sound() and is_call_to(@storage.value, site, callee)
-  claim @is_sound()
+  claim @is_sound() and @keeps_patches(old self)
+  claim @place_of(site.caller) == absent
+    or call_in(@ring.slots, @code, site) == (op_patched_call, result)
   claim @address_of(callee) == result and result != absent and @ring.keeps_pins(old @ring)
 
   @stats.indirect_calls += 1
@@ -147,7 +150,7 @@ pub simd fn Loader.resolve_call(edit self, site: Site, callee: u32) -> u32 {
 // Handles a return that was redirected, and returns the caller's new address.
 pub simd fn Loader.resolve_return(edit self, caller: u32) -> u32 {
   proved require @is_sound()
-  claim @is_sound()
+  claim @is_sound() and @keeps_patches(old self)
   claim @address_of(caller) == result and result != absent and @ring.keeps_pins(old @ring)
 
   @stats.redirected_returns += 1
@@ -313,6 +316,27 @@ spec fn calls_are_right(
           or (call_in(slots, code, site) == (op_patched_call, target)
             and target != absent
             and (ring.outlasts(target, caller) or lists.holds(callee, site)))
+      }
+    }
+  }
+}
+
+// A call that was patched still is, if both its ends are still loaded.
+spec fn Loader.keeps_patches(self, before: Loader) -> Bool {
+  opaque
+  has_patches_of(before, @ring.slots, @code)
+}
+
+spec fn has_patches_of(before: Loader, slots: [Slot], code: [u8]) -> Bool {
+  every site: Site {
+    every callee: u32 {
+      was = call_in(before.ring.slots, before.code, site)
+      if is_call_to(before.storage.value, site, callee)
+          and before.place_of(site.caller) != absent
+          and was == (op_patched_call, before.place_of(callee))
+          and address_in(slots, site.caller) != absent
+          and address_in(slots, callee) != absent {
+        call_in(slots, code, site) == was
       }
     }
   }
