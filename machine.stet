@@ -44,9 +44,8 @@ pub type Machine {
 // Makes a machine with a code area of this size, and loads the procedures that are named in `pins`.
 pub fn Machine.new(program: Program, area_bytes: Size, pins: [Text] = []) -> Machine fails Refusal {
   spec wanted = demands_with(program.storage.value, pins)
-  spec are_known = every name in pins { program.storage.names.has(name) }
 
-  claim succeeds == (are_known and ring.leaves_room(wanted, area_bytes / word_bytes))
+  claim succeeds == accepts(program.storage.value, area_bytes, pins)
   claim if succeeds { result.processor.loader.ring.starts_as(wanted) }
   claim if succeeds { result.processor.loader.ring.end * word_bytes <= area_bytes }
   claim if succeeds {
@@ -186,8 +185,14 @@ pub fn Machine.residents(self) -> List<Resident> {
   residents
 }
 
+// Whether the pins name procedures, fit in the area, and leave room for each of the others.
+pub spec fn accepts(storage: Storage, area_bytes: Int, pins: [Text]) -> Bool {
+  (every name in pins { storage.names.has(name) })
+    and ring.leaves_room(demands_with(storage, pins), area_bytes / word_bytes)
+}
+
 // What a program asks of the code area when the procedures with these names are pinned.
-spec fn demands_with(storage: Storage, pins: [Text]) -> [Demand] {
+pub spec fn demands_with(storage: Storage, pins: [Text]) -> [Demand] {
   range_list(0, storage.names.size).map(id => Demand {
     size: storage.size_of(id),
     is_pinned: pins.any(name => storage.names.position(name) == id),

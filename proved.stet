@@ -1,6 +1,7 @@
 // Rules that compare several calls. Nothing calls these, but they're proved.
 import ./machine { Limits, Machine, RunError }
 import ./processor { Devices }
+import ./trial { Trial }
 
 type Answer = value(Int) | error(RunError)
 
@@ -37,4 +38,11 @@ fn results_of(
   }
 
   Results { answer, devices, steps: machine.steps - steps_before }
+}
+
+// A machine accepts the pins that a trial suggests, whatever runs that has made.
+pub fn follow_advice(trial: Trial, max_tries: Size) -> Machine {
+  claim succeeds
+
+  Machine.new(trial.program, trial.area_bytes, trial.suggest(max_tries).pins)
 }

@@ -68,6 +68,8 @@ pub fn pinned_words(demands: [Demand]) -> Int {
 }
 
 pub fn with_pins(demands: [Demand], ids: [Size]) -> List<Demand> {
+  claim have_same_sizes(result, demands)
+
   var pinned = copy demands
   for id in ids { pinned[id].is_pinned = true }
   pinned
@@ -173,6 +175,10 @@ pub spec fn leaves_room(demands: [Demand], capacity: Int) -> Bool {
   pinned_size(demands) <= capacity and every demand in demands {
     demand.is_pinned or pinned_size(demands) + demand.size <= capacity
   }
+}
+
+pub spec fn have_same_sizes(a: [Demand], b: [Demand]) -> Bool {
+  a.size == b.size and every id, demand in a { demand.size == b[id].size }
 }
 
 pub spec fn Slot.lies_in(self, from: Int, to: Int) -> Bool {

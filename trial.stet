@@ -8,7 +8,7 @@ import ./load_counter { LoadCounter }
 import ./loader { Stats }
 import ./machine { Limits, Machine, Refusal, RunError }
 import ./processor { Devices }
-import ./program { Program }
+import ./program { Program, Storage }
 import ./replay { Script }
 import ./ring { Demand }
 import ./ring_lanes { RingLanes }
@@ -17,23 +17,27 @@ import ./ring_lanes { RingLanes }
 const min_lanes = 3
 
 pub type Trial {
-  program: Program,
-  capacity: Size,  // The size of the code area, in words.
+  internal readonly program: Program,
+  internal readonly area_bytes: Size,
   machine: Machine,
   history: History,
 }
+  claim identical(@machine.storage(), @program.storage.value)
+  claim every method {
+    identical(@program, old @program) and @area_bytes == old @area_bytes
+  }
 
 // The pins to use, and what the trial's runs load without and with them.
 pub data Advice { pins: List<Text>, bytes_without_pins: Int, bytes_with_pins: Int }
 
 // Starts a trial on a machine that has no pins.
 pub fn Trial.new(program: Program, area_bytes: Size) -> Trial fails Refusal {
-  Trial {
-    program,
-    capacity: area_bytes / word_bytes,
-    machine: Machine.new(program, area_bytes),
-    history: History.new(),
+  claim succeeds == machine.accepts(program.storage.value, area_bytes, [])
+  claim if succeeds {
+    identical(result.program, program) and result.area_bytes == area_bytes
   }
+
+  Trial { program, area_bytes, machine: Machine.new(program, area_bytes), history: History.new() }
 }
 
 // Like `Machine.run`, and records the run, even if it faults.
@@ -62,23 +66,37 @@ pub fn Trial.stats(self) -> Stats { @machine.stats() }
 // Suggests pins for the runs so far, after measuring at most `max_tries` sets of them. The search
 // is greedy, so a better set may exist.
 pub fn Trial.suggest(self, max_tries: Size = 100) -> Advice {
+  claim machine.accepts(@program.storage.value, @area_bytes, result.pins)
   claim result.bytes_with_pins <= result.bytes_without_pins
 
-  storage = @program.storage
-  unpinned = measure(machine.demands_of(storage.value), @capacity, @history)
+  (storage, capacity) = (@program.storage, @area_bytes / word_bytes)
+  unpinned = measure(machine.demands_of(storage.value), capacity, @history)
     else panic("the trial's machine accepted this area")
-  best = improve(unpinned, @capacity, @history, max_tries)
-
-  var pins = List<Text>()
-  for id, demand in best.demands {
-    if demand.is_pinned { pins.push(storage.name_of(id)) }
-  }
-
+  best = improve(unpinned, capacity, @history, max_tries)
   Advice {
-    pins,
+    pins: pinned_names(storage.value, best.demands),
     bytes_without_pins: unpinned.words_loaded * word_bytes,
     bytes_with_pins: best.words_loaded * word_bytes,
   }
+}
+
+fn pinned_names(storage: Storage, demands: [Demand]) -> List<Text> {
+  proved require ring.have_same_sizes(demands, machine.demands_with(storage, []))
+  claim every name in result { storage.names.has(name) }
+  claim machine.demands_with(storage, result) == demands
+
+  var pins = List<Text>()
+  for id, demand in demands {
+    invariant every name in pins { storage.names.has(name) }
+    invariant every other in 0..demands.size {
+      pins.any(name => storage.names.position(name) == other)
+        == (other < id and demands[other].is_pinned)
+    }
+
+    if demand.is_pinned { pins.push(storage.name_of(id)) }
+  }
+
+  pins
 }
 
 // A choice of pins, and how often each procedure is loaded with them.
@@ -86,6 +104,10 @@ data Plan { demands: List<Demand>, loads: List<Int>, words_loaded: Int }
 
 // Replays the entries on a new ring. Returns none if the pins leave too little room.
 fn measure(take demands: List<Demand>, capacity: Size, recorded: History) -> Plan? {
+  claim if result is some(plan) {
+    plan.demands == old demands and ring.leaves_room(plan.demands, capacity)
+  }
+
   if ring.room_needed(demands) > capacity { return none }
 
   ring_size = capacity - ring.pinned_words(demands)
@@ -101,11 +123,17 @@ fn measure(take demands: List<Demand>, capacity: Size, recorded: History) -> Pla
 // Pins the most promising procedures, and keeps each change that loads less. It tries a batch at a
 // time, which doubles while that pays, so that a few tries can find many pins.
 fn improve(take start: Plan, capacity: Size, recorded: History, max_tries: Size) -> Plan {
+  proved require ring.leaves_room(start.demands, capacity)
   claim result.words_loaded <= old start.words_loaded
+  claim ring.leaves_room(result.demands, capacity)
+  claim ring.have_same_sizes(result.demands, old start.demands)
 
   var best = start, batch_size = 1, rejected = Set<Size>(), tries_left = max_tries
   var ranked = candidates(best, capacity, rejected), next: Size = 0
   while tries_left > 0 and next < ranked.size {
+    invariant ring.leaves_room(best.demands, capacity)
+    invariant ring.have_same_sizes(best.demands, old start.demands)
+
     batch = ranked[next..].first_items(batch_size)
     tries_left -= 1
     if measure(ring.with_pins(best.demands, batch), capacity, recorded) is some(plan)
