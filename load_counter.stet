@@ -3,8 +3,11 @@
 // The head is measured along all the laps laid end to end. A procedure is evicted when the head
 // passes the same place a lap later, so that position is all that has to be kept for it. Only the
 // few that the head skips, when it wraps early, have to be given another lap.
+part proofs/load_counter
+
 import ./replay { Model }
 import ./ring { Demand }
+import ./ring_rule { Counted, PlainRing }
 
 // A number of words along the laps. No history is long enough to reach this bound.
 type Position = Int where 0 <= it <= 1 << 62
@@ -23,9 +26,16 @@ pub type LoadCounter {
   last_lap: List<u32>,
   last_count: Size,
 }
+  claim @this_count <= @this_lap.size and @last_count <= @last_lap.size
+  claim @laps(@head, @this_count).are_right()
+
+spec fn LoadCounter.counted(self) -> Counted { @laps(@head, @this_count).counted() }
 
 // `ring_size` is the room that the pins leave. Pinned procedures mustn't be entered.
 pub fn LoadCounter.new(demands: [Demand], ring_size: Size) -> LoadCounter {
+  claim result.counted()
+    == Counted { ring: ring.empty_ring(demands, ring_size), loads: demands.map(_ => 0) }
+
   lap = List.filled(min(ring_size, demands.size) + 1, u32(0))
   LoadCounter {
     tallies: demands.map(demand => Tally { size: demand.size }),
@@ -41,9 +51,17 @@ pub fn LoadCounter.new(demands: [Demand], ring_size: Size) -> LoadCounter {
 
 pub LoadCounter is Model {
   fn enter(edit self, entries: [u32]) {
+    claim @counted() == (old self).counted().after(entries)
+
     var done = @fill_lap(entries)
     while done < entries.size {
+      invariant done <= entries.size
+        and @counted().after(entries[done..]) == (old self).counted().after(entries)
+      invariant done == entries.size or @laps(@head, @this_count).needs_wrap(entries[done])
+
+      spec before = @laps(@head, @this_count)
       @wrap()
+      proof wrap_was_due(before, @laps(@head, @this_count), entries[done])
       done += @fill_lap(entries[done..])
     }
   }
@@ -68,8 +86,19 @@ pub LoadCounter is Model {
 
 // Takes entries until one needs the head to wrap, and returns how many it took.
 inline fn LoadCounter.fill_lap(edit self, entries: [u32]) -> Size {
+  claim result <= entries.size
+    and @counted().after(entries[result..]) == (old self).counted().after(entries)
+  claim result == entries.size or @laps(@head, @this_count).needs_wrap(entries[result])
+
   var head = @head, count = @this_count, done: Size = 0
   while done < entries.size {
+    spec laps = @laps(head, count)
+
+    invariant count <= @this_lap.size and laps.are_right()
+    invariant done <= entries.size
+      and laps.counted().after(entries[done..]) == (old self).counted().after(entries)
+
+    spec before = @laps(head, count)
     id = entries[done]
     edit tally = @tallies[id]
     if tally.expiry < head {
@@ -79,6 +108,7 @@ inline fn LoadCounter.fill_lap(edit self, entries: [u32]) -> Size {
       @this_lap[count] = id
       count += 1
       head += tally.size
+      proof load_is_counted(before, @laps(head, count), id)
     }
 
     done += 1
@@ -89,7 +119,21 @@ inline fn LoadCounter.fill_lap(edit self, entries: [u32]) -> Size {
 }
 
 inline fn LoadCounter.wrap(edit self) {
-  for at in @first_ahead()..@last_count {
+  spec before = (old self).laps(old @head, old @this_count)
+  claim @laps(@head, @this_count).is_wrap_of(before)
+
+  first = @first_ahead()
+  for at in first..@last_count {
+    invariant @this_count <= @this_lap.size
+      and @this_lap[..@this_count] == before.this_lap + before.last_lap[first..at]
+    invariant @tallies.size == before.tallies.size and every id, was in before.tallies {
+      is_moved =
+        before.is_ahead(id) and (at == @last_count or was.expiry < before.expiry(@last_lap[at]))
+      @tallies[id].size == was.size
+        and @tallies[id].loads == was.loads
+        and @tallies[id].expiry == was.expiry + if is_moved { @ring_size } else { 0 }
+    }
+
     id = @last_lap[at]
     @tallies[id].expiry += @ring_size
     @this_lap[@this_count] = id
@@ -104,6 +148,10 @@ inline fn LoadCounter.wrap(edit self) {
 // Where in `last_lap` the procedures that the head hasn't reached begin. One that was evicted and
 // loaded again in this lap expires after `lap_end`.
 inline fn LoadCounter.first_ahead(self) -> Size {
+  claim result <= @last_count and every n in 0..@last_count {
+    @laps(@head, @this_count).is_ahead(@last_lap[n]) == (n >= result)
+  }
+
   var at = @last_count
   while at > 0 and @head <= @tallies[@last_lap[at - 1]].expiry < @lap_end { at -= 1 }
   at

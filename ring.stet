@@ -7,6 +7,7 @@
 //     | pinned   | behind           |   ahead                 |
 //
 // Nothing here touches code. Sizes are in words.
+import ./ring_rule { PlainRing }
 
 pub type CodeSize = u32 where it > 0
 
@@ -80,6 +81,9 @@ pub fn Ring.new(demands: [Demand], capacity: Size) -> Ring? {
   require capacity < absent and demands.size < nobody
   claim (result is not none) == leaves_room(demands, capacity)
   claim if result is some(ring) { ring.end == capacity and ring.starts_as(demands) }
+  claim if result is some(ring) {
+    ring.plain() == empty_ring(demands, capacity - pinned_size(demands))
+  }
 
   if room_needed(demands) > capacity { return none }
 
@@ -109,6 +113,7 @@ pub inline fn Ring.admit(edit self, id: u32, on_evicting: fn(u32, u32, [Slot])) 
   }
 
   claim @keeps_pins(old self)
+  claim @plain() == (old self).plain().load(id)
   claim every other, was in old @slots {
     @slots[other].note == if overlap(was, @slots[id]) { 0 } else { was.note }
   }
@@ -199,6 +204,32 @@ pub spec fn Ring.keeps_pins(self, before: Ring) -> Bool {
   @start == before.start
     and @slots.size == before.slots.size
     and every id, was in before.slots { was.address >= @start or @slots[id].address == was.address }
+}
+
+// The ring without its pins.
+pub spec fn Ring.plain(self) -> PlainRing {
+  opaque
+
+  PlainRing {
+    sizes: @slots.map(slot => Int(slot.size)),
+    room: @end - @start,
+    left: @end - if @head == @end { @start } else { @head },
+    places: @slots.map(slot => if slot.lies_in(@start, @end) {
+      some(Int(slot.address) - @start)
+    } else {
+      none
+    }),
+  }
+}
+
+// The same for a new ring.
+pub spec fn empty_ring(demands: [Demand], room: Int) -> PlainRing {
+  PlainRing {
+    sizes: demands.map(demand => Int(demand.size)),
+    room,
+    left: room,
+    places: demands.map(_ => none),
+  }
 }
 
 // Whether nothing has changed but the notes.

@@ -1,0 +1,109 @@
+// What a counter's positions and lists say about the ring.
+part of load_counter
+
+// A counter's fields, with its lists cut to their counts.
+spec data Laps {
+  tallies: List<Tally>,
+  room: Int,
+  head: Int,
+  end: Int,
+  this_lap: List<u32>,
+  last_lap: List<u32>,
+}
+
+spec fn LoadCounter.laps(self, head: Int, this_count: Int) -> Laps {
+  Laps {
+    tallies: @tallies,
+    room: @ring_size,
+    head,
+    end: @lap_end,
+    this_lap: @this_lap[..max(0, min(this_count, @this_lap.size))],
+    last_lap: @last_lap[..min(@last_count, @last_lap.size)],
+  }
+}
+
+spec fn Laps.counted(self) -> Counted {
+  opaque
+
+  places = @tallies.map(tally => {
+    if tally.expiry < @head {
+      none
+    } else {
+      some(tally.expiry - @end + if tally.expiry < @end { @room } else { 0 })
+    }
+  })
+
+  left = if @head == @end { @room } else { @end - @head }
+  Counted {
+    ring: PlainRing { sizes: @tallies.map(tally => Int(tally.size)), room: @room, left, places },
+    loads: @tallies.map(tally => tally.loads),
+  }
+}
+
+spec fn Laps.expiry(self, id: Int) -> Int { @tallies.get(id)?.expiry else -1 }
+
+spec fn Laps.is_ahead(self, id: Int) -> Bool { @head <= @expiry(id) < @end }
+
+spec fn Laps.is_behind(self, id: Int) -> Bool { @end <= @expiry(id) }
+
+// `this_lap` has just the procedures that are behind the head, and `last_lap` ends with those that
+// are ahead of it.
+spec fn Laps.are_right(self) -> Bool {
+  opaque
+
+  0 <= @end - @room <= @head <= @end
+    and (every id, tally in @tallies {
+      tally.size > 0
+        and (not @is_ahead(id) or any listed in @last_lap { listed == id })
+        and if @is_behind(id) {
+          tally.expiry + tally.size <= @head + @room and any listed in @this_lap { listed == id }
+        }
+    })
+    and (every n, id in @this_lap {
+      @is_behind(id) and every m in 0..n { @expiry(@this_lap[m]) < @expiry(id) }
+    })
+    and every n, id in @last_lap {
+      every m in 0..n {
+        not @is_ahead(@last_lap[m]) or @expiry(@last_lap[m]) < @expiry(id) < @end
+      }
+    }
+}
+
+proof fn load_is_counted(before: Laps, after: Laps, id: u32) {
+  require before.are_right(), id < before.tallies.size, id < after.tallies.size
+  require before.expiry(id) < before.head, after.head <= before.end
+  require after == Laps {
+    ..before,
+    tallies: before.tallies.with_item_at(id, after.tallies[id]),
+    head: before.head + before.tallies[id].size,
+    this_lap: before.this_lap + [id],
+  }
+
+  require after.tallies[id].size == before.tallies[id].size
+  require after.tallies[id].loads == before.tallies[id].loads + 1
+  require after.expiry(id) == before.head + before.room
+  claim after.are_right() and after.counted() == before.counted().enter(id)
+}
+
+// Whether a new lap has begun, and each procedure is where it was.
+spec fn Laps.is_wrap_of(self, before: Laps) -> Bool {
+  (@room, @head, @end) == (before.room, before.end, before.end + before.room)
+    and @tallies.size == before.tallies.size
+    and every id, was in before.tallies {
+      @tallies[id].size == was.size
+        and @tallies[id].loads == was.loads
+        and @tallies[id].expiry == was.expiry + if before.is_ahead(id) { @room } else { 0 }
+    }
+}
+
+spec fn Laps.needs_wrap(self, id: Int) -> Bool {
+  @tallies.get(id) is some(tally) and tally.expiry < @head and @head + tally.size > @end
+}
+
+proof fn wrap_was_due(before: Laps, after: Laps, id: u32) {
+  require before.are_right(), before.needs_wrap(id), after.is_wrap_of(before)
+  claim after.counted().enter(id) == before.counted().enter(id)
+
+  was = before.counted()
+  prove after.counted() == Counted { ..was, ring: PlainRing { ..was.ring, left: before.room } }
+}
