@@ -36,11 +36,7 @@ inline fn Cursor.step_alone(edit self, edit m: Processor, observe: fn(Entry)) fa
 
 Cursor is Instructions {
   spec fn is_at(self, m: Processor, opcode: u8) -> Bool {
-    Place { procedure, line, .. } = m.meant.state(@steps_left).here
-    @is_in_step(m)
-      and m.is_present()
-      and @steps_left > 0
-      and layout.opcode_at(m.meant.storage.body(procedure), line) == opcode
+    @is_in_step(m) and m.is_present() and @steps_left > 0 and due(m.meant, @steps_left).0 == opcode
   }
 
   inline fn set_short(edit self, edit m: Processor) -> Bool fails Stop {

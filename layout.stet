@@ -149,9 +149,14 @@ pub spec fn has_distance(code: [u8], at: Int, body: [Instruction], line: Int) ->
 
 // Whether an opcode stands for the instruction at a line, and perhaps for those that follow it.
 pub spec fn is_opcode_for(opcode: u8, body: [Instruction], line: Int) -> Bool {
+  (first, second, third) = opcodes_from(body, line)
+  fusion.stands_for(opcode, first, second, third)
+}
+
+// The plain opcodes of a line and of its next two followers.
+pub spec fn opcodes_from(body: [Instruction], line: Int) -> (Int, Int, Int) {
   second = follower_of(body, line)
-  third = follower_of(body, second)
-  fusion.stands_for(opcode, opcode_at(body, line), opcode_at(body, second), opcode_at(body, third))
+  (opcode_at(body, line), opcode_at(body, second), opcode_at(body, follower_of(body, second)))
 }
 
 pub spec fn opcode_at(body: [Instruction], line: Int) -> Int {

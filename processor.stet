@@ -150,6 +150,7 @@ fn Processor.interpret(edit self, max_depth: Size, observe: fn(Entry)) -> FaultR
         @cursor.at = @origin + offset
       }
       :no_room_for_call => {
+        proof next_call(Cursor { ..@cursor, steps_left: @cursor.steps_left + 1 }, self)
         if @depth == max_depth { return :too_deep }
         if @depth == @stack.size {
           @stack.grow_to(min(@depth + @depth / 8 + 16, max_depth), Frame {})

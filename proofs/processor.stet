@@ -66,13 +66,18 @@ spec fn Processor.is_present(self) -> Bool { @loader.place_of(@running) != ring.
 
 // Whether an instruction has been carried out. A sequence may only go on at its follower.
 spec fn Cursor.has_stepped(self, m: Processor, before: Cursor, may_go_on: Bool) -> Bool {
+  (was, now) = (due(m.meant, before.steps_left), due(m.meant, @steps_left))
   @is_in_step(m)
     and @steps_left == before.steps_left - 1
-    and if may_go_on {
-      m.is_present()
-        and m.meant.state(@steps_left).here
-          == m.meant.follower(m.meant.state(before.steps_left).here)
-    }
+    and if may_go_on { m.is_present() and now.0 == was.1 and now.1 == was.2 }
+}
+
+// The plain opcodes of the run's next instruction, and of the two that a sequence would go on to.
+spec fn due(meant: Run, steps_left: Int) -> (Int, Int, Int) {
+  opaque
+
+  here = meant.state(steps_left).here
+  layout.opcodes_from(meant.storage.body(here.procedure), here.line)
 }
 
 // Whether the interpreter was right to stop.
@@ -107,6 +112,7 @@ proof fn next_instruction(cpu: Cursor, m: Processor) {
 
   claim 0 <= cpu.at < m.loader.code.size - read_ahead
   claim layout.has_line(m.loader.code, m.loader.place_of(m.running), body, line)
+  claim due(m.meant, cpu.steps_left) == layout.opcodes_from(body, line)
   claim layout.has_operands(m.loader.code, cpu.at, body[line])
   claim layout.has_distance(m.loader.code, cpu.at, body, line)
   claim body[line] is :return_value(_)
@@ -132,18 +138,18 @@ proof fn ending_lasts(meant: Run, steps_left: Int) {
 
 // The opcode at the cursor stands for the instructions that are due.
 proof fn opcode_is_right(cpu: Cursor, m: Processor) {
-  (body, line) = (m.meant.storage.body(m.running), m.meant.state(cpu.steps_left).here.line)
+  opcodes = due(m.meant, cpu.steps_left)
 
   require cpu.is_in_step(m), m.is_present()
 
   claim 0 <= cpu.at < m.loader.code.size - read_ahead
   claim if m.loader.code[cpu.at] == bytecode.op_patched_call {
-    layout.opcode_at(body, line) == bytecode.op_call
+    opcodes.0 == bytecode.op_call
   } else {
-    layout.is_opcode_for(m.loader.code[cpu.at], body, line)
+    fusion.stands_for(m.loader.code[cpu.at], opcodes.0, opcodes.1, opcodes.2)
   }
 
-  loader.line_is_loaded(m.loader, m.running, line)
+  loader.line_is_loaded(m.loader, m.running, m.meant.state(cpu.steps_left).here.line)
 }
 
 // The run's next step, if that's a call, and the words that the area has for it.
