@@ -46,7 +46,7 @@ pub fn Script.new(recorded: Phrases, order: [u8], demands: [Demand]) -> Script {
     for id in recorded.get(number) {
       is_pinned = demands[id].is_pinned
       ids[size] = id
-      size += Int(not is_pinned & (id != previous))
+      size += Int((not is_pinned) & (id != previous))
       previous = if is_pinned { previous } else { id }
     }
 

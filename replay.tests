@@ -50,6 +50,12 @@ fn Case.real_loads(self, demands: [Demand]) -> List<Int> {
   loads
 }
 
+test "a script leaves out the pinned procedures, and any that then follows itself" {
+  demands = [false, true, false].map(is_pinned => Demand { size: 1, is_pinned })
+  recorded = Phrases { ids: [0, 1, 0, 2, 2, 0], bounds: [0, 6] }
+  expect Script.new(recorded, [0], demands).phrases.get(0) == [0, 2, 0]
+}
+
 // Short parts have too little warm-up to guess right, and long ones often have enough.
 test "a replay counts what a real ring loads, however it's divided" (seed: u64) {
   var rng = random.new(seed)
