@@ -29,8 +29,6 @@ pub type LoadCounter {
   claim @this_count <= @this_lap.size and @last_count <= @last_lap.size
   claim @laps(@head, @this_count).are_right()
 
-spec fn LoadCounter.counted(self) -> Counted { @laps(@head, @this_count).counted() }
-
 // `ring_size` is the room that the pins leave. Pinned procedures mustn't be entered.
 pub fn LoadCounter.new(demands: [Demand], ring_size: Size) -> LoadCounter {
   claim result.counted()
@@ -50,9 +48,13 @@ pub fn LoadCounter.new(demands: [Demand], ring_size: Size) -> LoadCounter {
 }
 
 pub LoadCounter is Model {
-  fn enter(edit self, entries: [u32]) {
-    claim @counted() == (old self).counted().after(entries)
+  spec fn counted(self) -> Counted { @laps(@head, @this_count).counted() }
 
+  spec fn ring_from(contents: [Int], sizes: [Int], room: Int) -> PlainRing {
+    listed_ring(contents, sizes, room)
+  }
+
+  fn enter(edit self, entries: [u32]) {
     var done = @fill_lap(entries)
     while done < entries.size {
       invariant done <= entries.size
@@ -68,7 +70,14 @@ pub LoadCounter is Model {
 
   fn contents(edit self) -> List<Int> {
     var contents: List<Int> = [@lap_end - @head]
-    for id in @this_lap[..@this_count] + @last_lap[@first_ahead()..@last_count] {
+    present = @this_lap[..@this_count] + @last_lap[@first_ahead()..@last_count]
+    for at, id in present {
+      invariant contents.first() == @lap_end - @head
+      invariant every other, tally in @tallies {
+        is_listed = any listed in present[..at] { listed == other }
+        distance_in(contents, other) == if is_listed { some(tally.expiry - @head) } else { none }
+      }
+
       contents.extend([Int(id), @tallies[id].expiry - @head])
     }
 

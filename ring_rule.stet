@@ -32,6 +32,8 @@ pub spec data Counted { ring: PlainRing, loads: List<Int> }
 
 // Takes each of these procedures in turn, and loads it if it's absent.
 pub spec fn Counted.after(self, entries: [u32]) -> Counted {
+  claim result.has_shape_of(self) and (result == self or not @loads.is_empty())
+
   id = entries.first() else return self
   @enter(id).after(entries[1..])
 }
@@ -39,9 +41,56 @@ pub spec fn Counted.after(self, entries: [u32]) -> Counted {
 pub spec fn Counted.enter(self, id: Int) -> Counted {
   opaque
 
-  if @ring.places.get(id) is some(none) and @loads.get(id) is some(count) {
+  if id < @ring.sizes.size
+      and @ring.places.get(id) is some(none)
+      and @loads.get(id) is some(count) {
     Counted { ring: @ring.load(id), loads: @loads.with_item_at(id, count + 1) }
   } else {
     self
+  }
+}
+
+// Whether two are for the same procedures in the same room.
+pub spec fn Counted.has_shape_of(self, other: Counted) -> Bool {
+  @ring.sizes == other.ring.sizes
+    and @ring.room == other.ring.room
+    and @loads.size == other.loads.size
+}
+
+pub spec fn Counted.without_loads(self) -> Counted {
+  Counted { ring: @ring, loads: @loads.map(_ => 0) }
+}
+
+pub spec fn Counted.plus(self, earlier: Counted) -> Counted {
+  Counted {
+    ring: @ring,
+    loads: range_list(0, @loads.size).map(id => @loads[id] + (earlier.loads.get(id) else 0)),
+  }
+}
+
+pub proof fn entries_join(start: Counted, first: [u32], second: [u32]) {
+  claim start.after(first + second) == start.after(first).after(second)
+
+  if first.size > 0 { entries_join(start.enter(first[0]), first[1..], second) }
+}
+
+pub proof fn repeat_is_harmless(start: Counted, entries: [u32], id: u32) {
+  require entries.last() == id
+  claim start.after(entries + [id]) == start.after(entries)
+
+  if entries.size > 1 {
+    repeat_is_harmless(start.enter(entries[0]), entries[1..], id)
+  }
+
+  prove start.enter(id).enter(id) == start.enter(id)
+}
+
+// What a ring loads next doesn't depend on what has been counted.
+pub proof fn counts_add(start: Counted, earlier: Counted, entries: [u32]) {
+  claim start.after(entries).plus(earlier) == start.plus(earlier).after(entries)
+
+  if entries.first() is some(id) {
+    prove start.enter(id).plus(earlier) == start.plus(earlier).enter(id)
+    counts_add(start.enter(id), earlier, entries[1..])
   }
 }

@@ -107,3 +107,26 @@ proof fn wrap_was_due(before: Laps, after: Laps, id: u32) {
   was = before.counted()
   prove after.counted() == Counted { ..was, ring: PlainRing { ..was.ring, left: before.room } }
 }
+
+// Reads back what `contents` returns.
+spec fn listed_ring(contents: [Int], sizes: [Int], room: Int) -> PlainRing {
+  opaque
+
+  left = contents.first() else 0
+  places = range_list(0, sizes.size).map(id => {
+    if distance_in(contents, id) is some(distance) {
+      some(distance - left + if distance < left { room } else { 0 })
+    } else {
+      none
+    }
+  })
+
+  PlainRing { sizes, room, left: if left == 0 { room } else { left }, places }
+}
+
+// How far the head has to go to evict a procedure, if it's listed.
+spec fn distance_in(contents: [Int], id: Int) -> Int? {
+  if contents.size < 3 { return none }
+  if contents[contents.size - 2] == id { return contents[contents.size - 1] }
+  distance_in(contents[..contents.size - 2], id)
+}
