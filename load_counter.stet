@@ -31,8 +31,7 @@ pub type LoadCounter {
 
 // `ring_size` is the room that the pins leave. Pinned procedures mustn't be entered.
 pub fn LoadCounter.new(demands: [Demand], ring_size: Size) -> LoadCounter {
-  claim result.counted()
-    == Counted { ring: ring.empty_ring(demands, ring_size), loads: demands.map(_ => 0) }
+  claim result.counted() == nothing_counted(demands, ring_size)
 
   lap = List.filled(min(ring_size, demands.size) + 1, u32(0))
   LoadCounter {
@@ -164,4 +163,8 @@ inline fn LoadCounter.first_ahead(self) -> Size {
   var at = @last_count
   while at > 0 and @head <= @tallies[@last_lap[at - 1]].expiry < @lap_end { at -= 1 }
   at
+}
+
+pub spec fn nothing_counted(demands: [Demand], room: Int) -> Counted {
+  Counted { ring: ring.empty_ring(demands, room), loads: demands.map(_ => 0) }
 }

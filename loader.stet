@@ -92,6 +92,14 @@ pub inline fn Loader.fetch(edit self, id: u32) -> u32 {
   claim @is_sound() and @keeps_patches(old self)
   claim @address_of(id) == result and result != absent and @ring.keeps_pins(old @ring)
 
+  // It loads by the ring's rule, and counts what it loads.
+  claim if (old self).address_of(id) == absent {
+    @ring.plain() == (old @ring).plain().load(id)
+      and @stats.bytes_loaded == old @stats.bytes_loaded + @ring.slots[id].size * word_bytes
+  } else {
+    identical(self, old self)
+  }
+
   present = @address_of(id)
   if present != absent { return present }
 

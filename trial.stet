@@ -23,6 +23,7 @@ pub type Trial {
   history: History,
 }
   claim identical(@machine.storage(), @program.storage.value)
+  claim @history.is_closed()
   claim every method {
     identical(@program, old @program) and @area_bytes == old @area_bytes
   }
@@ -68,10 +69,18 @@ pub fn Trial.stats(self) -> Stats { @machine.stats() }
 pub fn Trial.suggest(self, max_tries: Size = 100) -> Advice {
   claim machine.accepts(@program.storage.value, @area_bytes, result.pins)
   claim result.bytes_with_pins <= result.bytes_without_pins
+  claim result.bytes_without_pins == @bytes_with([])
+    and result.bytes_with_pins == @bytes_with(result.pins)
 
   (storage, capacity) = (@program.storage, @area_bytes / word_bytes)
   unpinned = measure(machine.demands_of(storage.value), capacity, @history)
     else panic("the trial's machine accepted this area")
+
+  // No claim says that the history is what the machine did, so that's checked here.
+  if unpinned.words_loaded * word_bytes != @machine.stats().bytes_loaded {
+    panic("a replay without pins loads what the trial's machine did")
+  }
+
   best = improve(unpinned, capacity, @history, max_tries)
   Advice {
     pins: pinned_names(storage.value, best.demands),
@@ -104,8 +113,9 @@ data Plan { demands: List<Demand>, loads: List<Int>, words_loaded: Int }
 
 // Replays the entries on a new ring. Returns none if the pins leave too little room.
 fn measure(take demands: List<Demand>, capacity: Size, recorded: History) -> Plan? {
+  proved require recorded.is_closed()
   claim if result is some(plan) {
-    plan.demands == old demands and ring.leaves_room(plan.demands, capacity)
+    plan.demands == old demands and plan.is_right(capacity, recorded)
   }
 
   if ring.room_needed(demands) > capacity { return none }
@@ -113,25 +123,41 @@ fn measure(take demands: List<Demand>, capacity: Size, recorded: History) -> Pla
   ring_size = capacity - ring.pinned_words(demands)
   script = Script.new(recorded.phrases, recorded.order, demands)
   counter = script.play(() => LoadCounter.new(demands, ring_size))
+  proof history.order_is_whole(recorded)
+  proof replay.script_is_faithful(
+    load_counter.nothing_counted(demands, ring_size),
+    script,
+    recorded.phrases,
+    recorded.order,
+    demands,
+  )
+  prove counter.counted()
+    == load_counter.nothing_counted(demands, ring_size).after(script.entries())
   loads = List.filled_by(demands.size, id => counter.tallies[id].loads + Int(demands[id].is_pinned))
+  prove loads == loads_for(demands, capacity, recorded.recorded())
+  Plan { words_loaded: total_words(demands, loads), demands, loads }
+}
 
-  var words_loaded = 0
-  for id, demand in demands { words_loaded += loads[id] * demand.size }
-  Plan { demands, loads, words_loaded }
+fn total_words(demands: [Demand], loads: [Int]) -> Int {
+  claim result == words_in(demands, loads)
+
+  var words = 0
+  for id, demand in demands { words += loads[id] * demand.size }
+  words
 }
 
 // Pins the most promising procedures, and keeps each change that loads less. It tries a batch at a
 // time, which doubles while that pays, so that a few tries can find many pins.
 fn improve(take start: Plan, capacity: Size, recorded: History, max_tries: Size) -> Plan {
-  proved require ring.leaves_room(start.demands, capacity)
+  proved require recorded.is_closed() and start.is_right(capacity, recorded)
   claim result.words_loaded <= old start.words_loaded
-  claim ring.leaves_room(result.demands, capacity)
+  claim result.is_right(capacity, recorded)
   claim ring.have_same_sizes(result.demands, old start.demands)
 
   var best = start, batch_size = 1, rejected = Set<Size>(), tries_left = max_tries
   var ranked = candidates(best, capacity, rejected), next: Size = 0
   while tries_left > 0 and next < ranked.size {
-    invariant ring.leaves_room(best.demands, capacity)
+    invariant best.is_right(capacity, recorded)
     invariant ring.have_same_sizes(best.demands, old start.demands)
 
     batch = ranked[next..].first_items(batch_size)
@@ -197,4 +223,32 @@ fn candidates(plan: Plan, capacity: Size, rejected: Set<Size>) -> List<Size> {
 
   ids.sort_by_int(id => -plan.loads[id])
   ids
+}
+
+// What the ring's rule says that the recorded runs load, with these pins.
+spec fn Trial.bytes_with(self, pins: [Text]) -> Int {
+  demands = machine.demands_with(@program.storage.value, pins)
+  words_for(demands, @area_bytes / word_bytes, @history.recorded()) * word_bytes
+}
+
+spec fn words_for(demands: [Demand], capacity: Int, entries: [u32]) -> Int {
+  words_in(demands, loads_for(demands, capacity, entries))
+}
+
+spec fn words_in(demands: [Demand], loads: [Int]) -> Int {
+  range_list(0, demands.size).sum(id => (loads.get(id) else 0) * demands[id].size)
+}
+
+// A pinned procedure is loaded once, and the others share the room that's left.
+spec fn loads_for(demands: [Demand], capacity: Int, entries: [u32]) -> [Int] {
+  opaque
+
+  start = load_counter.nothing_counted(demands, capacity - ring.pinned_size(demands))
+  loads = start.after(replay.unpinned(entries, demands)).loads
+  range_list(0, demands.size).map(id => loads[id] + Int(demands[id].is_pinned))
+}
+
+spec fn Plan.is_right(self, capacity: Int, runs: History) -> Bool {
+  ring.leaves_room(@demands, capacity)
+    and @words_loaded == words_for(@demands, capacity, runs.recorded())
 }

@@ -26,3 +26,5 @@ proof fn spelling_lasts(before: Phrases, after: Phrases, numbers: [Int]) {
   require every number in numbers { after.phrase(number) == before.phrase(number) }
   claim after.spell(numbers) == before.spell(numbers)
 }
+
+pub proof fn order_is_whole(history: History) { claim (history.order.last() else 0) < 128 }

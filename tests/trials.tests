@@ -87,3 +87,29 @@ test "it does so for nested menus, where most tries are rejected" (seed: u64) {
   var rng = random.new(seed)
   compare_advice(menus(edit rng, 100), rng.below(1000), rng.below(100))
 }
+
+// The first has a history that's long enough to be played in parts, and the second has a ring
+// that's too large for vector lanes.
+test "a long trial's figures are what real machines load, and so are a large one's" {
+  (text_size, run_count) = each((40, 140_000), (40_000, 2000))
+  var rng = random.new(1), builder = Builder.new()
+  for n in 0..40 {
+    builder.add("p{n}", [
+      :return_value(0),
+      :print("*".repeat(rng.below(text_size))),
+      :return_value(0),
+    ])
+  }
+
+  program = builder.build()
+  names = List.filled_by(run_count, _ => "p{rng.below(1 + rng.below(40))}")
+  var trial = Trial.new(program, program.bytes() * 2 / 3), devices = Devices {}
+  for name in names { _ = trial.run(name, [], edit devices) }
+
+  advice = trial.suggest(20)
+  var machine = Machine.new(program, program.bytes() * 2 / 3, advice.pins)
+  for name in names { _ = machine.run(name, [], edit devices) }
+  expect advice.bytes_without_pins == trial.stats().bytes_loaded
+  expect advice.bytes_with_pins == machine.stats().bytes_loaded
+  expect advice.bytes_with_pins < advice.bytes_without_pins
+}
