@@ -27,6 +27,18 @@ test "a program may have exactly max_call_sites calls" {
   expect encode(body, max_call_sites) fails :too_large
 }
 
+// slow/limits.sh tries these two limits through a Builder, at full size.
+test "a text's size has to fit in a word" {
+  expect size_word((1 << 32) - 1) == 0xffff_ffff
+  expect size_word(1 << 32) fails :too_large
+}
+
+test "a jump's distance has to fit in a word, forward or back" {
+  expect distance_word((1 << 31) - 1) == 0x7fff_ffff
+  expect distance_word(-(1 << 31)) == 0x8000_0000
+  expect distance_word(each(1 << 31, -(1 << 31) - 1)) fails :too_large
+}
+
 test "control can't leave a procedure by its end" {
   expect encode([], 0) fails :runs_off_the_end
   expect encode([:call("a", 0)], 0) fails :runs_off_the_end

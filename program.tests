@@ -51,3 +51,6 @@ test "a program can't have more words than there are addresses" {
     ..,
   }
 }
+
+expect "{BuildError { procedure: "help", problem: :bad_body(:too_large) }}"
+  == "help makes the program too large for the bytecode format"
