@@ -70,11 +70,12 @@ pub fn encode(body: [Instruction], site_count: Size) -> Encoded fails Flaw {
 
   var out = Encoded {}, labels = Map<Text, Size>(), jumps = List<Jump>(), starts = List<Start>()
   for line, instruction in body {
+    // The code and each of the tables have just the lines so far.
     invariant is_draft(out.code, body, line)
-    invariant lists_starts(starts, body, line)
-    invariant lists_labels(labels, body, line)
-    invariant lists_jumps(jumps, body, line)
-    invariant lists_calls(out.calls, body, line)
+      and lists_starts(starts, body, line)
+      and lists_labels(labels, body, line)
+      and lists_jumps(jumps, body, line)
+      and lists_calls(out.calls, body, line)
 
     at = out.word_count()
     if instruction is not :label(_) { starts.push(Start { at, line: proof_only(line) }) }
@@ -146,7 +147,6 @@ fn fuse(edit code: [u8], starts: [Start], body: Body) {
   followers = List.filled_by(starts.size, n => find_follower(code, starts, n, body))
   prove every n, start in starts { opcodes[n] == layout.opcode_at(body, start.line) }
   for n, next in followers {
-    invariant code.size == old code.size
     invariant every other, start in starts {
       at = place_of(0, body, start.line)
       layout.has_operands(code, at, body[start.line])

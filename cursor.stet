@@ -55,6 +55,11 @@ Cursor is Instructions {
 
     @count_step(m)
     words = @bytes(m.loader, 12)
+    proof long_value_reads_back(
+      m.loader.code,
+      @at,
+      m.meant.storage.body(m.running)[m.meant.state(@steps_left + 1).here.line],
+    )
     m.registers[@base + words[1]] = Int.wrap(words.load_le64(4))
     @advance(12)
   }

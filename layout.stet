@@ -197,8 +197,6 @@ pub proof fn control_stays_inside(body: [Instruction], line: Int) {
   require is_closed(body), is_instruction(body, line)
   claim body[line] is :return_value(_) or is_instruction(body, follower_of(body, line))
   claim if label_of(body[line]) is some(label) { is_instruction(body, target_of(body, label)) }
-
-  prove is_instruction(body, body.size - 1)
 }
 
 // Whether two pieces of code have the same words at these origins.
@@ -236,15 +234,4 @@ pub spec fn is_moved(a: [u8], from: Int, b: [u8], to: Int, body: [Instruction]) 
 pub proof fn body_moves(a: [u8], from: Int, b: [u8], to: Int, body: [Instruction]) {
   require have_same_words(a, from, b, to, offset_of(body, body.size))
   claim is_moved(a, from, b, to, body)
-
-  lines_are_apart(body)
-  prove every line in 0..body.size {
-    offset = offset_of(body, line)
-    if has_line(a, from, body, line) {
-      has_line(b, to, body, line)
-        and if body[line] is :call(_, _) { call_at(b, to + offset) == call_at(a, from + offset) }
-    }
-  } by {
-    line_moves(a, from, b, to, body, line)
-  }
 }

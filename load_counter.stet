@@ -71,7 +71,6 @@ pub LoadCounter is Model {
     var contents: List<Int> = [@lap_end - @head]
     present = @this_lap[..@this_count] + @last_lap[@first_ahead()..@last_count]
     for at, id in present {
-      invariant contents.first() == @lap_end - @head
       invariant every other, tally in @tallies {
         is_listed = any listed in present[..at] { listed == other }
         distance_in(contents, other) == if is_listed { some(tally.expiry - @head) } else { none }
@@ -102,6 +101,7 @@ inline fn LoadCounter.fill_lap(edit self, entries: [u32]) -> Size {
   while done < entries.size {
     spec laps = @laps(head, count)
 
+    // The lists stay right, and what's left would finish the count.
     invariant count <= @this_lap.size and laps.are_right()
     invariant done <= entries.size
       and laps.counted().after(entries[done..]) == (old self).counted().after(entries)

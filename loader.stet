@@ -202,8 +202,9 @@ inline fn write_call(edit code: [u8], address: Int, opcode: u8, operand: u32) {
   call.store_le32(word_bytes, operand)
 }
 
-// Puts back the calls to an evicted procedure. A site's caller may have been evicted or moved since
-// it was patched. So this writes where the caller is now, and never to a remembered address.
+// Puts back the calls to a procedure that's being evicted. A site's caller may have been evicted or
+// moved since it was patched. So this writes where the caller is now, and never to a remembered
+// address.
 fn unpatch(
   edit lists: SiteLists,
   sites: u32,
@@ -212,6 +213,7 @@ fn unpatch(
   edit code: [u8],
   storage: ProofOnly<Storage>,
 ) {
+  // This isn't a `proved require`, since `Ring.admit` would have to prove that for any closure.
   spec was_right = fits(storage, slots, old code)
     and has_procedures(storage, slots, old code)
     and (old lists).begins_at(callee, sites)
@@ -258,9 +260,6 @@ fn Loader.remove_repeats(edit self) {
     and @has_same_places_and_sites(old self)
 
   for id in 0..u32(@ring.slots.size) {
-    invariant lists_are_right(@storage.value, @ring.slots, @lists)
-    invariant @has_same_places_and_sites(old self)
-
     @ring.set_note(id, @lists.without_repeats(@ring.slots[id].note, id))
   }
 }

@@ -64,7 +64,7 @@ pub fn Machine.new(program: Program, area_bytes: Size, pins: [Text] = []) -> Mac
 
   // Nothing is evicted from an area that holds the whole program, so any more would go unused.
   capacity = min(area_bytes / word_bytes, demands.sum(demand => Int(demand.size)))
-  proof ring.everything_fits(wanted)
+  proof ring.everything_fits(wanted)  // So that limit never causes a refusal.
   layout = Ring.new(demands, capacity) else {
     needed = ring.room_needed(demands) * word_bytes
     if ring.room_needed(unpinned) > capacity { fail Refusal.area_too_small(needed) }

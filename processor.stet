@@ -3,6 +3,7 @@ part cursor, proofs/processor
 
 import ./bytecode { word_bytes }
 import ./fusion { Instructions }
+import ./instruction
 import ./layout
 import ./loader { Loader, read_ahead }
 import ./meaning { Place, Run, State }
@@ -179,6 +180,7 @@ simd fn Processor.resume(edit self, observe: fn(Entry)) -> Stop {
     // And this, of the code's.
     invariant cpu.end == @loader.code.size - read_ahead
 
+    // The cursor is at the run's next instruction, wherever that's loaded now.
     invariant cpu.is_in_step(self)
 
     cpu.step(edit self, observe) catch stop {

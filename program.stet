@@ -149,8 +149,6 @@ pub fn Builder.build(take self) -> Program fails BuildError {
   Builder { code: unlinked, starts, names, forwards, site_count, bodies, .. } = take self
   var code = unlinked
   for n, forward in forwards {
-    invariant is_stored(code, starts, names, bodies, forwards[n..])
-
     spec before = code
     if not link(edit code, starts, names, forward) {
       fail BuildError {

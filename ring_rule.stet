@@ -81,8 +81,6 @@ pub proof fn repeat_is_harmless(start: Counted, entries: [u32], id: u32) {
   if entries.size > 1 {
     repeat_is_harmless(start.enter(entries[0]), entries[1..], id)
   }
-
-  prove start.enter(id).enter(id) == start.enter(id)
 }
 
 // What a ring loads next doesn't depend on what has been counted.

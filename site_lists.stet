@@ -77,9 +77,6 @@ pub fn SiteLists.without_repeats(edit self, list: u32, owner: u32) -> u32 {
 
   for site in sites {
     invariant @begins_at(owner, rest) and @keeps_others(old self, owner)
-    invariant every other: Site {
-      @holds(owner, other) == (sites.has(other) and not _rest.has(other))
-    }
 
     rest = @prepend(site, rest, owner)
   }

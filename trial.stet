@@ -96,7 +96,6 @@ fn pinned_names(storage: Storage, demands: [Demand]) -> List<Text> {
 
   var pins = List<Text>()
   for id, demand in demands {
-    invariant every name in pins { storage.names.has(name) }
     invariant every other in 0..demands.size {
       pins.any(name => storage.names.position(name) == other)
         == (other < id and demands[other].is_pinned)
@@ -157,9 +156,6 @@ fn improve(take start: Plan, capacity: Size, recorded: History, max_tries: Size)
   var best = start, batch_size = 1, rejected = Set<Size>(), tries_left = max_tries
   var ranked = candidates(best, capacity, rejected), next: Size = 0
   while tries_left > 0 and next < ranked.size {
-    invariant best.is_right(capacity, recorded)
-    invariant ring.have_same_sizes(best.demands, old start.demands)
-
     batch = ranked[next..].first_items(batch_size)
     tries_left -= 1
     if measure(ring.with_pins(best.demands, batch), capacity, recorded) is some(plan)

@@ -103,9 +103,6 @@ spec fn Laps.needs_wrap(self, id: Int) -> Bool {
 proof fn wrap_was_due(before: Laps, after: Laps, id: u32) {
   require before.are_right(), before.needs_wrap(id), after.is_wrap_of(before)
   claim after.counted().enter(id) == before.counted().enter(id)
-
-  was = before.counted()
-  prove after.counted() == Counted { ..was, ring: PlainRing { ..was.ring, left: before.room } }
 }
 
 // Reads back what `contents` returns.

@@ -82,16 +82,6 @@ proof fn copy_is_fresh(storage: Storage, code: [u8], id: Int, address: Int) {
 
   body = storage.body(id)
   layout.body_moves(storage.code, storage.starts[id], code, address, body)
-  prove every line in 0..body.size {
-    if is_instruction(body, line) {
-      layout.has_line(code, address, body, line)
-        and if storage.callee_at(id, line) is some(callee) {
-          layout.call_at(code, address + offset_of(body, line)) == (op_call, callee)
-        }
-    }
-  } by {
-    program.line_is_stored(storage, id, line)
-  }
 }
 
 proof fn pins_are_loaded(storage: Storage, slots: [Slot], code: [u8]) {
@@ -114,7 +104,6 @@ proof fn others_are_kept(storage: Storage, slots: [Slot], before: [u8], after: [
       is_kept(storage, before, after, other, slot.address)
     }
   } by {
-    program.body_is_stored(storage, other)
     layout.body_moves(before, slot.address, after, slot.address, storage.body(other))
     layout.lines_are_apart(storage.body(other))
   }

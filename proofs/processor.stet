@@ -125,8 +125,6 @@ proof fn next_instruction(cpu: Cursor, m: Processor) {
 
   loader.line_is_loaded(m.loader, m.running, line)
   program.body_is_stored(m.meant.storage, m.running)
-  layout.control_stays_inside(body, line)
-  unfold m.meant.state(cpu.steps_left - 1)
 }
 
 proof fn ending_lasts(meant: Run, steps_left: Int) {
@@ -216,4 +214,10 @@ proof fn next_return(cpu: Cursor, m: Processor) {
     program.body_is_stored(m.meant.storage, call.procedure)
     layout.control_stays_inside(m.meant.storage.body(call.procedure), call.line)
   }
+}
+
+proof fn long_value_reads_back(code: [u8], at: Int, written: instruction.Instruction) {
+  require layout.opcode_of(written) == bytecode.op_set_long, layout.has_operands(code, at, written)
+  claim layout.words_of(written) == 3
+    and written == :set(code[at + 1], Int.wrap(code[at..at + 12].load_le64(4)))
 }

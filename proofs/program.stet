@@ -90,8 +90,6 @@ proof fn call_is_linked(
   require is_linked(before, after, starts, names, forward)
   claim is_stored(after, starts, names, bodies, skipped + rest)
 
-  prove (skipped + [forward] + rest)[skipped.size] == forward
-
   layout.lines_are_apart(bodies[forward.caller])
   prove every id, body in bodies {
     every line in 0..body.size {

@@ -70,8 +70,6 @@ proof fn phrases_are_faithful(
     phrases_are_faithful(start, short, recorded, earlier, demands)
     shortening_is_harmless(start.after(before), recorded.phrase(number), demands)
     ring_rule.entries_join(start, short.spell(earlier), short.phrase(number))
-    ring_rule.entries_join(start, before, last)
-    prove unpinned(recorded.spell(numbers), demands) == before + last
   }
 }
 
@@ -92,6 +90,5 @@ proof fn parts_join(script: Script, start: Counted, from: Int, to: Int) {
     == start.after(script.between(0, from)).after(script.between(from, to))
 
   history.numbers_join(script.order[..from], script.order[from..to])
-  prove script.between(0, to) == script.between(0, from) + script.between(from, to)
   ring_rule.entries_join(start, script.between(0, from), script.between(from, to))
 }
