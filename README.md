@@ -73,26 +73,51 @@ is a kiosk of 10,000 procedures and 2.3 MB, which serves 2 million key presses i
 | A machine with the 63 suggested pins | 0.53 s |
 
 ## What's proved
+These are about calls that return or fail. They don't rule out a panic, or a call that never ends.
+
+**Results**
+- A run does just what [meaning.stet](meaning.stet) says of the instructions as you wrote them: its
+  value or its fault, its output, its memory and its steps. That covers the encoder, the builder,
+  the loader, the interpreter and the printer. It's about programs that the builder accepts.
+- So two machines with one program give the same results, whatever their areas, their pins and their
+  earlier runs ([proved.stet](proved.stet)).
+
+**No call or return enters reused space**
+- Each loaded instruction is as it was written, apart from the patched calls, and each of those
+  leads to where its callee is now.
+- A return goes to just after its call, where the caller is now, or else to the loader.
+- Each instruction that's carried out is the running procedure's, where that is loaded now, even in
+  the middle of a fused sequence. What the interpreter reads ahead stays within the area's padding.
+- The loader is only asked to patch a real call. It patches it unless the caller was just evicted,
+  and leaves it patched for as long as both its ends stay loaded.
+
+**The ring and its pins**
 - The ring never gives two loaded procedures the same space, and is no larger than was asked for.
 - A load evicts exactly the procedures that it overlaps, and moves nothing.
-- A call or a return that goes through the loader is given the address that its procedure has then.
 - Pinned procedures have their places from the start, and no run evicts or moves one, even if it
   faults.
 - A machine is accepted exactly when its pins name procedures, fit in the area, and leave room for
   each of the others.
 
-These are about the ring's table of addresses, and not the bytes at them. They're about calls that
-return, and don't rule out a panic. The sizes in storage are checked at run time, by every `build`.
+**Trials**
+- A machine with the trial's program and area accepts the pins that it suggests.
+- Each of its two figures is what [ring_rule.stet](ring_rule.stet) loads for the calls and returns
+  that it recorded, and the one with pins is never the larger. Each load into a machine's ring
+  follows that same rule. That the record is what a machine does is only tested.
+
+## What's checked at run time
+- Every `build` checks the sizes in storage.
+- Every `suggest` checks that its figure without pins is what the trial's machine really loaded, and
+  panics if it isn't.
 
 ## What's only tested
-- Each loaded procedure is as it is in storage, apart from its patched calls, and each of those
-  leads to its callee's first instruction. That's stated by `tested` claims in
-  [loader.stet](loader.stet), and the loader's tests check it after every step.
-- A program gives the same results with any area and pins. Random programs are compared with a plain
-  machine that loads nothing. That's also what shows that the encoder and the interpreter are right:
-  that a jump stays in its procedure, a return goes to where its caller is now, and instructions
-  that share an opcode do what they would one by one.
-- The statistics and the residents are exact, and a call goes through the loader only once while
-  both its ends stay loaded. They're compared with a plain model of the ring.
-- A trial's pins are accepted, its figures are what real machines load, and the pins never make the
-  same runs load more. Its advice is compared with that of a plain search.
+- Runs end when they should, and don't panic. Random programs, areas and pins are compared with a
+  plain machine, which shares nothing with meaning.stet.
+- A trial's figure with pins is what a real machine loads in the same runs.
+- The pins are good ones. The advice is compared with that of a plain search, and the vector lanes
+  that rule pins out are compared with a real ring.
+- The statistics and the residents are exact, and a patched call doesn't go through the loader.
+  They're compared with a plain model of the ring.
+- Which programs the builder refuses, and the reasons and numbers in its refusals and a machine's.
+  [slow/limits.sh](slow/limits.sh) tries a text and a jump that are too long, at full size. It needs
+  17 GB of memory, so it has to be run by hand.
