@@ -74,6 +74,7 @@ is a kiosk of 10,000 procedures and 2.3 MB, which serves 2 million key presses i
 
 ## What's proved
 These are about calls that return or fail. They don't rule out a panic, or a call that never ends.
+Your project's first `stet prove` proves them again, which takes about two minutes on four cores.
 
 **Results**
 - A run does just what [meaning.stet](meaning.stet) says of the instructions as you wrote them: its

@@ -142,22 +142,18 @@ fn fuse(edit code: [u8], starts: [Start], body: Body) {
   proved require is_draft(code, body, body.size) and has_distances(code, body)
   claim has_lines(code, body)
 
-  proof layout.lines_are_apart(body)
   opcodes = starts.map(start => code[start.at * word_bytes])
   followers = List.filled_by(starts.size, n => find_follower(code, starts, n, body))
   prove every n, start in starts { opcodes[n] == layout.opcode_at(body, start.line) }
   for n, next in followers {
-    invariant every other, start in starts {
-      at = place_of(0, body, start.line)
-      layout.has_operands(code, at, body[start.line])
-        and layout.has_distance(code, at, body, start.line)
-        and (other >= n or layout.is_opcode_for(code[at], body, start.line))
-    }
+    invariant is_partly_fused(code, starts, body, n)
 
     opcode = fusion.fuse(opcodes[n], opcodes[next], opcodes[followers[next]])
-    prove layout.is_opcode_for(opcode, body, starts[n].line)
+    proof one_more_is_fused(code, starts, body, n, opcode)
     code[starts[n].at * word_bytes] = opcode
   }
+
+  proof all_are_fused(code, starts, body)
 }
 
 // Where in `starts` the instruction is that a sequence would go on to, after the nth.

@@ -35,6 +35,63 @@ spec fn has_distances(code: [u8], body: [Instruction]) -> Bool {
   }
 }
 
+// The first `count` instructions are finished, and the rest lack only their opcodes.
+spec fn is_partly_fused(code: [u8], starts: [Start], body: [Instruction], count: Int) -> Bool {
+  opaque
+
+  every n, start in starts {
+    at = place_of(0, body, start.line)
+    is_instruction(body, start.line)
+      and layout.has_operands(code, at, body[start.line])
+      and layout.has_distance(code, at, body, start.line)
+      and (n >= count or layout.is_opcode_for(code[at], body, start.line))
+  }
+}
+
+proof fn one_more_is_fused(code: [u8], starts: [Start], body: [Instruction], n: Int, opcode: u8) {
+  require 0 <= n < starts.size, layout.is_opcode_for(opcode, body, starts[n].line)
+  require lists_starts(starts, body, body.size), is_partly_fused(code, starts, body, n)
+  claim starts[n].at * word_bytes < code.size
+    and is_partly_fused(code.with_item_at(starts[n].at * word_bytes, opcode), starts, body, n + 1)
+
+  changed = starts[n].at * word_bytes
+  layout.lines_are_apart(body)
+
+  // An opcode is never among an instruction's other bytes.
+  prove every start in starts {
+    at = place_of(0, body, start.line)
+    layout.has_operands(code.with_item_at(changed, opcode), at, body[start.line])
+      and layout.has_distance(code.with_item_at(changed, opcode), at, body, start.line)
+  } by {
+    other_bytes_last(code, changed, opcode, body, start.line)
+  }
+}
+
+proof fn other_bytes_last(code: [u8], changed: Int, opcode: u8, body: [Instruction], line: Int) {
+  at = place_of(0, body, line)
+
+  require is_instruction(body, line), 0 <= changed < code.size
+  require changed <= at or at + layout.words_of(body[line]) * word_bytes <= changed
+  require layout.has_operands(code, at, body[line]), layout.has_distance(code, at, body, line)
+
+  claim layout.has_operands(code.with_item_at(changed, opcode), at, body[line])
+  claim layout.has_distance(code.with_item_at(changed, opcode), at, body, line)
+}
+
+proof fn all_are_fused(code: [u8], starts: [Start], body: [Instruction]) {
+  require lists_starts(starts, body, body.size), is_partly_fused(code, starts, body, starts.size)
+  claim has_lines(code, body)
+
+  // No sequence begins with a call.
+  prove every opcode: u8 {
+    every second: Int {
+      every third: Int {
+        opcode == op_call or not fusion.stands_for(opcode, op_call, second, third)
+      }
+    }
+  }
+}
+
 spec fn lists_starts(starts: [Start], body: [Instruction], end: Int) -> Bool {
   (every start in starts {
     start.line < end
