@@ -95,7 +95,7 @@ pub fn encode(body: [Instruction], site_count: Size) -> Encoded fails Flaw {
 
     spec before = out.code
     out.push_instruction(instruction)
-    proof draft_grows(before, out.code, body, line)
+    proof draft_grows(before, out.code, body, line)  // The earlier lines are left alone.
   }
 
   aim_jumps(edit out.code, jumps, labels, proof_only(body))

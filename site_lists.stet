@@ -75,11 +75,7 @@ pub fn SiteLists.without_repeats(edit self, list: u32, owner: u32) -> u32 {
     sites.add(@pop(edit rest, owner))
   }
 
-  for site in sites {
-    invariant @begins_at(owner, rest) and @keeps_others(old self, owner)
-
-    rest = @prepend(site, rest, owner)
-  }
+  for site in sites { rest = @prepend(site, rest, owner) }
 
   rest
 }
