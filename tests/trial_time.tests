@@ -1,0 +1,45 @@
+// A suggestion's work should grow with the trial's runs and the program's size, and not with their
+// product. A test that takes too many steps fails, so that's what these rely on.
+import ringvm { Advice, Builder, Devices, Trial }
+
+// Adds a procedure that returns at once, and takes 4 bytes or else 16 or more.
+fn add_sized(edit builder: Builder, name: Str, bytes: Size) {
+  if bytes == 4 { return builder.add(name, [:return_value(0)]) }
+  builder.add(name, [:return_value(0), :print("*".repeat(bytes - 16)), :return_value(0)])
+}
+
+fn run_each(edit trial: Trial, names: [Text], rounds: Int = 1) {
+  var devices = Devices {}
+  for _ in 0..rounds {
+    for name in names { _ = trial.run(name, [], edit devices) }
+  }
+}
+
+test "a suggestion is quick when a pin would make the head keep skipping many procedures" {
+  var builder = Builder.new()
+  small = List.filled_by(30_000, n => "small {n}")
+  for name in small { add_sized(edit builder, name, 4) }
+  for name in ["a", "b", "c", "d", "e", "f"] { add_sized(edit builder, name, 120_400) }
+
+  // The last runs all fit. With any one pin, a and b would keep evicting each other.
+  var trial = Trial.new(builder.build(), 361_000)
+  run_each(edit trial, ["c", "d", "e", "f"], 2)
+  run_each(edit trial, ["a"] + small)
+  run_each(edit trial, ["a", "b"], 50_000)
+  expect trial.suggest()
+    == Advice { pins: [], bytes_without_pins: 1_324_000, bytes_with_pins: 1_324_000 }
+}
+
+test "so it is when one pin would leave a far smaller ring than the others" {
+  var builder = Builder.new()
+  small = List.filled_by(16_000, n => "small {n}")
+  for name in ["x", "y", "z"] + small { add_sized(edit builder, name, 16) }
+  add_sized(edit builder, "large", 255_984)
+
+  // The small ones just fill the area. With the large one pinned, there's room for one at a time.
+  var trial = Trial.new(builder.build(), 256_000)
+  run_each(edit trial, ["x", "y", "z", "large"], 2)
+  run_each(edit trial, small, 8)
+  expect trial.suggest()
+    == Advice { pins: [], bytes_without_pins: 768_064, bytes_with_pins: 768_064 }
+}
