@@ -94,7 +94,8 @@ fn Case.compare_lanes(self, min_part_sizes: [Size]) {
 
   for min_part_size in min_part_sizes {
     lanes = @script().play(() => RingLanes.new(@demands, @ring_size(), ids), min_part_size)
-    expect List.filled_by(ids.size, lane => lanes.words_loaded(lane)) == real
+    expect List.filled_by(ids.size, lane => lanes.words_loaded(lane))
+      == real.map(words => some(words))
   }
 }
 
@@ -114,4 +115,26 @@ test "lanes have room for the largest ring that they accept" {
 
   case_of(edit rng, demands, largest, 500).compare_lanes([usual_min_part_size])
   case_of(edit rng, demands[1..].list(), largest, 500).compare_lanes([usual_min_part_size])
+}
+
+// With the first procedure pinned, a lane wraps at every entry, while the others hold the rest.
+test "lanes that give up in any one part have no figures" {
+  demands =
+    List.filled_by(2001, id => Demand { size: if id == 0 { 1999 } else { 1 }, is_pinned: false })
+  costly_part = each(0..4)
+  var recorded = History.new()
+  for part in 0..4 {
+    for n in 0..20_000 {
+      recorded.call(u32(if part == costly_part and n < 4000 { 1 + n % 2000 } else { 0 }))
+    }
+  }
+
+  recorded.end_run()
+  script = Script.new(recorded.phrases, recorded.order, demands)
+  lanes = script.play(() => RingLanes.new(demands, 2000, [0]), each(1, usual_min_part_size))
+  expect lanes.words_loaded(0) is none
+
+  var later = RingLanes.new(demands, 2000, [0])
+  later.add_counts(lanes)
+  expect later.words_loaded(0) is none
 }

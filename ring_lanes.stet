@@ -15,6 +15,12 @@ pub const lane_count = 32
 // A sweep is due when any lane has wrapped this often. More means fewer sweeps, but longer lookups.
 const max_wraps = 3
 
+// One lane that wraps often makes them all sweep, however much the others hold. So the lanes give
+// up once their sweeps have looked at this many stamps for each entry, beyond a first allowance. By
+// then it's about as quick to measure each pin alone.
+const allowance_per_entry = 8
+const first_allowance = 1 << 16
+
 // The laps that are current after a sweep, and when the next is due.
 const first_lap: u16 = 1 << max_wraps
 const last_lap: u16 = 1
@@ -49,6 +55,7 @@ pub type RingLanes {
   ring_sizes: Row,
   progress: Progress,
   earlier_words: [Int; lane_count],  // What was loaded before the laps that `progress` has.
+  allowance: Int,                    // How many more stamps the sweeps may look at.
 }
 
 // `ring_size` is the room that the pins in `demands` leave. Lane n also pins `extra_pins[n]`, which
@@ -78,11 +85,18 @@ pub fn RingLanes.new(demands: [Demand], ring_size: Size, extra_pins: [Size]) -> 
       ends: [ring_sizes; max_wraps],
     },
     earlier_words: [0; lane_count],
+    allowance: first_allowance,
   }
 }
 
-// What a lane has loaded, apart from its pins.
-pub fn RingLanes.words_loaded(self, lane: Size) -> Int {
+// What a lane has loaded, apart from its pins, or none if the lanes gave up.
+pub fn RingLanes.words_loaded(self, lane: Size) -> Int? {
+  if @has_given_up() { none } else { @words_counted(lane) }
+}
+
+fn RingLanes.has_given_up(self) -> Bool { @allowance < 0 }
+
+fn RingLanes.words_counted(self, lane: Size) -> Int {
   size: Int = @ring_sizes[lane]
   @earlier_words[lane] + size - @progress.heads[lane] + @progress.ends.sum(row => size - row[lane])
 }
@@ -93,7 +107,10 @@ pub RingLanes is Model {
       @stamps.grow_to(@stamp_count + piece.size, Stamp {})
       @ids.grow_to(@stamps.size, 0)
       var done: Size = 0
-      while done < piece.size { done += @enter_until_sweep(piece[done..]) }
+      while done < piece.size {
+        if @has_given_up() { return }
+        done += @enter_until_sweep(piece[done..])
+      }
     }
   }
 
@@ -109,11 +126,12 @@ pub RingLanes is Model {
   }
 
   fn forget_counts(edit self) {
-    for lane in 0..lane_count { @earlier_words[lane] -= @words_loaded(lane) }
+    for lane in 0..lane_count { @earlier_words[lane] -= @words_counted(lane) }
   }
 
   fn add_counts(edit self, earlier: RingLanes) {
-    for lane in 0..lane_count { @earlier_words[lane] += earlier.words_loaded(lane) }
+    for lane in 0..lane_count { @earlier_words[lane] += earlier.words_counted(lane) }
+    @allowance = min(@allowance, earlier.allowance)
   }
 }
 
@@ -136,6 +154,7 @@ simd fn RingLanes.enter_until_sweep(edit self, entries: [u32]) -> Size {
   }
 
   (@progress, @stamp_count) = (progress, count)
+  @allowance += done * allowance_per_entry
   if progress.is_due() { @sweep() }
   done
 }
@@ -189,6 +208,7 @@ inline fn has_any(row: Row, test: fn(u16) -> Bool) -> Bool {
 
 // Keeps the stamps of the procedures that are present in any lane, and starts counting laps again.
 simd fn RingLanes.sweep(edit self) {
+  @allowance -= @stamp_count
   progress = @progress
   var count: Int = 1
   for at in 1..@stamp_count {

@@ -193,7 +193,8 @@ fn count_useless(best: Plan, ids: [Size], capacity: Size, recorded: History) -> 
     for id in group {
       if fitting.find(id) is some(lane) {
         pinned = capacity - ring_size + best.demands[id].size
-        if pinned + lanes.words_loaded(lane) < best.words_loaded { return count }
+        unpinned = lanes.words_loaded(lane) else return count
+        if pinned + unpinned < best.words_loaded { return count }
       }
 
       count += 1

@@ -30,7 +30,8 @@ test "a suggestion is quick when a pin would make the head keep skipping many pr
     == Advice { pins: [], bytes_without_pins: 1_324_000, bytes_with_pins: 1_324_000 }
 }
 
-test "so it is when one pin would leave a far smaller ring than the others" {
+// The advice after a large procedure has been used this often, and then many small ones.
+fn advice_after(large_uses: Int) -> Advice {
   var builder = Builder.new()
   small = List.filled_by(16_000, n => "small {n}")
   for name in ["x", "y", "z"] + small { add_sized(edit builder, name, 16) }
@@ -38,8 +39,17 @@ test "so it is when one pin would leave a far smaller ring than the others" {
 
   // The small ones just fill the area. With the large one pinned, there's room for one at a time.
   var trial = Trial.new(builder.build(), 256_000)
-  run_each(edit trial, ["x", "y", "z", "large"], 2)
+  run_each(edit trial, ["x", "y", "z", "large"], large_uses)
   run_each(edit trial, small, 8)
-  expect trial.suggest()
+  trial.suggest()
+}
+
+test "so it is when one pin would leave a far smaller ring than the others" {
+  expect advice_after(2)
     == Advice { pins: [], bytes_without_pins: 768_064, bytes_with_pins: 768_064 }
+}
+
+test "such a pin is still found if it's worth having" {
+  advice = advice_after(20)
+  expect advice.pins == ["large"] and advice.bytes_with_pins == 255_984 + 20 * 48 + 8 * 256_000
 }
