@@ -43,6 +43,13 @@ test complaint {
   "a", [:label("x"), :label("x"), :jump("x")] => "a has two labels named x"
 }
 
+// slow/limits.sh runs a program that really has them.
+test "a program may have more than 2^24 calls" {
+  var builder = Builder { ..Builder.new(), site_count: 1 << 24 }
+  builder.add("main", [:call("main", 0), :return_value(0)])
+  expect builder.build().bytes() == 12
+}
+
 test "a program can't have more words than there are addresses" {
   var builder = Builder { ..Builder.new(), word_count: bytecode.max_program_words - 1 }
   builder.add("last", [:return_value(0)])

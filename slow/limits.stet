@@ -1,5 +1,6 @@
-// Tries a text and a jump at the format's limits, at full size. Each has a process to itself.
-import ringvm { Builder, Instruction }
+// Tries a text and a jump at the format's limits, at full size, and a great many calls. Each has a
+// process to itself.
+import ringvm { Builder, Devices, Instruction, Machine }
 
 const gibibyte = 1 << 30
 
@@ -7,6 +8,7 @@ fn main() {
   [case] = Env.args() else panic("name one case")
   var body = List<Instruction>()
   match "{case}" {
+    "many-calls" => return run_calls((1 << 24) + 1)
     "longest-text" => push_print(edit body, 4 * gibibyte - 1)
     "text-too-long" => push_print(edit body, 4 * gibibyte)
 
@@ -30,3 +32,12 @@ fn main() {
 }
 
 fn push_print(edit body: List<Instruction>, size: Size) { body.push(:print("*".repeat(size))) }
+
+fn run_calls(count: Size) {
+  var builder = Builder.new(), devices = Devices {}
+  builder.add("count", [:add_constant(0, 0, 1), :return_value(0)])
+  builder.add("main", List.filled(count, Instruction.call("count", 0)) + [:return_value(0)])
+  program = builder.build()
+  var machine = Machine.new(program, program.bytes(), ["main"])
+  Console.print("many-calls makes {machine.run("main", [], edit devices)} calls")
+}
