@@ -62,6 +62,7 @@ pub fn Encoded.word_count(self) -> Size { @code.size / word_bytes }
 
 // Encodes a procedure, for a program that already has `site_count` calls.
 pub fn encode(body: [Instruction], site_count: Size) -> Encoded fails Flaw {
+  claim succeeds == layout.is_encodable(body)
   claim if succeeds { encodes(result.code, result.calls, body) }
 
   // Whatever is loaded next to the procedure would run otherwise.
@@ -76,6 +77,7 @@ pub fn encode(body: [Instruction], site_count: Size) -> Encoded fails Flaw {
       and lists_labels(labels, body, line)
       and lists_jumps(jumps, body, line)
       and lists_calls(out.calls, body, line)
+    invariant every done in 0..line { layout.is_allowed(body, done) }
 
     at = out.word_count()
     if instruction is not :label(_) { starts.push(Start { at, line: proof_only(line) }) }
@@ -111,8 +113,8 @@ fn aim_jumps(edit code: [u8], jumps: [Jump], labels: Map<Text, Size>, body: Body
     is_draft(code, body, body.size) and has_distances(code, body)
   }
 
-  claim if succeeds {
-    every jump in jumps { labels.has(jump.label) }
+  claim succeeds == every jump in jumps {
+    labels.has(jump.label) and layout.is_in_reach(body, jump.line)
   }
 
   proof layout.lines_are_apart(body)
@@ -120,6 +122,7 @@ fn aim_jumps(edit code: [u8], jumps: [Jump], labels: Map<Text, Size>, body: Body
     invariant is_draft(code, body, body.size)
     invariant every done in jumps[..n] {
       labels.has(done.label)
+        and layout.is_in_reach(body, done.line)
         and layout.has_distance(code, place_of(0, body, done.line), body, done.line)
     }
 
@@ -129,6 +132,7 @@ fn aim_jumps(edit code: [u8], jumps: [Jump], labels: Map<Text, Size>, body: Body
 }
 
 fn distance_word(words: Int) -> u32 fails Flaw {
+  claim succeeds == (-(1 << 31) <= words < 1 << 31)
   claim if succeeds { i32.wrap(result) == words }
 
   u32.wrap(i32.of(words) else fail Flaw.too_large)
@@ -178,6 +182,7 @@ inline fn find_follower(code: [u8], starts: [Start], n: Int, body: Body) -> Int 
 
 // A jump's or a call's second word is left as zero.
 inline fn Encoded.push_instruction(edit self, instruction: Instruction) fails Flaw {
+  claim fails == (instruction is :print(text) and text.size > u32.max_value())
   claim if succeeds { is_appended(old @code, @code, instruction) }
 
   match instruction {

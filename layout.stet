@@ -19,6 +19,28 @@ pub spec fn is_closed(body: [Instruction]) -> Bool {
   }
 }
 
+// Whether a body can be a procedure.
+pub spec fn is_encodable(body: [Instruction]) -> Bool {
+  is_closed(body)
+    and every line in 0..body.size { is_allowed(body, line) and is_in_reach(body, line) }
+}
+
+// A label has to be the first of its name, and a text's size has to fit in a word.
+pub spec fn is_allowed(body: [Instruction], line: Int) -> Bool {
+  match body.get(line) {
+    some(:label(name)) => body.find(:label(name)) == line
+    some(:print(text)) => text.size <= u32.max_value()
+    else => true
+  }
+}
+
+// A jump's distance has to fit in a word.
+pub spec fn is_in_reach(body: [Instruction], line: Int) -> Bool {
+  if body.get(line) is some(instruction) and label_of(instruction) is some(label) {
+    -(1 << 31) <= offset_of(body, target_of(body, label)) - offset_of(body, line) < 1 << 31
+  }
+}
+
 pub spec fn label_of(instruction: Instruction) -> Text? {
   match instruction {
     :jump(label) | :jump_if(_, _, _, label) => label

@@ -87,6 +87,10 @@ pub fn Builder.new() -> Builder { Builder {} }
 
 // Adds a procedure, which may call itself or one that's added later.
 pub fn Builder.add(edit self, name: Str, body: [Instruction]) fails BuildError {
+  claim succeeds
+    == (not (old @names).has(name)
+      and layout.is_encodable(body)
+      and old @word_count + offset_of(body, body.size) <= bytecode.max_program_words)
   claim if fails { identical(self, old self) }
   claim if succeeds {
     @bodies == old @bodies + [body] and @names.position(name) == old @bodies.size
@@ -142,6 +146,12 @@ pub fn Builder.add(edit self, name: Str, body: [Instruction]) fails BuildError {
 
 // Finishes the program, once every procedure that's called has been added.
 pub fn Builder.build(take self) -> Program fails BuildError {
+  claim succeeds == every body in old @bodies {
+    every instruction in body {
+      if instruction is :call(callee, _) { (old @names).has(callee) }
+    }
+  }
+
   claim if succeeds {
     result.storage.bodies == old @bodies and identical(result.storage.names, old @names)
   }
