@@ -54,7 +54,8 @@ fn main() {
 | `trial.suggest(max_tries)` | Returns pins, and the bytes loaded with and without them. The search is greedy, so better pins may exist. It uses up to four cores, and gives the same advice on any number. |
 
 By default calls may nest 100,000 deep, and a run may go on forever. `Limits` changes both. The
-format allows a program 2^24 call sites and 16 GiB of code, with up to 4 GiB in one text.
+format allows a program just under 16 GiB of code, with under 4 GiB in one text and 8 GiB in one
+jump.
 
 [demo/](demo/main.stet) runs a railway kiosk of 37 KB in 2 KB:
 

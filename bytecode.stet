@@ -38,8 +38,6 @@ pub const op_return = 21
 pub const op_call = 22
 pub const op_patched_call = 23
 
-pub const max_call_sites = 1 << 24
-
 // An address is one word, and there have to be enough to load a whole program.
 pub const max_program_words = 0xffff_fffd
 
@@ -60,8 +58,7 @@ pub data Encoded { code: List<u8> = [], calls: List<Call> = [] }
 
 pub fn Encoded.word_count(self) -> Size { @code.size / word_bytes }
 
-// Encodes a procedure, for a program that already has `site_count` calls.
-pub fn encode(body: [Instruction], site_count: Size) -> Encoded fails Flaw {
+pub fn encode(body: [Instruction]) -> Encoded fails Flaw {
   claim succeeds == layout.is_encodable(body)
   claim if succeeds { encodes(result.code, result.calls, body) }
 
@@ -88,10 +85,7 @@ pub fn encode(body: [Instruction], site_count: Size) -> Encoded fails Flaw {
       }
       :jump(label) | :jump_if(_, _, _, label) =>
         jumps.push(Jump { label, at, line: proof_only(line) })
-      :call(callee, _) => {
-        if site_count + out.calls.size >= max_call_sites { fail Flaw.too_large }
-        out.calls.push(Call { callee, at, line: proof_only(line) })
-      }
+      :call(callee, _) => out.calls.push(Call { callee, at, line: proof_only(line) })
       else => {}
     }
 

@@ -148,6 +148,7 @@ pub simd fn Loader.resolve_call(edit self, site: Site, callee: u32) -> u32 {
 
   // A caller that's sure to be evicted first takes its patches with it.
   if not @ring.outlasts(target, caller) {
+    // This limit is no more than the program's words, so a u32 can number the lists' items.
     if @lists.is_full(2 * @storage.site_count + @ring.slots.size) { @remove_repeats() }
     @ring.set_note(callee, @lists.prepend(site, @ring.slots[callee].note, callee))
   }

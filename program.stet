@@ -104,7 +104,7 @@ pub fn Builder.add(edit self, name: Str, body: [Instruction]) fails BuildError {
     fail BuildError { procedure: name, problem: :duplicate_name }
   }
 
-  Encoded { code, calls } = bytecode.encode(body, @site_count) catch flaw {
+  Encoded { code, calls } = bytecode.encode(body) catch flaw {
     fail BuildError { procedure: name, problem: :bad_body(flaw) }
   }
 
