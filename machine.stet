@@ -200,7 +200,7 @@ pub spec fn demands_with(storage: Storage, pins: [Text]) -> [Demand] {
 }
 
 // The state that a run should end in, or none if there's no such procedure.
-spec fn outcome_of(
+pub spec fn outcome_of(
   storage: Storage,
   name: Str,
   arguments: [Int],
@@ -218,7 +218,7 @@ spec fn outcome_of(
   }.outcome()
 }
 
-spec fn is_error_for(error: RunError, end: State, storage: Storage) -> Bool {
+pub spec fn is_error_for(error: RunError, end: State, storage: Storage) -> Bool {
   error is :fault(reason, procedure)
     and end.ending == :fault(reason)
     and storage.names.position(procedure) == end.here.procedure

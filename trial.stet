@@ -49,6 +49,18 @@ pub fn Trial.run(
   edit devices: Devices,
   limits: Limits = Limits {},
 ) -> Int fails RunError {
+  spec storage = (old @program).storage.value
+
+  // It does what the instructions say, as a machine's run does.
+  claim if machine.outcome_of(storage, name, arguments, old devices, limits) is some(end) {
+    devices.memory == end.memory
+      and devices.output == end.output
+      and (if succeeds { end.ending == :value(result) })
+      and (if fails error { machine.is_error_for(error, end, storage) })
+  } else {
+    fails :unknown_procedure(unknown) and unknown == name and devices == old devices
+  }
+
   value = @machine.run_observed(name, arguments, edit devices, limits, entry => match entry {
     :begin(id) => @history.begin_run(id)
     :call(id) => @history.call(id)
