@@ -48,6 +48,13 @@ pub fn Machine.new(program: Program, area_bytes: Size, pins: [Text] = []) -> Mac
   claim succeeds == accepts(program.storage.value, area_bytes, pins)
   claim if succeeds { result.processor.loader.ring.starts_as(wanted) }
   claim if succeeds { result.processor.loader.ring.end * word_bytes <= area_bytes }
+
+  // It uses all of the area, unless that's more than the whole program.
+  claim if succeeds {
+    result.processor.loader.ring.end
+      >= min(area_bytes / word_bytes, wanted.sum(demand => Int(demand.size)))
+  }
+
   claim if succeeds {
     identical(result.storage(), program.storage.value) and result.steps == 0
   }

@@ -199,9 +199,9 @@ pub spec fn Ring.starts_as(self, demands: [Demand]) -> Bool {
   }
 }
 
-// Each pinned procedure is still pinned, and is where it was.
+// Each pinned procedure is still pinned, and is where it was, in an area of the same size.
 pub spec fn Ring.keeps_pins(self, before: Ring) -> Bool {
-  @start == before.start
+  (@start, @end) == (before.start, before.end)
     and @slots.size == before.slots.size
     and every id, was in before.slots { was.address >= @start or @slots[id].address == was.address }
 }
