@@ -48,14 +48,15 @@ fn main() {
 | `builder.build()` | Returns the Program, which has `names()`, `bytes()` and `bytes_of(name)`. |
 | `Machine.new(program, area_bytes, pins)` | Loads the pins. It fails with a Refusal unless the area holds them and the largest other procedure. |
 | `machine.run(name, arguments, edit devices, limits)` | Returns the procedure's result, or fails with a RunError. `devices` has the program's data memory and its output. |
-| `machine.stats()` | Counts loads, bytes, evictions and trips through the loader. Its `load_time` turns those into a delay. |
+| `machine.stats()` | Counts loads, bytes, evictions and trips through the loader. Its `load_time` turns those into a delay, at a whole number of microseconds for each byte. |
 | `machine.residents()` | Lists what's in the code area now. |
 | `Trial.new(program, area_bytes)`, `trial.run(…)` | Records any number of typical runs. A series of calls that it has seen before takes a byte or two, and a new one about 8 bytes for each call. |
 | `trial.suggest(max_tries)` | Returns pins, and the bytes loaded with and without them. The search is greedy, so better pins may exist. It uses up to four cores, and gives the same advice on any number. |
 
-By default calls may nest 100,000 deep, and a run may go on forever. `Limits` changes both. The
-format allows a program just under 16 GiB of code, with under 4 GiB in one text and 8 GiB in one
-jump.
+By default calls may nest 100,000 deep, and a run may go on forever. `Limits` changes both. A call's
+registers take up to 2 KB outside the code area, so runaway recursion can take over 200 MB before the
+default stops it. The format allows a program just under 16 GiB of code, with under 4 GiB in one
+text and 8 GiB in one jump.
 
 [demo/](demo/main.stet) runs a railway kiosk of 37 KB in 2 KB:
 
@@ -75,12 +76,19 @@ is a kiosk of 10,000 procedures and 2.3 MB, which serves 2 million key presses i
 
 ## What's proved
 These are about calls that return or fail. They don't rule out a panic, or a call that never ends.
-Your project's first `stet prove` proves them again, which takes about two minutes on four cores.
+Your project's first `stet prove` proves those that your code relies on, which takes about two
+minutes on four cores, and `stet prove deps` proves them all.
+
+**Building**
+- The builder accepts a procedure exactly when its name is new, it ends with a return or a jump, no
+  label is missing or repeated, and it keeps within the format's limits. It accepts a program exactly
+  when every procedure that's called has been added.
 
 **Results**
 - A run does just what [meaning.stet](meaning.stet) says of the instructions as you wrote them: its
   value or its fault, its output, its memory and its steps. That covers the encoder, the builder,
-  the loader, the interpreter and the printer. It's about programs that the builder accepts.
+  the loader, the interpreter and the printer. A trial's run gives the same value or fault, output
+  and memory.
 - So two machines with one program give the same results, whatever their areas, their pins and their
   earlier runs ([proved.stet](proved.stet)).
 
@@ -94,7 +102,9 @@ Your project's first `stet prove` proves them again, which takes about two minut
   and leaves it patched for as long as both its ends stay loaded.
 
 **The ring and its pins**
-- The ring never gives two loaded procedures the same space, and is no larger than was asked for.
+- The ring never gives two loaded procedures the same space.
+- The area has the size that was asked for, in whole words, or the program's size if that's less. No
+  run changes that.
 - A load evicts exactly the procedures that it overlaps, and moves nothing.
 - Pinned procedures have their places from the start, and no run evicts or moves one, even if it
   faults.
@@ -118,8 +128,10 @@ Your project's first `stet prove` proves them again, which takes about two minut
 - A trial's figure with pins is what a real machine loads in the same runs.
 - The pins are good ones. The advice is compared with that of a plain search, and the vector lanes
   that rule pins out are compared with a real ring.
+- A suggestion's time is in proportion to the runs and the program's size, and not to their product.
+  [bench/lopsided/](bench/lopsided/main.stet) times it for a few huge procedures among many tiny ones.
 - The statistics and the residents are exact, and a patched call doesn't go through the loader.
   They're compared with a plain model of the ring.
-- Which programs the builder refuses, and the reasons and numbers in its refusals and a machine's.
+- The reasons and numbers in the builder's refusals and a machine's.
   [slow/limits.sh](slow/limits.sh) tries a text and a jump that are too long, at full size. It needs
   17 GB of memory, so it has to be run by hand.

@@ -28,7 +28,8 @@ pub data Stats {
   redirected_returns: Int = 0,
 }
 
-// How long the loads would take, from storage with these delays.
+// How long the loads would take, from storage with these delays. A Duration is whole microseconds,
+// so `per_byte` is zero for storage that's faster than 1 MB/s.
 pub fn Stats.load_time(self, per_load: Duration, per_byte: Duration) -> Duration {
   per_load * @loads + per_byte * @bytes_loaded
 }
