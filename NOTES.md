@@ -4,15 +4,17 @@
 - **Which "another procedure" must pins leave room for?** We take it to be every procedure that
   isn't pinned, even one that nothing calls, since the host may start a run at any of them.
 - **Does the loader's own bookkeeping count as code memory?** We say no. The code area holds
-  procedures only. Registers, the call stack, the output's buffer and the loader's tables are outside
-  it, and so are 256 bytes of padding that the interpreter reads ahead into. Only `max_depth` limits
-  the registers, and its default lets them reach over 200 MB. A real kiosk would want a lower one.
+  procedures only. Registers, the call stack, the output's buffer and the loader's tables are
+  outside it, and so are 256 bytes of padding that the interpreter reads ahead into. Only
+  `max_depth` limits the registers, and its default lets them reach over 200 MB. A real kiosk would
+  want a lower one.
 - **How slow is the storage?** The spec gives no speed. Reads are counted, and nothing waits.
-  `load_time` takes a Duration for each byte, so it can't describe storage that's faster than 1 MB/s:
-  `1s / 2_000_000` is zero. It could take bytes per second instead, which would change its callers.
-- **How good do the suggested pins have to be?** The search is greedy, and never takes a pin back. On
-  random programs of nine procedures, its pins were the best ones 55% of the time. They loaded 8% more
-  than the best on average, and 2.6 times as much at worst. A wider search would take longer.
+  `load_time` takes a Duration for each byte, so it can't describe storage that's faster than 1
+  MB/s: `1s / 2_000_000` is zero. It could take bytes per second instead, which would change its
+  callers.
+- **How good do the suggested pins have to be?** The search is greedy, and never takes a pin back.
+  On random programs of nine procedures, its pins were the best ones 55% of the time. They loaded 8%
+  more than the best on average, and 2.6 times as much at worst. A wider search would take longer.
 - **Should `:area_too_small` give the size without the pins?** Its number includes them, so that an
   area of that size is accepted. But its message says that "the program needs" that much.
 

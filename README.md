@@ -54,8 +54,8 @@ fn main() {
 | `trial.suggest(max_tries)` | Returns pins, and the bytes loaded with and without them. The search is greedy, so better pins may exist. It uses up to four cores, and gives the same advice on any number. |
 
 By default calls may nest 100,000 deep, and a run may go on forever. `Limits` changes both. A call's
-registers take up to 2 KB outside the code area, so runaway recursion can take over 200 MB before the
-default stops it. The format allows a program just under 16 GiB of code, with under 4 GiB in one
+registers take up to 2 KB outside the code area, so runaway recursion can take over 200 MB before
+the default stops it. The format allows a program just under 16 GiB of code, with under 4 GiB in one
 text and 8 GiB in one jump.
 
 [demo/](demo/main.stet) runs a railway kiosk of 37 KB in 2 KB:
@@ -81,8 +81,8 @@ minutes on four cores, and `stet prove deps` proves them all.
 
 **Building**
 - The builder accepts a procedure exactly when its name is new, it ends with a return or a jump, no
-  label is missing or repeated, and it keeps within the format's limits. It accepts a program exactly
-  when every procedure that's called has been added.
+  label is missing or repeated, and it keeps within the format's limits. It accepts a program
+  exactly when every procedure that's called has been added.
 
 **Results**
 - A run does just what [meaning.stet](meaning.stet) says of the instructions as you wrote them: its
@@ -128,8 +128,9 @@ minutes on four cores, and `stet prove deps` proves them all.
 - A trial's figure with pins is what a real machine loads in the same runs.
 - The pins are good ones. The advice is compared with that of a plain search, and the vector lanes
   that rule pins out are compared with a real ring.
-- A suggestion's time is in proportion to the runs and the program's size, and not to their product.
-  [bench/lopsided/](bench/lopsided/main.stet) times it for a few huge procedures among many tiny ones.
+- Each of a suggestion's tries takes time for the runs plus the procedures, and not for their
+  product. [bench/lopsided/](bench/lopsided/main.stet) times it for a few huge procedures among many
+  tiny ones.
 - The statistics and the residents are exact, and a patched call doesn't go through the loader.
   They're compared with a plain model of the ring.
 - The reasons and numbers in the builder's refusals and a machine's.
