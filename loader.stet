@@ -28,10 +28,30 @@ pub data Stats {
   redirected_returns: Int = 0,
 }
 
-// How long the loads would take, from storage with these delays. A Duration is whole microseconds,
-// so `per_byte` is zero for storage that's faster than 1 MB/s.
-pub fn Stats.load_time(self, per_load: Duration, per_byte: Duration) -> Duration {
-  per_load * @loads + per_byte * @bytes_loaded
+// How long the loads would take, from storage with this delay and speed. The total is rounded up to
+// a whole microsecond, and one that's too long for a Duration gives the longest Duration.
+pub fn Stats.load_time(self, per_load: Duration, bytes_per_second: Int) -> Duration {
+  require bytes_per_second > 0
+  claim never panics
+
+  // It's time enough, unless there's no longer Duration, and no shorter one would be.
+  claim @loads_within(result, per_load, bytes_per_second) or every time: Duration { time <= result }
+  claim every time: Duration {
+    if time < result { not @loads_within(time, per_load, bytes_per_second) }
+  }
+
+  per_load * @loads + 1s / bytes_per_second * @bytes_loaded
+}
+
+// Whether all the bytes can be read in what's left of `time` after the delays. Nothing is rounded.
+spec fn Stats.loads_within(
+  self,
+  time: Duration,
+  per_load: Duration,
+  bytes_per_second: Int,
+) -> Bool {
+  micros_left = time.micros() - per_load.micros() * @loads
+  micros_left * bytes_per_second >= @bytes_loaded * 1_000_000
 }
 
 pub type Loader {

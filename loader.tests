@@ -71,7 +71,7 @@ test "a return follows its caller to a new address" {
   expect loader.resolve_return(0) == 1
 }
 
-expect Stats { loads: 3, bytes_loaded: 500 }.load_time(10ms, 100us) == 80ms
+expect Stats { loads: 3, bytes_loaded: 500 }.load_time(10ms, 10_000) == 80ms
 
 // Looks at every loaded word.
 fn Loader.audit(self) {

@@ -28,7 +28,7 @@ fn report_day(title: Str, program: Program, pins: [Text]) {
   stats = machine.stats()
   Console.print("{title}: took {takings}p, and printed {devices.output.size} bytes")
   Console.print(
-    "  {stats.bytes_loaded} bytes in {stats.loads} loads, or {stats.load_time(20ms, 50us).seconds()} s of a slow disk"
+    "  {stats.bytes_loaded} bytes in {stats.loads} loads, or {stats.load_time(20ms, 20_000).seconds()} s of a slow disk"
   )
   Console.print("  {stats.redirected_returns} returns found their caller evicted")
 }

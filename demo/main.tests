@@ -10,5 +10,7 @@ test "the kiosk's day is the same with pins, and loads less" {
     and printed.contains("Bicycles at Brackwater\n")
   expect printed.contains("without pins: took 762300p, and printed 236571 bytes\n  274044 bytes")
   expect printed.contains("with them: took 762300p, and printed 236571 bytes\n  205252 bytes")
+  expect printed.contains("274044 bytes in 3307 loads, or 79 s of a slow disk\n")
+  expect printed.contains("205252 bytes in 1538 loads, or 41 s of a slow disk\n")
   expect printed.contains("refused: these pins need a code area of at least 2416 bytes")
 }

@@ -1,5 +1,7 @@
 // The figures that people choose their storage and code memory by.
 import ringvm { Builder, Devices, Machine, Program, Stats }
+import sim
+import tasks
 
 // The program in README.md. Its menu takes 48 bytes, and each screen takes 52.
 fn example() -> Program {
@@ -27,8 +29,40 @@ test "a run's load time is true for fast storage and for slow" {
   _ = machine.run("menu", [100], edit devices)
   stats = machine.stats()
   expect (stats.loads, stats.bytes_loaded) == (451, 22_848)
-  expect stats.load_time(0us, 1s / 2_000_000) == 11_424us
-  expect stats.load_time(10us, 1s / 2_000_000) == 15_934us
-  expect stats.load_time(0us, 1s / 600_000) == 38_080us
-  expect stats.load_time(20ms, 1s / 20_000) == 10_162_400us
+  expect stats.load_time(0us, 2_000_000) == 11_424us
+  expect stats.load_time(10us, 2_000_000) == 15_934us
+  expect stats.load_time(0us, 600_000) == 38_080us
+  expect stats.load_time(20ms, 20_000) == 10_162_400us
+}
+
+test "a new machine with no pins has no load time" {
+  stats = Machine.new(example(), 104).stats()
+  expect stats.load_time(each(0us, 20ms, longest), each(1, 600_000, Int.max_value())) == 0us
+}
+
+const longest = Int.max_value() * 1us
+
+fn time_for(loads: Int, bytes_loaded: Int, per_load: Duration, bytes_per_second: Int) -> Duration {
+  Stats { loads, bytes_loaded }.load_time(per_load, bytes_per_second)
+}
+
+test "the time to read is rounded up once, for the total" {
+  expect time_for(3, 400, 0us, 3_000_000) == 134us
+  expect time_for(1, 4, 0us, 1_000_000_000) == 1us
+  expect time_for(1, 10_000_000_000_004, 0us, 1_000_000_000) == 10_000_000_001us
+  expect time_for(1, Int.max_value(), 0us, Int.max_value()) == 1s
+  expect time_for(1, Int.max_value(), 0us, Int.max_value() - 1) == 1_000_001us
+}
+
+test "a load time that's too long is the longest Duration" {
+  expect time_for(1, longest.micros() - 1, 0us, 1_000_000) == longest - 1us
+  expect time_for(1, longest.micros() - 1, each(1us, 2us), 1_000_000) == longest
+  expect time_for(1, Int.max_value(), 0us, 1) == longest
+  expect time_for(Int.max_value(), each(0, Int.max_value()), longest, 1) == longest
+}
+
+test "a speed of zero or less gives no time, even for no bytes" {
+  sim.allow_panics(1)
+  (loads, speed) = (each(0, 1), each(0, -1, Int.min_value()))
+  expect tasks.isolated(() => time_for(loads, 4 * loads, 1ms, speed)) fails tasks.StopReport { .. }
 }
