@@ -9,9 +9,6 @@
   `max_depth` limits the registers, and its default lets them reach over 200 MB. A real kiosk would
   want a lower one.
 - **How slow is the storage?** The spec gives no speed. Reads are counted, and nothing waits.
-  `load_time` takes a Duration for each byte, so it can't describe storage that's faster than 1
-  MB/s: `1s / 2_000_000` is zero. It could take bytes per second instead, which would change its
-  callers.
 - **How good do the suggested pins have to be?** The search is greedy, and never takes a pin back.
   On random programs of nine procedures, its pins were the best ones 55% of the time. They loaded 8%
   more than the best on average, and 2.6 times as much at worst. A wider search would take longer.

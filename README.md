@@ -48,7 +48,8 @@ fn main() {
 | `builder.build()` | Returns the Program, which has `names()`, `bytes()` and `bytes_of(name)`. |
 | `Machine.new(program, area_bytes, pins)` | Loads the pins. It fails with a Refusal unless the area holds them and the largest other procedure. |
 | `machine.run(name, arguments, edit devices, limits)` | Returns the procedure's result, or fails with a RunError. `devices` has the program's data memory and its output. |
-| `machine.stats()` | Counts loads, bytes, evictions and trips through the loader. Its `load_time` turns those into a delay, at a whole number of microseconds for each byte. |
+| `machine.stats()` | Counts loads, bytes, evictions and trips through the loader. |
+| `stats.load_time(per_load, bytes_per_second)` | Returns the delay for each load plus the time to read all their bytes, with the total rounded up to a whole microsecond. A speed of zero or less panics. |
 | `machine.residents()` | Lists what's in the code area now. |
 | `Trial.new(program, area_bytes)`, `trial.run(…)` | Records any number of typical runs. A series of calls that it has seen before takes a byte or two, and a new one about 8 bytes for each call. |
 | `trial.suggest(max_tries)` | Returns pins, and the bytes loaded with and without them. The search is greedy, so better pins may exist. It uses up to four cores, and gives the same advice on any number. |
@@ -111,6 +112,11 @@ minutes on four cores, and `stet prove deps` proves them all.
 - A machine is accepted exactly when its pins name procedures, fit in the area, and leave room for
   each of the others.
 
+**Load time**
+- It's never shorter than the counted loads and bytes take at your delay and speed, and is less than
+  a microsecond longer, whenever a Duration can hold it. If it's too long, it's the longest Duration.
+  No speed above zero makes it panic. That the counts are exact is only tested.
+
 **Trials**
 - A machine with the trial's program and area accepts the pins that it suggests.
 - Each of its two figures is what [ring_rule.stet](ring_rule.stet) loads for the calls and returns
@@ -119,6 +125,7 @@ minutes on four cores, and `stet prove deps` proves them all.
 
 ## What's checked at run time
 - Every `build` checks the sizes in storage.
+- Every `load_time` checks that the speed is above zero.
 - Every `suggest` checks that its figure without pins is what the trial's machine really loaded, and
   panics if it isn't.
 

@@ -40,7 +40,11 @@ pub fn Stats.load_time(self, per_load: Duration, bytes_per_second: Int) -> Durat
     if time < result { not @loads_within(time, per_load, bytes_per_second) }
   }
 
-  per_load * @loads + 1s / bytes_per_second * @bytes_loaded
+  waiting = i128(per_load.micros()) * @loads
+  reading = (i128(@bytes_loaded) * 1s.micros()).div_round(bytes_per_second, :ceiling) else never
+
+  // Multiplying by 1us clamps the total further, to a Duration's range.
+  Int((waiting + reading).clamp(Int.min_value(), Int.max_value())) * 1us
 }
 
 // Whether all the bytes can be read in what's left of `time` after the delays. Nothing is rounded.

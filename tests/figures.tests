@@ -61,6 +61,10 @@ test "a load time that's too long is the longest Duration" {
   expect time_for(Int.max_value(), each(0, Int.max_value()), longest, 1) == longest
 }
 
+test "a negative delay is subtracted in full" {
+  expect time_for(2, 1, -longest / 2 - 1us, 1) == -longest + 999_998us
+}
+
 test "a speed of zero or less gives no time, even for no bytes" {
   sim.allow_panics(1)
   (loads, speed) = (each(0, 1), each(0, -1, Int.min_value()))
