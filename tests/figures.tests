@@ -1,5 +1,5 @@
 // The figures that people choose their storage and code memory by.
-import ringvm { Builder, Devices, Machine, Program, Stats }
+import ringvm { Builder, Devices, Machine, Program, Refusal, Stats }
 import sim
 import tasks
 
@@ -70,3 +70,20 @@ test "a speed of zero or less gives no time, even for no bytes" {
   (loads, speed) = (each(0, 1), each(0, -1, Int.min_value()))
   expect tasks.isolated(() => time_for(loads, 4 * loads, 1ms, speed)) fails tasks.StopReport { .. }
 }
+
+test "what the program needs leaves out a pin" {
+  expect Machine.new(example(), each(40, 51), ["menu"]) fails :area_too_small(52)
+  expect Machine.new(example(), each(52, 99), ["menu"]) fails :pins_leave_too_little(100)
+  _ = Machine.new(example(), 100, ["menu"])
+}
+
+expect "{Refusal.area_too_small(52)}" == "the program needs a code area of at least 52 bytes"
+
+test "what the program needs is the same with everything pinned" {
+  program = example()
+  expect Machine.new(program, 0, program.names()) fails :area_too_small(52)
+  expect Machine.new(program, 52, program.names()) fails :pins_leave_too_little(204)
+  _ = Machine.new(program, 204, program.names())
+}
+
+expect Machine.new(example(), 0, ["nope"]) fails :unknown_pin("nope")
