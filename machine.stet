@@ -46,6 +46,10 @@ pub fn Machine.new(program: Program, area_bytes: Size, pins: [Text] = []) -> Mac
   spec wanted = demands_with(program.storage.value, pins)
 
   claim succeeds == accepts(program.storage.value, area_bytes, pins)
+  claim if fails refusal {
+    is_refusal_for(refusal, program.storage.value, area_bytes, pins)
+  }
+
   claim if succeeds { result.processor.loader.ring.starts_as(wanted) }
   claim if succeeds { result.processor.loader.ring.end * word_bytes <= area_bytes }
 
@@ -196,6 +200,30 @@ pub fn Machine.residents(self) -> List<Resident> {
 pub spec fn accepts(storage: Storage, area_bytes: Int, pins: [Text]) -> Bool {
   (every name in pins { storage.names.has(name) })
     and ring.leaves_room(demands_with(storage, pins), area_bytes / word_bytes)
+}
+
+// Whether a refusal gives the first reason that applies, and the right number for it.
+pub spec fn is_refusal_for(
+  refusal: Refusal,
+  storage: Storage,
+  area_bytes: Int,
+  pins: [Text],
+) -> Bool {
+  match refusal {
+    :unknown_pin(name) => pins.has(name) and not storage.names.has(name)
+    :area_too_small(needed) => {
+      (every name in pins { storage.names.has(name) })
+        and not accepts(storage, area_bytes, [])
+        and is_smallest_area(storage, needed, [])
+    }
+    :pins_leave_too_little(needed) => {
+      accepts(storage, area_bytes, []) and is_smallest_area(storage, needed, pins)
+    }
+  }
+}
+
+spec fn is_smallest_area(storage: Storage, area_bytes: Int, pins: [Text]) -> Bool {
+  accepts(storage, area_bytes, pins) and not accepts(storage, area_bytes - 1, pins)
 }
 
 // What a program asks of the code area when the procedures with these names are pinned.

@@ -34,6 +34,10 @@ pub data Advice { pins: List<Text>, bytes_without_pins: Int, bytes_with_pins: In
 // Starts a trial on a machine that has no pins.
 pub fn Trial.new(program: Program, area_bytes: Size) -> Trial fails Refusal {
   claim succeeds == machine.accepts(program.storage.value, area_bytes, [])
+  claim if fails refusal {
+    machine.is_refusal_for(refusal, program.storage.value, area_bytes, [])
+  }
+
   claim if succeeds {
     identical(result.program, program) and result.area_bytes == area_bytes
   }

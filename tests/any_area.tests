@@ -109,3 +109,18 @@ test "nested menus give them too" (seed: u64) {
   pins = given.program.names().filter(_ => rng.chance(0.1))
   _ = compare(given, smallest_area(given.program, pins) + rng.below(1000), pins)
 }
+
+test "what a refusal says the program needs is the same with any pins" (seed: u64) {
+  var rng = random.new(seed)
+  program = sample(edit rng).program
+  pins = program.names().filter(_ => rng.chance(0.5))
+  smallest = smallest_area(program, [])
+  for area_bytes in [0, rng.below(smallest), smallest - 1] {
+    _ = Machine.new(program, area_bytes, pins) catch refusal {
+      expect refusal == :area_too_small(smallest)
+      continue
+    }
+
+    panic("an area that's too small was accepted")
+  }
+}
