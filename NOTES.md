@@ -12,8 +12,6 @@
 - **How good do the suggested pins have to be?** The search is greedy, and never takes a pin back.
   On random programs of nine procedures, its pins were the best ones 55% of the time. They loaded 8%
   more than the best on average, and 2.6 times as much at worst. A wider search would take longer.
-- **Should `:area_too_small` give the size without the pins?** Its number includes them, so that an
-  area of that size is accepted. But its message says that "the program needs" that much.
 
 ## Rules that must always hold
 1. My program gives the same results in any code area that accepts it, whatever I pin: the same

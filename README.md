@@ -46,7 +46,7 @@ fn main() {
 |-|-|
 | `builder.add(name, body)` | Adds a procedure. [instruction.stet](instruction.stet) lists the instructions, and says how a call passes its arguments. |
 | `builder.build()` | Returns the Program, which has `names()`, `bytes()` and `bytes_of(name)`. |
-| `Machine.new(program, area_bytes, pins)` | Loads the pins. It fails with a Refusal unless the area holds them and the largest other procedure. |
+| `Machine.new(program, area_bytes, pins)` | Loads the pins. It fails with a Refusal unless the area holds them and the largest other procedure. `:area_too_small` has the smallest area for the program with no pins, and `:pins_leave_too_little` has the smallest with yours. |
 | `machine.run(name, arguments, edit devices, limits)` | Returns the procedure's result, or fails with a RunError. `devices` has the program's data memory and its output. |
 | `machine.stats()` | Counts loads, bytes, evictions and trips through the loader. |
 | `stats.load_time(per_load, bytes_per_second)` | Returns the delay for each load plus the time to read all their bytes, with the total rounded up to a whole microsecond. A speed of zero or less panics. |
@@ -111,6 +111,10 @@ minutes on four cores, and `stet prove deps` proves them all.
   faults.
 - A machine is accepted exactly when its pins name procedures, fit in the area, and leave room for
   each of the others.
+- A refusal gives the first reason that applies: a pin names no procedure, the program wouldn't fit
+  even with no pins, or the pins leave too little room.
+- The area that a refusal gives for the program is accepted with no pins, and the area that it gives
+  for your pins is accepted with them. One byte less than either is refused.
 
 **Load time**
 - It's never shorter than the counted loads and bytes take at your delay and speed, and is less than
@@ -140,6 +144,6 @@ minutes on four cores, and `stet prove deps` proves them all.
   tiny ones.
 - The statistics and the residents are exact, and a patched call doesn't go through the loader.
   They're compared with a plain model of the ring.
-- The reasons and numbers in the builder's refusals and a machine's.
+- The reasons and numbers in the builder's refusals, and the wording of a machine's.
   [slow/limits.sh](slow/limits.sh) tries a text and a jump that are too long, at full size. It needs
   17 GB of memory, so it has to be run by hand.

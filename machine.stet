@@ -6,7 +6,8 @@ import ./processor { Devices, Entry, FaultReason, Processor }
 import ./program { Program, Storage }
 import ./ring { Demand, Ring, absent }
 
-// Why a machine can't be made. Each number is the smallest area, in bytes, that would have done.
+// Why a machine can't be made. `area_too_small` has the smallest area, in bytes, that accepts the
+// program with no pins, and `pins_leave_too_little` has the smallest that accepts it with these.
 pub type Refusal = unknown_pin(Text) | area_too_small(Int) | pins_leave_too_little(Int)
 
 Refusal is Shown {
@@ -77,9 +78,12 @@ pub fn Machine.new(program: Program, area_bytes: Size, pins: [Text] = []) -> Mac
   capacity = min(area_bytes / word_bytes, demands.sum(demand => Int(demand.size)))
   proof ring.everything_fits(wanted)  // So that limit never causes a refusal.
   layout = Ring.new(demands, capacity) else {
-    needed = ring.room_needed(demands) * word_bytes
-    if ring.room_needed(unpinned) > capacity { fail Refusal.area_too_small(needed) }
-    fail Refusal.pins_leave_too_little(needed)
+    prove unpinned == demands_with(storage.value, [])
+    without_pins = ring.room_needed(unpinned)
+    if without_pins > capacity { fail Refusal.area_too_small(without_pins * word_bytes) }
+    prove ring.leaves_room(unpinned, area_bytes / word_bytes)
+    prove accepts(storage.value, area_bytes, [])
+    fail Refusal.pins_leave_too_little(ring.room_needed(demands) * word_bytes)
   }
 
   Machine { processor: Processor.new(Loader.new(storage, layout)) }
