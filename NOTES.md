@@ -1,18 +1,5 @@
 # Notes
 
-## Open questions about the spec
-- **Which "another procedure" must pins leave room for?** We take it to be every procedure that
-  isn't pinned, even one that nothing calls, since the host may start a run at any of them.
-- **Does the loader's own bookkeeping count as code memory?** We say no. The code area holds
-  procedures only. Registers, the call stack, the output's buffer and the loader's tables are
-  outside it, and so are 256 bytes of padding that the interpreter reads ahead into. Only
-  `max_depth` limits the registers, and its default lets them reach over 200 MB. A real kiosk would
-  want a lower one.
-- **How slow is the storage?** The spec gives no speed. Reads are counted, and nothing waits.
-- **How good do the suggested pins have to be?** The search is greedy, and never takes a pin back.
-  On random programs of nine procedures, its pins were the best ones 55% of the time. They loaded 8%
-  more than the best on average, and 2.6 times as much at worst. A wider search would take longer.
-
 ## Rules that must always hold
 1. My program gives the same results in any code area that accepts it, whatever I pin: the same
    value or fault, the same output and the same memory.
@@ -23,8 +10,19 @@
 5. A call that has been made once jumps directly for as long as both its ends stay loaded.
 6. The bytes that a trial reports are the bytes that the same runs really load, and the pins that
    it suggests are accepted and never make those runs load more.
+7. The load time is never shorter than the loads would take at my delay and speed, and is less than
+   a microsecond longer, whenever a Duration can hold it.
+8. The area that a refusal says the program needs is accepted with no pins, and one byte less is
+   refused. The area that it says my pins need is accepted with them, and one byte less is refused.
 
 ## Other rules
+- Pins have to leave room for every procedure that isn't pinned, even one that nothing calls, since
+  the host may start a run at any of them.
+- The code area holds procedures only. Registers, the call stack, the output's buffer and the
+  loader's tables are outside it, and so are 256 bytes of padding that the interpreter reads ahead
+  into.
+- Reads from storage are counted, and nothing waits for them.
+- A negative delay for each load is subtracted from the load time, and isn't refused.
 - An area's size needn't be a multiple of 4, and the odd bytes go unused.
 - Naming a pin twice is the same as naming it once. Pins are laid out, and suggested, in the order
   that their procedures were added.

@@ -52,7 +52,11 @@ fn main() {
 | `stats.load_time(per_load, bytes_per_second)` | Returns the delay for each load plus the time to read all their bytes, with the total rounded up to a whole microsecond. A speed of zero or less panics. |
 | `machine.residents()` | Lists what's in the code area now. |
 | `Trial.new(program, area_bytes)`, `trial.run(…)` | Records any number of typical runs. A series of calls that it has seen before takes a byte or two, and a new one about 8 bytes for each call. |
-| `trial.suggest(max_tries)` | Returns pins, and the bytes loaded with and without them. The search is greedy, so better pins may exist. It uses up to four cores, and gives the same advice on any number. |
+| `trial.suggest(max_tries)` | Returns pins, and the bytes loaded with and without them. It uses up to four cores, and gives the same advice on any number. |
+
+The search for pins is greedy, so better ones may exist. Against brute force on 2,000 random
+programs of nine procedures, its pins were the best ones 55% of the time. They loaded 8% more than
+the best on average, and 2.6 times as much at worst.
 
 By default calls may nest 100,000 deep, and a run may go on forever. `Limits` changes both. A call's
 registers take up to 2 KB outside the code area, so runaway recursion can take over 200 MB before
@@ -118,8 +122,8 @@ minutes on four cores, and `stet prove deps` proves them all.
 
 **Load time**
 - It's never shorter than the counted loads and bytes take at your delay and speed, and is less than
-  a microsecond longer, whenever a Duration can hold it. If it's too long, it's the longest Duration.
-  No speed above zero makes it panic. That the counts are exact is only tested.
+  a microsecond longer, whenever a Duration can hold it. If it's too long, it's the longest
+  Duration. No speed above zero makes it panic. That the counts are exact is only tested.
 
 **Trials**
 - A machine with the trial's program and area accepts the pins that it suggests.
