@@ -1,19 +1,22 @@
 # Notes
 
 ## Rules that must always hold
-1. My program gives the same results in any code area that accepts it, whatever I pin: the same
-   value or fault, the same output and the same memory.
-2. No call or return ever lands in space that has been given to other code.
+1. With the same keys and devices, my program gives the same results in any code area that accepts
+   it, whatever I pin: the same value, fault or wait, the same output and the same memory.
+2. No key, call or return ever lands in space that has been given to other code.
 3. A procedure that I pinned is never evicted.
 4. Pins that leave too little room for another procedure are refused before anything runs, and
    pins that leave enough are accepted.
-5. A call that has been made once jumps directly for as long as both its ends stay loaded.
-6. The bytes that a trial reports are the bytes that the same runs really load, and the pins that
-   it suggests are accepted and never make those runs load more.
+5. A call that has been made once jumps directly for as long as both its ends stay loaded, even
+   across a wait.
+6. The bytes that a trial reports are the bytes that the same runs and keys really load, in the same
+   order, and the pins that it suggests are accepted and never make those runs load more.
 7. The load time is never shorter than the loads would take at my delay and speed, and is less than
    a microsecond longer, whenever a Duration can hold it.
 8. The area that a refusal says the program needs is accepted with no pins, and one byte less is
    refused. The area that it says my pins need is accepted with them, and one byte less is refused.
+9. A waiting run goes on exactly where it stopped, with its registers and callers as it left them,
+   whatever ran or was evicted meanwhile.
 
 ## Other rules
 - Pins have to leave room for every procedure that isn't pinned, even one that nothing calls, since
@@ -32,3 +35,10 @@
 - An instruction that faults counts as a step. A label or a trip through the loader doesn't.
 - The procedure that a run begins with doesn't count toward `max_depth`.
 - A remainder has the sign of the number that's divided.
+- A run keeps the limits that it began with. Each key gives it all of `max_steps` again, and its
+  callers from before a wait still count toward `max_depth`.
+- A run's number means nothing to another machine or trial, which may use it for a run of its own. A
+  copy of a machine has its own copies of the waiting runs, under the same numbers.
+- Of the statistics, a key that reloads its procedure adds only to the loads, bytes and evictions.
+- A trial's record may grow with its keys, as it does with its runs, since its advice covers them
+  all.
