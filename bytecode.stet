@@ -38,6 +38,8 @@ pub const op_return = 21
 pub const op_call = 22
 pub const op_patched_call = 23
 
+pub const op_wait = 24
+
 // An address is one word, and there have to be enough to load a whole program.
 pub const max_program_words = 0xffff_fffd
 
@@ -198,6 +200,7 @@ inline fn Encoded.push_instruction(edit self, instruction: Instruction) fails Fl
     :store(address, from) => @push(op_store, address, from)
     :print(text) => @push_print(text)
     :print_number(from) => @push(op_print_number, from)
+    :wait_for_key(to) => @push(op_wait, to)
     :label(_) => {}
     :jump(_) => {
       @push(op_jump)

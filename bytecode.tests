@@ -21,6 +21,10 @@ test "calls are listed, and stored unpatched" {
   expect encoded.calls[1] is Call { callee: "b", at: 2, .. }
 }
 
+test "a wait takes one word" {
+  expect encode([:wait_for_key(7), :return_value(0)]).words() == [0x0718, op_return]
+}
+
 // slow/limits.sh tries these two limits through a Builder, at full size.
 test "a text's size has to fit in a word" {
   expect size_word((1 << 32) - 1) == 0xffff_ffff

@@ -288,6 +288,13 @@ Cursor is Instructions {
     @base += window
     false
   }
+
+  inline fn wait_for_key(edit self, edit m: Processor) -> Bool fails Stop {
+    claim fails stop and @has_stopped(m, stop)
+
+    @count_step(m)
+    fail :faulted(:cannot_wait)
+  }
 }
 
 inline fn Cursor.count_step(edit self, m: Processor) {

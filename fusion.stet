@@ -9,8 +9,8 @@ import ./processor { Entry, Stop }
 
 pub const max_length = 3
 
-const plain_count = bytecode.op_patched_call + 1
-const opcode_count = 106
+const plain_count = bytecode.op_wait + 1
+const opcode_count = 107
 
 // The plain instructions, which act on a Machine. Each returns whether a sequence may go on after
 // it. Without `inline` here, their clauses would bring guards back into the interpreter's loop.
@@ -88,6 +88,9 @@ internal trait Instructions {
 
   inline call(edit self, edit m: Self.Machine, observe: fn(Entry)) -> Bool fails Stop
     proved require @is_at(m, bytecode.op_call)
+
+  inline wait_for_key(edit self, edit m: Self.Machine) -> Bool fails Stop
+    proved require @is_at(m, bytecode.op_wait)
 }
 
 // Carries out the instructions that an opcode stands for.
@@ -121,107 +124,109 @@ internal inline fn perform<C: Instructions>(
     bytecode.op_jump_if_at_most => cpu.if_at_most(edit m)
     bytecode.op_return => cpu.return_value(edit m, observe)
     bytecode.op_call | bytecode.op_patched_call => cpu.call(edit m, observe)
+    bytecode.op_wait => cpu.wait_for_key(edit m)
 
     // A constant is set, and then used.
-    24 => cpu.set_short(edit m) and cpu.add(edit m)
-    25 => cpu.set_short(edit m) and cpu.subtract(edit m)
-    26 => cpu.set_short(edit m) and cpu.multiply(edit m)
-    27 => cpu.set_short(edit m) and cpu.divide(edit m)
-    28 => cpu.set_short(edit m) and cpu.remainder(edit m)
-    29 => cpu.set_short(edit m) and cpu.bit_and(edit m)
-    30 => cpu.set_short(edit m) and cpu.load(edit m)
-    31 => cpu.set_short(edit m) and cpu.store(edit m)
-    32 => cpu.set_short(edit m) and cpu.set_short(edit m)
-    33 => cpu.set_short(edit m) and cpu.if_equal(edit m)
-    34 => cpu.set_short(edit m) and cpu.if_not_equal(edit m)
-    35 => cpu.set_short(edit m) and cpu.if_less(edit m)
-    36 => cpu.set_short(edit m) and cpu.if_at_most(edit m)
+    25 => cpu.set_short(edit m) and cpu.add(edit m)
+    26 => cpu.set_short(edit m) and cpu.subtract(edit m)
+    27 => cpu.set_short(edit m) and cpu.multiply(edit m)
+    28 => cpu.set_short(edit m) and cpu.divide(edit m)
+    29 => cpu.set_short(edit m) and cpu.remainder(edit m)
+    30 => cpu.set_short(edit m) and cpu.bit_and(edit m)
+    31 => cpu.set_short(edit m) and cpu.load(edit m)
+    32 => cpu.set_short(edit m) and cpu.store(edit m)
+    33 => cpu.set_short(edit m) and cpu.set_short(edit m)
+    34 => cpu.set_short(edit m) and cpu.if_equal(edit m)
+    35 => cpu.set_short(edit m) and cpu.if_not_equal(edit m)
+    36 => cpu.set_short(edit m) and cpu.if_less(edit m)
+    37 => cpu.set_short(edit m) and cpu.if_at_most(edit m)
 
     // A loop counts, and goes round again.
-    37 => cpu.add_constant(edit m) and cpu.if_equal(edit m)
-    38 => cpu.add_constant(edit m) and cpu.if_not_equal(edit m)
-    39 => cpu.add_constant(edit m) and cpu.if_less(edit m)
-    40 => cpu.add_constant(edit m) and cpu.if_at_most(edit m)
-    41 => cpu.add_constant(edit m) and cpu.jump(edit m)
-    42 => cpu.jump(edit m) and cpu.if_equal(edit m)
-    43 => cpu.jump(edit m) and cpu.if_not_equal(edit m)
-    44 => cpu.jump(edit m) and cpu.if_less(edit m)
-    45 => cpu.jump(edit m) and cpu.if_at_most(edit m)
-    46 => cpu.add_constant(edit m) and cpu.jump(edit m) and cpu.if_equal(edit m)
-    47 => cpu.add_constant(edit m) and cpu.jump(edit m) and cpu.if_not_equal(edit m)
-    48 => cpu.add_constant(edit m) and cpu.jump(edit m) and cpu.if_less(edit m)
-    49 => cpu.add_constant(edit m) and cpu.jump(edit m) and cpu.if_at_most(edit m)
-    50 => cpu.add(edit m) and cpu.add_constant(edit m)
-    51 => cpu.add(edit m) and cpu.jump(edit m)
+    38 => cpu.add_constant(edit m) and cpu.if_equal(edit m)
+    39 => cpu.add_constant(edit m) and cpu.if_not_equal(edit m)
+    40 => cpu.add_constant(edit m) and cpu.if_less(edit m)
+    41 => cpu.add_constant(edit m) and cpu.if_at_most(edit m)
+    42 => cpu.add_constant(edit m) and cpu.jump(edit m)
+    43 => cpu.jump(edit m) and cpu.if_equal(edit m)
+    44 => cpu.jump(edit m) and cpu.if_not_equal(edit m)
+    45 => cpu.jump(edit m) and cpu.if_less(edit m)
+    46 => cpu.jump(edit m) and cpu.if_at_most(edit m)
+    47 => cpu.add_constant(edit m) and cpu.jump(edit m) and cpu.if_equal(edit m)
+    48 => cpu.add_constant(edit m) and cpu.jump(edit m) and cpu.if_not_equal(edit m)
+    49 => cpu.add_constant(edit m) and cpu.jump(edit m) and cpu.if_less(edit m)
+    50 => cpu.add_constant(edit m) and cpu.jump(edit m) and cpu.if_at_most(edit m)
+    51 => cpu.add(edit m) and cpu.add_constant(edit m)
+    52 => cpu.add(edit m) and cpu.jump(edit m)
 
     // An address is worked out, and used.
-    52 => cpu.add_constant(edit m) and cpu.load(edit m)
-    53 => cpu.add(edit m) and cpu.load(edit m)
-    54 => cpu.add_constant(edit m) and cpu.store(edit m)
-    55 => cpu.add(edit m) and cpu.store(edit m)
-    56 => cpu.add_constant(edit m) and cpu.load(edit m) and cpu.add(edit m)
-    57 => cpu.add(edit m) and cpu.load(edit m) and cpu.add(edit m)
-    58 => cpu.add_constant(edit m) and cpu.load(edit m) and cpu.multiply(edit m)
-    59 => cpu.add(edit m) and cpu.load(edit m) and cpu.multiply(edit m)
-    60 => cpu.add_constant(edit m) and cpu.load(edit m) and cpu.if_equal(edit m)
-    61 => cpu.add_constant(edit m) and cpu.load(edit m) and cpu.if_not_equal(edit m)
-    62 => cpu.add_constant(edit m) and cpu.load(edit m) and cpu.if_less(edit m)
-    63 => cpu.add_constant(edit m) and cpu.load(edit m) and cpu.if_at_most(edit m)
-    64 => cpu.add(edit m) and cpu.load(edit m) and cpu.if_equal(edit m)
-    65 => cpu.add(edit m) and cpu.load(edit m) and cpu.if_not_equal(edit m)
-    66 => cpu.add(edit m) and cpu.load(edit m) and cpu.if_less(edit m)
-    67 => cpu.add(edit m) and cpu.load(edit m) and cpu.if_at_most(edit m)
+    53 => cpu.add_constant(edit m) and cpu.load(edit m)
+    54 => cpu.add(edit m) and cpu.load(edit m)
+    55 => cpu.add_constant(edit m) and cpu.store(edit m)
+    56 => cpu.add(edit m) and cpu.store(edit m)
+    57 => cpu.add_constant(edit m) and cpu.load(edit m) and cpu.add(edit m)
+    58 => cpu.add(edit m) and cpu.load(edit m) and cpu.add(edit m)
+    59 => cpu.add_constant(edit m) and cpu.load(edit m) and cpu.multiply(edit m)
+    60 => cpu.add(edit m) and cpu.load(edit m) and cpu.multiply(edit m)
+    61 => cpu.add_constant(edit m) and cpu.load(edit m) and cpu.if_equal(edit m)
+    62 => cpu.add_constant(edit m) and cpu.load(edit m) and cpu.if_not_equal(edit m)
+    63 => cpu.add_constant(edit m) and cpu.load(edit m) and cpu.if_less(edit m)
+    64 => cpu.add_constant(edit m) and cpu.load(edit m) and cpu.if_at_most(edit m)
+    65 => cpu.add(edit m) and cpu.load(edit m) and cpu.if_equal(edit m)
+    66 => cpu.add(edit m) and cpu.load(edit m) and cpu.if_not_equal(edit m)
+    67 => cpu.add(edit m) and cpu.load(edit m) and cpu.if_less(edit m)
+    68 => cpu.add(edit m) and cpu.load(edit m) and cpu.if_at_most(edit m)
 
     // What's loaded or worked out is used at once.
-    68 => cpu.load(edit m) and cpu.add(edit m)
-    69 => cpu.load(edit m) and cpu.subtract(edit m)
-    70 => cpu.load(edit m) and cpu.multiply(edit m)
-    71 => cpu.load(edit m) and cpu.add_constant(edit m)
-    72 => cpu.load(edit m) and cpu.set_short(edit m)
-    73 => cpu.load(edit m) and cpu.if_equal(edit m)
-    74 => cpu.load(edit m) and cpu.if_not_equal(edit m)
-    75 => cpu.load(edit m) and cpu.if_less(edit m)
-    76 => cpu.load(edit m) and cpu.if_at_most(edit m)
-    77 => cpu.add(edit m) and cpu.add(edit m)
-    78 => cpu.add(edit m) and cpu.set_short(edit m)
-    79 => cpu.add_constant(edit m) and cpu.add_constant(edit m)
-    80 => cpu.add_constant(edit m) and cpu.set_short(edit m)
-    81 => cpu.multiply(edit m) and cpu.add(edit m)
-    82 => cpu.multiply(edit m) and cpu.add_constant(edit m)
-    83 => cpu.multiply(edit m) and cpu.set_short(edit m)
-    84 => cpu.divide(edit m) and cpu.remainder(edit m)
-    85 => cpu.divide(edit m) and cpu.multiply(edit m)
-    86 => cpu.move(edit m) and cpu.move(edit m)
-    87 => cpu.move(edit m) and cpu.set_short(edit m)
+    69 => cpu.load(edit m) and cpu.add(edit m)
+    70 => cpu.load(edit m) and cpu.subtract(edit m)
+    71 => cpu.load(edit m) and cpu.multiply(edit m)
+    72 => cpu.load(edit m) and cpu.add_constant(edit m)
+    73 => cpu.load(edit m) and cpu.set_short(edit m)
+    74 => cpu.load(edit m) and cpu.if_equal(edit m)
+    75 => cpu.load(edit m) and cpu.if_not_equal(edit m)
+    76 => cpu.load(edit m) and cpu.if_less(edit m)
+    77 => cpu.load(edit m) and cpu.if_at_most(edit m)
+    78 => cpu.add(edit m) and cpu.add(edit m)
+    79 => cpu.add(edit m) and cpu.set_short(edit m)
+    80 => cpu.add_constant(edit m) and cpu.add_constant(edit m)
+    81 => cpu.add_constant(edit m) and cpu.set_short(edit m)
+    82 => cpu.multiply(edit m) and cpu.add(edit m)
+    83 => cpu.multiply(edit m) and cpu.add_constant(edit m)
+    84 => cpu.multiply(edit m) and cpu.set_short(edit m)
+    85 => cpu.divide(edit m) and cpu.remainder(edit m)
+    86 => cpu.divide(edit m) and cpu.multiply(edit m)
+    87 => cpu.move(edit m) and cpu.move(edit m)
+    88 => cpu.move(edit m) and cpu.set_short(edit m)
 
     // Arguments are set up for a call, or a result for a return.
-    88 => cpu.set_short(edit m) and cpu.call(edit m, observe)
-    89 => cpu.move(edit m) and cpu.call(edit m, observe)
-    90 => cpu.add_constant(edit m) and cpu.call(edit m, observe)
-    91 => cpu.subtract(edit m) and cpu.call(edit m, observe)
-    92 => cpu.set_short(edit m) and cpu.return_value(edit m, observe)
-    93 => cpu.move(edit m) and cpu.return_value(edit m, observe)
-    94 => cpu.add(edit m) and cpu.return_value(edit m, observe)
-    95 => cpu.add_constant(edit m) and cpu.return_value(edit m, observe)
-    96 => cpu.multiply(edit m) and cpu.return_value(edit m, observe)
-    97 => cpu.set_short(edit m) and cpu.if_equal(edit m) and cpu.call(edit m, observe)
-    98 => cpu.set_short(edit m) and cpu.if_not_equal(edit m) and cpu.call(edit m, observe)
-    99 => cpu.set_short(edit m) and cpu.if_less(edit m) and cpu.call(edit m, observe)
-    100 => cpu.set_short(edit m) and cpu.if_at_most(edit m) and cpu.call(edit m, observe)
+    89 => cpu.set_short(edit m) and cpu.call(edit m, observe)
+    90 => cpu.move(edit m) and cpu.call(edit m, observe)
+    91 => cpu.add_constant(edit m) and cpu.call(edit m, observe)
+    92 => cpu.subtract(edit m) and cpu.call(edit m, observe)
+    93 => cpu.set_short(edit m) and cpu.return_value(edit m, observe)
+    94 => cpu.move(edit m) and cpu.return_value(edit m, observe)
+    95 => cpu.add(edit m) and cpu.return_value(edit m, observe)
+    96 => cpu.add_constant(edit m) and cpu.return_value(edit m, observe)
+    97 => cpu.multiply(edit m) and cpu.return_value(edit m, observe)
+    98 => cpu.set_short(edit m) and cpu.if_equal(edit m) and cpu.call(edit m, observe)
+    99 => cpu.set_short(edit m) and cpu.if_not_equal(edit m) and cpu.call(edit m, observe)
+    100 => cpu.set_short(edit m) and cpu.if_less(edit m) and cpu.call(edit m, observe)
+    101 => cpu.set_short(edit m) and cpu.if_at_most(edit m) and cpu.call(edit m, observe)
 
     // A line is printed in pieces.
-    101 => cpu.print(edit m) and cpu.print_number(edit m)
-    102 => cpu.print_number(edit m) and cpu.print(edit m)
-    103 => cpu.print(edit m) and cpu.print_number(edit m) and cpu.print(edit m)
-    104 => cpu.print(edit m) and cpu.call(edit m, observe)
-    105 => cpu.print(edit m) and cpu.return_value(edit m, observe)
+    102 => cpu.print(edit m) and cpu.print_number(edit m)
+    103 => cpu.print_number(edit m) and cpu.print(edit m)
+    104 => cpu.print(edit m) and cpu.print_number(edit m) and cpu.print(edit m)
+    105 => cpu.print(edit m) and cpu.call(edit m, observe)
+    106 => cpu.print(edit m) and cpu.return_value(edit m, observe)
     else => panic("the encoder writes no other opcode")
   }
 }
 
 // The opcode for the longest sequence that these plain ones begin with.
 pub fn fuse(first: u8, second: u8, third: u8) -> u8 {
-  proved require first < op_patched_call and second < op_patched_call and third < op_patched_call
+  proved require first < plain_count and second < plain_count and third < plain_count
+  proved require first != op_patched_call
   claim stands_for(result, first, second, third)
 
   longest.get((Int(first) * plain_count + second) * plain_count + third)
@@ -330,4 +335,5 @@ Listener is Instructions {
   }
 
   fn call(edit self, edit _m: Nothing, _observe: fn(Entry)) -> Bool { @note(bytecode.op_call) }
+  fn wait_for_key(edit self, edit _m: Nothing) -> Bool { @note(bytecode.op_wait) }
 }

@@ -33,6 +33,7 @@ fn with_opcode(opcode: u8, edit rng: Rng) -> Instruction {
     bytecode.op_jump_if_less => :jump_if(a, :less, b, label)
     bytecode.op_jump_if_at_most => :jump_if(a, :at_most, b, label)
     bytecode.op_return => :return_value(a)
+    bytecode.op_wait => :wait_for_key(a)
     else => :call("other", a)
   }
 }

@@ -25,6 +25,9 @@ pub type Instruction =
   // The text is part of the procedure, so it's loaded and evicted with it.
   | print(Text)
   | print_number(Register)
+  // Pauses the run until the host gives it a key, which may be any Int, and puts that in the
+  // register.
+  | wait_for_key(Register)
   // A label takes no space, and is only known inside its own procedure.
   | label(Text)
   | jump(Text)

@@ -99,7 +99,11 @@ pub spec fn offset_of(body: [Instruction], line: Int) -> Int {
 pub spec fn opcode_of(instruction: Instruction) -> Int {
   opaque
 
-  claim if instruction is :label(_) { result == -1 } else { 0 <= result <= bytecode.op_call }
+  claim if instruction is :label(_) {
+    result == -1
+  } else {
+    0 <= result <= bytecode.op_call or result == bytecode.op_wait
+  }
 
   match instruction {
     :set(_, value) => if is_short(value) { bytecode.op_set_short } else { bytecode.op_set_long }
@@ -117,6 +121,7 @@ pub spec fn opcode_of(instruction: Instruction) -> Int {
     :store(_, _) => bytecode.op_store
     :print(_) => bytecode.op_print
     :print_number(_) => bytecode.op_print_number
+    :wait_for_key(_) => bytecode.op_wait
     :label(_) => -1
     :jump(_) => bytecode.op_jump
     :jump_if(_, :equal, _, _) => bytecode.op_jump_if_equal
@@ -143,7 +148,7 @@ pub spec fn operands_of(instruction: Instruction) -> [u8] {
     :remainder(a, b, c) | :bit_and(a, b, c) | :bit_or(a, b, c) | :bit_xor(a, b, c) => [a, b, c]
     :jump_if(a, :greater | :at_least, b, _) => [b, a, 0]
     :move(a, b) | :load(a, b) | :store(a, b) | :jump_if(a, _, b, _) => [a, b, 0]
-    :print_number(a) | :call(_, a) | :return_value(a) => [a, 0, 0]
+    :print_number(a) | :wait_for_key(a) | :call(_, a) | :return_value(a) => [a, 0, 0]
     :jump(_) => [0, 0, 0]
     :label(_) => []
   }

@@ -113,6 +113,7 @@ pub spec fn Run.step(self, before: State) -> State {
     }
     :print(text) => State { ..s, output: s.output + text.bytes }
     :print_number(from) => State { ..s, output: s.output + signed_decimal(s.r(from)) }
+    :wait_for_key(_) => s.fault(:cannot_wait)
     :label(_) | :jump(_) => s
     :jump_if(a, comparison, b, label) => if holds(s.r(a), comparison, s.r(b)) {
       State { ..s, here: Place { procedure, line: layout.target_of(body, label), base } }

@@ -27,6 +27,7 @@ pub table FaultReason | description: Str {
   bad_address         | "an address is outside the memory"
   too_deep            | "calls are nested deeper than max_depth"
   too_many_steps      | "the run took more than max_steps"
+  cannot_wait         | "this run can't wait for a key"
 }
 
 // How control came into a procedure, with the procedure's id.

@@ -55,6 +55,7 @@ test outcome {
   :load(2, 0), 2, 0                 => :faulted(:bad_address)
   :store(0, 1), -1, 0               => :faulted(:bad_address)
   :call("other", 2), 0, 0           => :finished(0)
+  :wait_for_key(2), 0, 0            => :faulted(:cannot_wait)
 }
 
 test "any value can be set" (value: Int) {

@@ -49,6 +49,7 @@ pub fn PlainMachine.run(edit self, name: Str, arguments: [Int], limits: Limits) 
         here = callers.pop() else return :value(r[0])
         @transfers.push(:return_to(here.procedure))
       }
+      :wait_for_key(_) => return :fault(:cannot_wait, here.procedure)
       else => perform(instruction, edit r, edit @devices) catch reason {
         return :fault(reason, here.procedure)
       }
@@ -73,8 +74,12 @@ fn perform(instruction: Instruction, edit r: [Int], edit devices: Devices) fails
     :store(a, from) => devices.memory[address(r[a], devices.memory.size)] = r[from]
     :print(text) => devices.output.extend(text)
     :print_number(from) => devices.output.extend("{r[from]}")
-    :label(_) | :jump(_) | :jump_if(_, _, _, _) | :call(_, _) | :return_value(_) =>
-      panic("run handles control")
+    :label(_)
+      | :jump(_)
+      | :jump_if(_, _, _, _)
+      | :call(_, _)
+      | :return_value(_)
+      | :wait_for_key(_) => panic("run handles control")
   }
 }
 
