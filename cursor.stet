@@ -273,7 +273,7 @@ Cursor is Instructions {
     m.stack[depth] = Frame { offset, caller: m.running, window }
     m.depth = depth + 1
     spec next = m.meant.state(@steps_left)
-    prove has_frames(m.meant, m.stack, next.callers, next.here.base)
+    prove has_frames(m.meant.storage, m.stack, next.callers, next.here.base)
     target = if is_patched {
       operand
     } else {

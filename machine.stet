@@ -1,8 +1,8 @@
 // Joins the processor to the loader.
 import ./bytecode { word_bytes }
 import ./loader { Loader, Stats }
-import ./meaning { Run, State }
-import ./processor { Devices, Entry, FaultReason, Processor }
+import ./meaning { Checkpoint, Run, State }
+import ./processor { Devices, Entry, FaultReason, Processor, SavedRun }
 import ./program { Program, Storage }
 import ./ring { Demand, Ring, absent }
 
@@ -122,46 +122,34 @@ pub fn Machine.run(
       and @steps == old @steps
   }
 
-  @run_observed(name, arguments, edit devices, limits, _ => {})
+  saved = @prepare(name, arguments, limits)
+  @carry_out(saved, edit devices, _ => {})
 }
 
-// Like `run`, and tells `on_entry` of each procedure that control comes into.
-internal fn Machine.run_observed(
+// Makes a run that has yet to take its first step.
+internal inline fn Machine.prepare(
   edit self,
   name: Str,
   arguments: [Int],
-  edit devices: Devices,
   limits: Limits,
-  on_entry: fn(Entry),
-) -> Int fails RunError {
-  claim @processor.loader.ring.keeps_pins((old self).processor.loader.ring)
-  claim identical(@storage(), (old self).storage())
-
-  // It does what the instructions say, so the area, the pins and earlier runs make no difference.
-  claim if outcome_of(@storage(), name, arguments, old devices, limits) is some(end) {
-    devices.memory == end.memory
-      and devices.output == end.output
-      and @steps == old @steps + end.steps
-      and (if succeeds { end.ending == :value(result) })
-      and (if fails error { is_error_for(error, end, @storage()) })
-  } else {
-    fails :unknown_procedure(unknown)
-      and unknown == name
-      and devices == old devices
-      and @steps == old @steps
-  }
-
+) -> SavedRun fails RunError {
   entry = @find(name) else fail RunError.unknown_procedure(name)
   @latest_entry = entry
   max_steps: Int = limits.max_steps else Int.max_value()
-  value = @processor.run(
-    entry,
-    arguments,
-    edit devices,
-    limits.max_depth,
-    max_steps,
-    on_entry,
-  ) catch reason {
+  @processor.prepare(entry, arguments, limits.max_depth, max_steps)
+}
+
+// Carries out a run, and tells `on_entry` of each procedure that control comes into.
+internal inline fn Machine.carry_out(
+  edit self,
+  take saved: SavedRun,
+  edit devices: Devices,
+  on_entry: fn(Entry),
+) -> Int fails RunError {
+  proved require saved.is_right_for(@storage())
+
+  max_steps = saved.max_steps
+  value = @processor.run(saved, edit devices, on_entry) catch reason {
     @steps += max_steps - @processor.steps_left()
     fail RunError.fault(reason, @storage().name_of(@processor.running))
   }
@@ -246,15 +234,10 @@ pub spec fn outcome_of(
   devices: Devices,
   limits: Limits,
 ) -> State? {
-  Run {
-    storage,
-    entry: try storage.names.position(name),
-    arguments,
-    memory: devices.memory,
-    output: devices.output,
-    max_depth: limits.max_depth,
-    max_steps: if limits.max_steps is some(steps) { Int(steps) } else { Int.max_value() },
-  }.outcome()
+  entry = try storage.names.position(name)
+  max_steps = if limits.max_steps is some(steps) { Int(steps) } else { Int.max_value() }
+  from = meaning.beginning(storage, entry, arguments, limits.max_depth, max_steps)
+  Run { storage, from, memory: devices.memory, output: devices.output }.outcome()
 }
 
 pub spec fn is_error_for(error: RunError, end: State, storage: Storage) -> Bool {

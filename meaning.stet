@@ -20,15 +20,38 @@ pub spec data State {
   ending: Ending?,
 }
 
+// How far a run has got, and its limits.
+pub spec data Checkpoint {
+  here: Place,
+  callers: List<Place>,
+  registers: List<Int>,
+  max_depth: Int,
+  max_steps: Int,
+}
+
+// A run that has yet to take its first step.
+pub spec fn beginning(
+  storage: Storage,
+  entry: Int,
+  arguments: [Int],
+  max_depth: Int,
+  max_steps: Int,
+) -> Checkpoint {
+  Checkpoint {
+    here: start_of(storage, entry, 0),
+    callers: [],
+    registers: arguments,
+    max_depth,
+    max_steps,
+  }
+}
+
 // All that a run's results may depend on.
 pub spec data Run {
   storage: Storage,
-  entry: Int,
-  arguments: List<Int> = [],
+  from: Checkpoint,
   memory: List<Int> = [],
   output: List<u8> = [],
-  max_depth: Int = 0,
-  max_steps: Int = 0,
 }
 
 // The state that a run ends in.
@@ -42,19 +65,19 @@ pub spec fn State.cut_off(self) -> State {
 pub spec fn Run.state(self, steps_left: Int) -> State {
   opaque
 
-  decreases @max_steps - steps_left
+  decreases @from.max_steps - steps_left
   claim result.steps >= 0
 
-  if steps_left >= @max_steps { return @first_state() }
+  if steps_left >= @from.max_steps { return @first_state() }
   before = @state(steps_left + 1)
   if before.ending is none { @step(before) } else { before }
 }
 
 pub spec fn Run.first_state(self) -> State {
   State {
-    here: @start_of(@entry, 0),
-    callers: [],
-    registers: @arguments,
+    here: @from.here,
+    callers: @from.callers,
+    registers: @from.registers,
     memory: @memory,
     output: @output,
     steps: 0,
@@ -62,8 +85,8 @@ pub spec fn Run.first_state(self) -> State {
   }
 }
 
-spec fn Run.start_of(self, procedure: Int, base: Int) -> Place {
-  Place { procedure, line: layout.skip_labels(@storage.body(procedure), 0), base }
+spec fn start_of(storage: Storage, procedure: Int, base: Int) -> Place {
+  Place { procedure, line: layout.skip_labels(storage.body(procedure), 0), base }
 }
 
 // The next instruction, or a `jump`'s target.
@@ -120,9 +143,13 @@ pub spec fn Run.step(self, before: State) -> State {
     } else {
       s
     }
-    :call(name, window) => if s.callers.size < @max_depth {
+    :call(name, window) => if s.callers.size < @from.max_depth {
       callee = @storage.names.position(name) else -1
-      State { ..s, here: @start_of(callee, base + window), callers: s.callers + [before.here] }
+      State {
+        ..s,
+        here: start_of(@storage, callee, base + window),
+        callers: s.callers + [before.here],
+      }
     } else {
       s.fault(:too_deep)
     }

@@ -1,14 +1,14 @@
 // The interpreter. It only ever reads the code area, and asks the loader for what's absent.
-part cursor, proofs/processor
+part cursor, saved_run, proofs/processor
 
 import ./bytecode { word_bytes }
 import ./fusion { Instructions }
 import ./instruction
 import ./layout
 import ./loader { Loader, read_ahead }
-import ./meaning { Place, Run, State }
+import ./meaning { Checkpoint, Place, Run, State }
 import ./printer { Printer, short_text_size }
-import ./program
+import ./program { Storage }
 import ./ring { Ring }
 import ./site_lists { Site }
 
@@ -63,8 +63,9 @@ pub type Processor {
 } where depth <= stack.size
 
 pub fn Processor.new(take loader: Loader) -> Processor {
+  spec storage = loader.storage.value
   Processor {
-    meant: proof_only(Run { storage: loader.storage.value, entry: 0 }),
+    meant: proof_only(Run { storage, from: meaning.beginning(storage, 0, [], 0, 0) }),
     first_ring: proof_only(loader.ring),
     loader,
   }
@@ -78,44 +79,33 @@ pub spec fn Processor.is_idle(self) -> Bool {
 // How many more steps the latest run could have taken.
 pub fn Processor.steps_left(self) -> Int { @cursor.steps_left }
 
-// Runs a procedure, and returns its result.
-pub fn Processor.run(
+// Carries out a run, and returns its result.
+pub inline fn Processor.run(
   edit self,
-  entry: u32,
-  arguments: [Int],
+  take saved: SavedRun,
   edit devices: Devices,
-  max_depth: Size,
-  max_steps: Int,
   observe: fn(Entry),
 ) -> Int fails FaultReason {
   spec meant = Run {
     storage: old @loader.storage.value,
-    entry,
-    arguments,
+    from: old saved.meant,
     memory: old devices.memory,
     output: old devices.output,
-    max_depth,
-    max_steps,
   }
 
   spec outcome = meant.outcome()
 
-  proved require @is_idle() and max_steps >= 0
+  proved require @is_idle() and saved.is_right_for(@loader.storage.value)
   claim @is_idle() and @loader.ring.keeps_pins(old @loader.ring)
   claim if fails reason { outcome.ending == :fault(reason) }
   claim if succeeds { outcome.ending == :value(result) }
   claim devices.memory == outcome.memory and devices.output == outcome.output
-  claim @running == outcome.here.procedure and @steps_left() == max_steps - outcome.steps
+  claim @running == outcome.here.procedure and @steps_left() == old saved.max_steps - outcome.steps
 
   (@meant, @first_ring) = (proof_only(meant), proof_only(@loader.ring))
-  @registers.grow_to(max(window_size, arguments.size), 0)
-  @registers.fill(0)
-  @registers[..arguments.size].copy_from(arguments)
-  @stack.truncate(max_depth)
-  @running = entry
-  @origin = Int(@loader.fetch(entry)) * word_bytes
-  @cursor = Cursor { at: @origin, steps_left: max_steps }
-  observe(:begin(entry))
+  max_depth = saved.max_depth
+  @restore(saved)
+  observe(:begin(@running))
 
   swap(edit @devices, edit devices)
   fault = @interpret(max_depth, observe)
@@ -133,7 +123,7 @@ pub fn Processor.run(
 
 // Runs to the end, and leaves the result in the first register.
 fn Processor.interpret(edit self, max_depth: Size, observe: fn(Entry)) -> FaultReason? {
-  proved require @cursor.is_in_step(self) and max_depth == @meant.max_depth
+  proved require @cursor.is_in_step(self) and max_depth == @meant.from.max_depth
   claim @cursor.has_stopped(self, if result is some(reason) { :faulted(reason) } else { :finished })
 
   loop {

@@ -65,7 +65,8 @@ pub fn Trial.run(
     fails :unknown_procedure(unknown) and unknown == name and devices == old devices
   }
 
-  value = @machine.run_observed(name, arguments, edit devices, limits, entry => match entry {
+  saved = @machine.prepare(name, arguments, limits)
+  value = @machine.carry_out(saved, edit devices, entry => match entry {
     :begin(id) => @history.begin_run(id)
     :call(id) => @history.call(id)
     :return_to(id) => @history.return_to(id)

@@ -14,8 +14,8 @@ spec fn Cursor.is_in_step(self, m: Processor) -> Bool {
     and 0 <= @base <= m.registers.size - window_size
     and @steps_left >= 0
     and @base == state.here.base
-    and state.steps + @steps_left == m.meant.max_steps
-    and @at == m.origin + byte_offset(m.meant, state.here)
+    and state.steps + @steps_left == m.meant.from.max_steps
+    and @at == m.origin + byte_offset(m.meant.storage, state.here)
 }
 
 spec fn Processor.is_running(self, state: State) -> Bool {
@@ -24,9 +24,9 @@ spec fn Processor.is_running(self, state: State) -> Bool {
     and @running == state.here.procedure
     and @meant.is_instruction(state.here)
     and @origin == @loader.place_of(@running) * word_bytes
-    and @stack.size <= @meant.max_depth
+    and @stack.size <= @meant.from.max_depth
     and @depth == state.callers.size
-    and has_frames(@meant, @stack, state.callers, state.here.base)
+    and has_frames(@meant.storage, @stack, state.callers, state.here.base)
     and have_same_values(@registers, state.registers)
     and @has_devices(state)
 }
@@ -46,20 +46,20 @@ spec fn have_same_values(a: [Int], b: [Int]) -> Bool {
 }
 
 // Whether each call that hasn't returned has a frame, with its procedure and its offset there.
-spec fn has_frames(meant: Run, stack: [Frame], callers: [Place], base: Int) -> Bool {
+spec fn has_frames(storage: Storage, stack: [Frame], callers: [Place], base: Int) -> Bool {
   opaque
   callers.size <= stack.size
     and (callers.first()?.base else base) == 0
     and every depth, call in callers {
-      meant.storage.body(call.procedure).get(call.line) is some(:call(_, _))
+      storage.body(call.procedure).get(call.line) is some(:call(_, _))
         and stack[depth].caller == call.procedure
-        and stack[depth].offset == byte_offset(meant, call)
+        and stack[depth].offset == byte_offset(storage, call)
         and call.base + stack[depth].window == (callers.get(depth + 1)?.base else base)
     }
 }
 
-spec fn byte_offset(meant: Run, place: Place) -> Int {
-  layout.offset_of(meant.storage.body(place.procedure), place.line) * word_bytes
+spec fn byte_offset(storage: Storage, place: Place) -> Int {
+  layout.offset_of(storage.body(place.procedure), place.line) * word_bytes
 }
 
 spec fn Processor.is_present(self) -> Bool { @loader.place_of(@running) != ring.absent }
@@ -98,7 +98,7 @@ spec fn Cursor.has_ended(self, m: Processor, ending: meaning.Ending) -> Bool {
   m.keeps_loader()
     and (@steps_left == 0 or (@steps_left > 0 and state.ending is not none))
     and state.cut_off().ending == ending
-    and state.steps + @steps_left == m.meant.max_steps
+    and state.steps + @steps_left == m.meant.from.max_steps
     and m.running == state.here.procedure
     and m.has_devices(state)
 }
@@ -166,11 +166,11 @@ proof fn next_call(cpu: Cursor, m: Processor) {
     } else {
       code.load_le32(cpu.at + 4) == callee
     })
-    and if m.depth < m.meant.max_depth {
+    and if m.depth < m.meant.from.max_depth {
       next.here.procedure == callee
         and next.here.base == cpu.base + code[cpu.at + 1]
         and m.meant.is_instruction(next.here)
-        and byte_offset(m.meant, next.here) == 0
+        and byte_offset(m.meant.storage, next.here) == 0
         and next == State {
           ..state,
           here: next.here,
@@ -202,8 +202,8 @@ proof fn next_return(cpu: Cursor, m: Processor) {
     next.here.procedure == frame.caller
       and next.here.base == cpu.base - frame.window
       and m.meant.is_instruction(next.here)
-      and byte_offset(m.meant, next.here) == frame.offset + 8
-      and has_frames(m.meant, m.stack, next.callers, next.here.base)
+      and byte_offset(m.meant.storage, next.here) == frame.offset + 8
+      and has_frames(m.meant.storage, m.stack, next.callers, next.here.base)
   } else {
     cpu.base == 0
   }

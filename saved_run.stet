@@ -1,0 +1,65 @@
+// Moves a run on to the processor.
+part of processor
+
+// A run that isn't on the processor. It has no address in the code area, so it needs no mending
+// when a procedure is evicted. Its lists are only ever moved, so their sizes cost no time.
+pub type SavedRun {
+  procedure: u32,
+  offset: Int = 0,  // Where its next instruction is in that procedure, in bytes.
+  base: Int = 0,
+  stack: List<Frame>,
+  depth: Size = 0,
+  registers: List<Int>,
+  max_depth: Size,
+  pub readonly max_steps: Int,
+  pub readonly meant: ProofOnly<Checkpoint>,
+}
+
+// Makes a run that will begin with this procedure. It takes over the last run's lists.
+pub inline fn Processor.prepare(
+  edit self,
+  entry: u32,
+  arguments: [Int],
+  max_depth: Size,
+  max_steps: Int,
+) -> SavedRun {
+  proved require @is_idle() and entry < @loader.storage.names.size and max_steps >= 0
+  claim @is_idle() and identical(@loader, old @loader)
+  claim result.is_right_for(@loader.storage.value)
+  claim result.meant
+    == meaning.beginning(@loader.storage.value, entry, arguments, max_depth, max_steps)
+
+  var registers = @registers.take(), stack = @stack.take()
+  registers.grow_to(max(window_size, arguments.size), 0)
+  registers.fill(0)
+  registers[..arguments.size].copy_from(arguments)
+  stack.truncate(max_depth)
+
+  spec meant = meaning.beginning(@loader.storage.value, entry, arguments, max_depth, max_steps)
+  SavedRun { procedure: entry, stack, registers, max_depth, max_steps, meant: proof_only(meant) }
+}
+
+// Makes this the current run, and loads its procedure if that's absent.
+inline fn Processor.restore(edit self, take saved: SavedRun) {
+  SavedRun { procedure, offset, base, stack, depth, registers, max_steps, .. } = take saved
+  (@running, @stack, @depth, @registers) = (procedure, stack, depth, registers)
+  @origin = Int(@loader.fetch(procedure)) * word_bytes
+  @cursor = Cursor { at: @origin + offset, base, steps_left: max_steps }
+}
+
+// Whether it has the place, the callers, the registers and the limits that it's meant to.
+pub spec fn SavedRun.is_right_for(self, storage: Storage) -> Bool {
+  opaque
+
+  here = @meant.here
+  layout.is_instruction(storage.body(here.procedure), here.line)
+    and @procedure == here.procedure
+    and @offset == byte_offset(storage, here)
+    and @base == here.base
+    and @depth == @meant.callers.size
+    and has_frames(storage, @stack, @meant.callers, here.base)
+    and have_same_values(@registers, @meant.registers)
+    and 0 <= @base <= @registers.size - window_size
+    and @stack.size <= @max_depth == @meant.max_depth
+    and 0 <= @max_steps == @meant.max_steps
+}
