@@ -293,7 +293,7 @@ Cursor is Instructions {
     claim fails stop and @has_stopped(m, stop)
 
     @count_step(m)
-    fail :faulted(:cannot_wait)
+    fail :waiting
   }
 }
 

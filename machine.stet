@@ -5,6 +5,7 @@ import ./meaning { Checkpoint, Run, State }
 import ./processor { Devices, Entry, FaultReason, Processor, SavedRun }
 import ./program { Program, Storage }
 import ./ring { Demand, Ring, absent }
+import ./waiting_runs { WaitingRuns }
 
 // Why a machine can't be made. `area_too_small` has the smallest area, in bytes, that accepts the
 // program with no pins, and `pins_leave_too_little` has the smallest that accepts it with these.
@@ -32,15 +33,28 @@ RunError is Shown {
   }
 }
 
+// A run's result, or else the number that it's waiting for a key under.
+pub type Progress = returned(Int) | waiting(Int)
+
+// No run has had this number, or else that run has ended.
+pub data NotWaiting { number: Int }
+
+NotWaiting is Shown {
+  fn text(self) -> Text { "run {@number} isn't waiting for a key" }
+}
+
 // What stops a run that gets away. A step is one instruction, and by default they aren't limited.
+// The count of steps starts again with each key.
 pub data Limits { max_depth: Size = 100_000, max_steps: Size? = none }
 
 pub type Machine {
   processor: Processor,
+  waiting: WaitingRuns = WaitingRuns.new(),
   latest_entry: u32? = none,
   pub readonly steps: Int = 0,  // The instructions that all its runs have taken.
 }
   claim @processor.is_idle()
+  claim @waiting.are_right_for(@processor.loader.storage.value)
 
 // Makes a machine with a code area of this size, and loads the procedures that are named in `pins`.
 pub fn Machine.new(program: Program, area_bytes: Size, pins: [Text] = []) -> Machine fails Refusal {
@@ -97,7 +111,7 @@ pub fn demands_of(storage: Storage) -> List<Demand> {
 // Calls a procedure, and returns its result. The registers after the arguments start at zero.
 //
 // What a run did to the devices stays done if it faults, and the machine can still be used. Code
-// stays loaded from one run to the next.
+// stays loaded from one run to the next. This kind of run faults if it reaches a wait.
 pub fn Machine.run(
   edit self,
   name: Str,
@@ -122,40 +136,98 @@ pub fn Machine.run(
       and @steps == old @steps
   }
 
-  saved = @prepare(name, arguments, limits)
-  @carry_out(saved, edit devices, _ => {})
+  turn = @first_turn(name, arguments, limits, may_wait: false)
+  @carry_out(turn, edit devices, ignore).value()
 }
 
-// Makes a run that has yet to take its first step.
-internal inline fn Machine.prepare(
+// Like `run`, but the run may wait for a key. It then has a number that this machine never gives to
+// another run, and the devices have all that it has stored and printed so far.
+pub fn Machine.begin(
+  edit self,
+  name: Str,
+  arguments: [Int],
+  edit devices: Devices,
+  limits: Limits = Limits {},
+) -> Progress fails RunError {
+  turn = @first_turn(name, arguments, limits, may_wait: true)
+  @carry_out(turn, edit devices, ignore)
+}
+
+// Has a waiting run go on with these devices, until it returns, faults or waits again under the
+// same number.
+pub fn Machine.give_key(edit self, number: Int, key: Int, edit devices: Devices) -> Progress
+    fails RunError | NotWaiting {
+  turn = @next_turn(number, key)
+  @carry_out(turn, edit devices, ignore)
+}
+
+// Ends a waiting run. That loads nothing, and takes no step.
+pub fn Machine.abandon(edit self, number: Int) fails NotWaiting {
+  if @waiting.remove(number) is none { fail NotWaiting { number } }
+}
+
+// A closure at each call would give each its own copy of the interpreter.
+fn ignore(_entry: Entry) {}
+
+// The result of a run that had no number.
+internal fn Progress.value(self) -> Int {
+  :returned(value) = self else panic("only a run that has a number waits")
+  value
+}
+
+// A run that's ready for the processor. It can only wait if it has a number.
+internal type Turn { run: SavedRun, number: Int? }
+
+internal inline fn Machine.first_turn(
   edit self,
   name: Str,
   arguments: [Int],
   limits: Limits,
-) -> SavedRun fails RunError {
+  may_wait: Bool,
+) -> Turn fails RunError {
   entry = @find(name) else fail RunError.unknown_procedure(name)
   @latest_entry = entry
   max_steps: Int = limits.max_steps else Int.max_value()
-  @processor.prepare(entry, arguments, limits.max_depth, max_steps)
+  run = @processor.prepare(entry, arguments, limits.max_depth, max_steps, may_wait)
+  Turn { run, number: if may_wait { @waiting.new_number() } else { none } }
 }
 
-// Carries out a run, and tells `on_entry` of each procedure that control comes into.
+internal fn Machine.next_turn(edit self, number: Int, key: Int) -> Turn fails NotWaiting {
+  var run = @waiting.remove(number) else fail NotWaiting { number }
+  run.give_key(key)
+  Turn { run, number }
+}
+
+// Carries out a run until it ends or waits, and tells `on_entry` of each procedure that control
+// comes into.
 internal inline fn Machine.carry_out(
   edit self,
-  take saved: SavedRun,
+  take turn: Turn,
   edit devices: Devices,
   on_entry: fn(Entry),
-) -> Int fails RunError {
-  proved require saved.is_right_for(@storage())
+) -> Progress fails RunError {
+  proved require @can_take(turn)
 
-  max_steps = saved.max_steps
-  value = @processor.run(saved, edit devices, on_entry) catch reason {
+  Turn { run, number } = take turn
+  max_steps = run.max_steps
+  exit = @processor.run(run, edit devices, on_entry) catch reason {
     @steps += max_steps - @processor.steps_left()
-    fail RunError.fault(reason, @storage().name_of(@processor.running))
+    fail @fault(reason)
   }
 
   @steps += max_steps - @processor.steps_left()
-  value
+  match take exit {
+    :returned(value) => :returned(value)
+    :waiting(saved) => {
+      given = number else fail @fault(:cannot_wait)
+      @waiting.add(given, saved)
+      :waiting(given)
+    }
+  }
+}
+
+fn Machine.fault(self, reason: FaultReason) -> RunError {
+  :fault(reason, @storage().name_of(@processor.running))
 }
 
 // Most runs begin where the last one did, and that's quicker to test than to look up.
@@ -237,11 +309,16 @@ pub spec fn outcome_of(
   entry = try storage.names.position(name)
   max_steps = if limits.max_steps is some(steps) { Int(steps) } else { Int.max_value() }
   from = meaning.beginning(storage, entry, arguments, limits.max_depth, max_steps)
-  Run { storage, from, memory: devices.memory, output: devices.output }.outcome()
+  Run { storage, from, memory: devices.memory, output: devices.output }.outcome().without_waiting()
 }
 
 pub spec fn is_error_for(error: RunError, end: State, storage: Storage) -> Bool {
   error is :fault(reason, procedure)
     and end.ending == :fault(reason)
     and storage.names.position(procedure) == end.here.procedure
+}
+
+internal spec fn Machine.can_take(self, turn: Turn) -> Bool {
+  turn.run.is_right_for(@storage())
+    and if turn.number is some(number) { number <= @waiting.latest_number }
 }

@@ -5,7 +5,7 @@ import ./layout
 import ./processor { FaultReason }
 import ./program { Storage }
 
-pub spec type Ending = value(Int) | fault(FaultReason)
+pub spec type Ending = value(Int) | fault(FaultReason) | waiting(Checkpoint)
 
 // A line of a procedure, and where that procedure's r0 is.
 pub spec data Place { procedure: Int, line: Int, base: Int }
@@ -27,6 +27,7 @@ pub spec data Checkpoint {
   registers: List<Int>,
   max_depth: Int,
   max_steps: Int,
+  key_register: Register = 0,  // Where its key goes, if it's waiting for one.
 }
 
 // A run that has yet to take its first step.
@@ -46,7 +47,13 @@ pub spec fn beginning(
   }
 }
 
-// All that a run's results may depend on.
+// A waiting run that has been given its key.
+pub spec fn Checkpoint.with_key(self, key: Int) -> Checkpoint {
+  Checkpoint { ..self, registers: with_value(@registers, @here.base + @key_register, key) }
+}
+
+// A run from its beginning or from a key, as far as its next wait. This is all that its results may
+// depend on.
 pub spec data Run {
   storage: Storage,
   from: Checkpoint,
@@ -59,6 +66,16 @@ pub spec fn Run.outcome(self) -> State { @state(0).cut_off() }
 
 pub spec fn State.cut_off(self) -> State {
   State { ..self, ending: @ending else :fault(:too_many_steps) }
+}
+
+// The state that it ends in if it isn't allowed to wait.
+pub spec fn State.without_waiting(self) -> State {
+  if @ending is some(:waiting(_)) { @fault(:cannot_wait) } else { self }
+}
+
+// What a key would go on from, or none if the run isn't waiting.
+pub spec fn State.checkpoint(self) -> Checkpoint? {
+  if @ending is some(:waiting(checkpoint)) { checkpoint } else { none }
 }
 
 // A run's state when it may take this many more steps. Once it has ended, that stays the same.
@@ -136,7 +153,17 @@ pub spec fn Run.step(self, before: State) -> State {
     }
     :print(text) => State { ..s, output: s.output + text.bytes }
     :print_number(from) => State { ..s, output: s.output + signed_decimal(s.r(from)) }
-    :wait_for_key(_) => s.fault(:cannot_wait)
+    :wait_for_key(to) => {
+      checkpoint = Checkpoint {
+        ..@from,
+        here: s.here,
+        callers: s.callers,
+        registers: s.registers,
+        key_register: to,
+      }
+
+      State { ..s, ending: :waiting(checkpoint) }
+    }
     :label(_) | :jump(_) => s
     :jump_if(a, comparison, b, label) => if holds(s.r(a), comparison, s.r(b)) {
       State { ..s, here: Place { procedure, line: layout.target_of(body, label), base } }

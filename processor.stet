@@ -3,7 +3,7 @@ part cursor, saved_run, proofs/processor
 
 import ./bytecode { word_bytes }
 import ./fusion { Instructions }
-import ./instruction
+import ./instruction { Register }
 import ./layout
 import ./loader { Loader, read_ahead }
 import ./meaning { Checkpoint, Place, Run, State }
@@ -30,14 +30,19 @@ pub table FaultReason | description: Str {
   cannot_wait         | "this run can't wait for a key"
 }
 
-// How control came into a procedure, with the procedure's id.
+// How control came into a procedure, with the procedure's id. After a key, a run begins again
+// with the procedure that waited.
 pub type Entry = begin(u32) | call(u32) | return_to(u32)
+
+// How a run left the processor, if it didn't fault.
+pub type Exit = returned(Int) | waiting(SavedRun)
 
 // Why `resume` stopped. Whatever is rare is done outside it, to keep its loop small. If it's an
 // instruction that stopped it, the cursor is still at that, and has counted its step.
 pub type Stop =
   | finished
   | faulted(FaultReason)
+  | waiting
   | few_steps_left
   | redirected_return
   | no_room_for_call
@@ -79,13 +84,13 @@ pub spec fn Processor.is_idle(self) -> Bool {
 // How many more steps the latest run could have taken.
 pub fn Processor.steps_left(self) -> Int { @cursor.steps_left }
 
-// Carries out a run, and returns its result.
+// Carries out a run until it returns, faults or waits.
 pub inline fn Processor.run(
   edit self,
   take saved: SavedRun,
   edit devices: Devices,
   observe: fn(Entry),
-) -> Int fails FaultReason {
+) -> Exit fails FaultReason {
   spec meant = Run {
     storage: old @loader.storage.value,
     from: old saved.meant,
@@ -98,33 +103,41 @@ pub inline fn Processor.run(
   proved require @is_idle() and saved.is_right_for(@loader.storage.value)
   claim @is_idle() and @loader.ring.keeps_pins(old @loader.ring)
   claim if fails reason { outcome.ending == :fault(reason) }
-  claim if succeeds { outcome.ending == :value(result) }
+  claim if succeeds {
+    match result {
+      :returned(value) => outcome.ending == :value(value)
+      :waiting(run) => outcome.ending == :waiting(run.meant) and run.is_right_for(meant.storage)
+    }
+  }
+
   claim devices.memory == outcome.memory and devices.output == outcome.output
   claim @running == outcome.here.procedure and @steps_left() == old saved.max_steps - outcome.steps
 
   (@meant, @first_ring) = (proof_only(meant), proof_only(@loader.ring))
-  max_depth = saved.max_depth
+  (max_depth, max_steps) = (saved.max_depth, saved.max_steps)
   @restore(saved)
   observe(:begin(@running))
 
   swap(edit @devices, edit devices)
-  fault = @interpret(max_depth, observe)
+  stop = @interpret(max_depth, observe)
+  waiting: SavedRun? = if stop is :waiting { @save(max_depth, max_steps) } else { none }
   proof ending_lasts(@meant, @cursor.steps_left)
   swap(edit @devices, edit devices)
   @printer.flush(edit devices.output)
+  if take waiting is some(run) { return :waiting(run) }
 
   value = @registers[0]
   @depth = 0
   if @registers.size > max_kept_registers { @registers = [] }
   if @stack.size > max_kept_frames { @stack = [] }
-  if fault is some(reason) { fail reason }
-  value
+  if stop is :faulted(reason) { fail reason }
+  :returned(value)
 }
 
-// Runs to the end, and leaves the result in the first register.
-fn Processor.interpret(edit self, max_depth: Size, observe: fn(Entry)) -> FaultReason? {
+// Runs to the end or to a wait. A result is left in the first register.
+fn Processor.interpret(edit self, max_depth: Size, observe: fn(Entry)) -> Stop {
   proved require @cursor.is_in_step(self) and max_depth == @meant.from.max_depth
-  claim @cursor.has_stopped(self, if result is some(reason) { :faulted(reason) } else { :finished })
+  claim @cursor.has_stopped(self, result) and result is (:finished | :faulted(_) | :waiting)
 
   loop {
     invariant @cursor.is_in_step(self)
@@ -133,8 +146,7 @@ fn Processor.interpret(edit self, max_depth: Size, observe: fn(Entry)) -> FaultR
     if stop is :few_steps_left { stop = @step_once(observe) else continue }
     Cursor { at, base, .. } = @cursor
     match stop {
-      :finished => return none
-      :faulted(reason) => return reason
+      :finished | :faulted(_) | :waiting => return stop
       :few_steps_left => panic("a single step doesn't stop for this")
       :redirected_return => {
         offset = at - @origin
@@ -143,7 +155,7 @@ fn Processor.interpret(edit self, max_depth: Size, observe: fn(Entry)) -> FaultR
       }
       :no_room_for_call => {
         proof next_call(Cursor { ..@cursor, steps_left: @cursor.steps_left + 1 }, self)
-        if @depth == max_depth { return :too_deep }
+        if @depth == max_depth { return :faulted(:too_deep) }
         if @depth == @stack.size {
           @stack.grow_to(min(@depth + @depth / 8 + 16, max_depth), Frame {})
         }

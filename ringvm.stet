@@ -31,6 +31,10 @@ pub type Limits = machine.Limits
 pub type RunError = machine.RunError
 pub type FaultReason = processor.FaultReason
 
+// Giving it keys.
+pub type Progress = machine.Progress
+pub type NotWaiting = machine.NotWaiting
+
 // Seeing what was loaded.
 pub type Stats = loader.Stats
 pub type Resident = machine.Resident

@@ -1,4 +1,4 @@
-// Moves a run on to the processor.
+// Moves a run on to the processor, and off it again when it waits.
 part of processor
 
 // A run that isn't on the processor. It has no address in the code area, so it needs no mending
@@ -12,16 +12,18 @@ pub type SavedRun {
   registers: List<Int>,
   max_depth: Size,
   pub readonly max_steps: Int,
+  key_register: Register = 0,  // Where its key goes, if it's waiting for one.
   pub readonly meant: ProofOnly<Checkpoint>,
 }
 
-// Makes a run that will begin with this procedure. It takes over the last run's lists.
+// Makes a run that will begin with this procedure.
 pub inline fn Processor.prepare(
   edit self,
   entry: u32,
   arguments: [Int],
   max_depth: Size,
   max_steps: Int,
+  may_wait: Bool,
 ) -> SavedRun {
   proved require @is_idle() and entry < @loader.storage.names.size and max_steps >= 0
   claim @is_idle() and identical(@loader, old @loader)
@@ -29,7 +31,9 @@ pub inline fn Processor.prepare(
   claim result.meant
     == meaning.beginning(@loader.storage.value, entry, arguments, max_depth, max_steps)
 
-  var registers = @registers.take(), stack = @stack.take()
+  // One that may wait gets new lists, so that it doesn't keep the room that an earlier run needed.
+  var registers = if may_wait { List<Int>() } else { @registers.take() }
+  var stack = if may_wait { List<Frame>() } else { @stack.take() }
   registers.grow_to(max(window_size, arguments.size), 0)
   registers.fill(0)
   registers[..arguments.size].copy_from(arguments)
@@ -39,12 +43,47 @@ pub inline fn Processor.prepare(
   SavedRun { procedure: entry, stack, registers, max_depth, max_steps, meant: proof_only(meant) }
 }
 
+pub fn SavedRun.give_key(edit self, key: Int) {
+  claim @meant == (old @meant).with_key(key)
+  claim every storage: Storage {
+    if (old self).is_right_for(storage) { @is_right_for(storage) }
+  }
+
+  @registers[@base + @key_register] = key
+  @meant = proof_only(@meant.with_key(key))
+}
+
 // Makes this the current run, and loads its procedure if that's absent.
 inline fn Processor.restore(edit self, take saved: SavedRun) {
   SavedRun { procedure, offset, base, stack, depth, registers, max_steps, .. } = take saved
   (@running, @stack, @depth, @registers) = (procedure, stack, depth, registers)
   @origin = Int(@loader.fetch(procedure)) * word_bytes
   @cursor = Cursor { at: @origin + offset, base, steps_left: max_steps }
+}
+
+// Takes the current run off the processor, when it has stopped at a wait.
+fn Processor.save(edit self, max_depth: Size, max_steps: Int) -> SavedRun {
+  spec state = (old @meant).state(old @cursor.steps_left)
+
+  proved require @cursor.has_stopped(self, :waiting)
+  proved require max_depth == @meant.from.max_depth and max_steps == @meant.from.max_steps
+  claim result.is_right_for(@loader.storage.value)
+  claim @cursor.has_ended(self, :waiting(result.meant))
+
+  Cursor { at, base, .. } = @cursor
+  depth = replace(edit @depth, 0)
+  SavedRun {
+    procedure: @running,
+    offset: at + word_bytes - @origin,
+    base,
+    stack: @stack.take(),
+    depth,
+    registers: @registers.take(),
+    max_depth,
+    max_steps,
+    key_register: @loader.code[at + 1],
+    meant: proof_only(state.checkpoint() else @meant.from),
+  }
 }
 
 // Whether it has the place, the callers, the registers and the limits that it's meant to.

@@ -65,8 +65,8 @@ pub fn Trial.run(
     fails :unknown_procedure(unknown) and unknown == name and devices == old devices
   }
 
-  saved = @machine.prepare(name, arguments, limits)
-  value = @machine.carry_out(saved, edit devices, entry => match entry {
+  turn = @machine.first_turn(name, arguments, limits, may_wait: false)
+  progress = @machine.carry_out(turn, edit devices, entry => match entry {
     :begin(id) => @history.begin_run(id)
     :call(id) => @history.call(id)
     :return_to(id) => @history.return_to(id)
@@ -76,7 +76,7 @@ pub fn Trial.run(
   }
 
   @history.end_run()
-  value
+  progress.value()
 }
 
 pub fn Trial.stats(self) -> Stats { @machine.stats() }

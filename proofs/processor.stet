@@ -88,6 +88,8 @@ spec fn Cursor.has_stopped(self, m: Processor, stop: Stop) -> Bool {
     :faulted(reason) => @has_ended(m, :fault(reason))
     :few_steps_left => @is_in_step(m) and m.is_present()
     :redirected_return => @is_in_step(m) and not m.is_present()
+    :waiting => @steps_left < Int.max_value()
+      and Cursor { ..self, steps_left: @steps_left + 1 }.is_at(m, bytecode.op_wait)
     :no_room_for_call => @steps_left < Int.max_value()
       and Cursor { ..self, steps_left: @steps_left + 1 }.is_at(m, bytecode.op_call)
   }
