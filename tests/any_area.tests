@@ -1,7 +1,9 @@
 import random
-import ringvm { Machine, Program, Resident, Stats }
-import ./plain { PlainMachine, Transfer }
+import ringvm { Machine, Stats }
+import ./plain { PlainMachine }
+import ./plain_loader { plain_loader }
 import ./samples { Sample, ending_of, menus, new_devices, sample, smallest_area }
+import ./sessions { Host, Session, session }
 
 // Makes a sample's runs on both machines, and returns what the real one's loader did.
 fn compare(given: Sample, area_bytes: Size, pins: [Text]) -> Stats {
@@ -18,57 +20,6 @@ fn compare(given: Sample, area_bytes: Size, pins: [Text]) -> Stats {
   expect machine.stats() == stats
   expect machine.residents().filter(resident => not resident.is_pinned) == in_ring
   stats
-}
-
-// Works out what the loader should have done, and what it should have left in the ring, by
-// searching all that's loaded at every transfer.
-fn plain_loader(
-  program: Program,
-  area_bytes: Size,
-  pins: [Text],
-  transfers: [Transfer],
-) -> (Stats, List<Resident>) {
-  ring_start = pins.sum(name => size_of(program, name))
-  var stats = Stats { loads: pins.size, bytes_loaded: ring_start }, head = ring_start
-  var spans = Map<Text, (Int, Int)>(), direct_calls = List<Transfer>()
-  for transfer in transfers {
-    name = match transfer {
-      :begin(to) | :call(_, _, to) | :return_to(to) => to
-    }
-
-    if transfer is :call(_, _, _) and not direct_calls.has(transfer) {
-      stats.indirect_calls += 1
-      direct_calls.push(transfer)
-    }
-
-    if pins.has(name) or spans.has(name) { continue }
-    size = size_of(program, name)
-    from = if head + size <= area_bytes { head } else { ring_start }
-    head = from + size
-    for other, (start, end) in copy spans {
-      if end <= from or head <= start { continue }
-      spans.swap_remove(other)
-      direct_calls.retain(
-        call => call is :call(caller, _, callee) and caller != other and callee != other
-      )
-      stats.evictions += 1
-    }
-
-    spans[name] = (from, head)
-    stats.loads += 1
-    stats.bytes_loaded += size
-    if transfer is :return_to(_) { stats.redirected_returns += 1 }
-  }
-
-  in_ring = spans.map((name, (start, end)) => {
-    Resident { name, offset: start, size: end - start, is_pinned: false }
-  })
-
-  (stats, in_ring.sorted_by(resident => resident.offset))
-}
-
-fn size_of(program: Program, name: Str) -> Int {
-  program.bytes_of(name) else panic("it's one of the program's names")
 }
 
 test "a program gives the plain machine's results with any pins and area" (seed: u64) {
@@ -123,4 +74,48 @@ test "what a refusal says the program needs is the same with any pins" (seed: u6
 
     panic("an area that's too small was accepted")
   }
+}
+
+// Like `compare`, for a session. Returns how many times a key found its procedure evicted.
+fn compare_session(given: Session, area_bytes: Size, pins: [Text]) -> Int {
+  var host = Host { machine: Machine.new(given.program, area_bytes, pins) }, reloads = 0
+  for at, event in given.events {
+    if event.action is :key(_, _) and event.ending != :not_waiting {
+      :begin(name) =
+        given.transfers[given.events[at - 1].transfer_count] else panic("a key begins with one")
+      reloads += Int(host.machine.residents().all(resident => resident.name != name))
+    }
+
+    host.repeat(at, event)
+    expect host.machine.steps == event.steps
+  }
+
+  (stats, in_ring) = plain_loader(given.program, area_bytes, pins, given.transfers)
+  residents = host.machine.residents()
+  expect host.machine.stats() == stats
+  expect residents.filter(resident => not resident.is_pinned) == in_ring
+  expect residents.filter(resident => resident.is_pinned).map(resident => resident.name) == pins
+  reloads
+}
+
+test "runs that wait give the plain machine's results with any pins and area" (seed: u64) {
+  var rng = random.new(seed)
+  given = session(edit rng)
+  pins = given.program.names().filter(_ => rng.chance(0.15))
+  for spare in [0, rng.below(100), rng.below(400), 1 << 40] {
+    _ = compare_session(given, smallest_area(given.program, pins) + spare, pins)
+  }
+}
+
+test "such runs really are evicted while they wait" {
+  var reloads = 0
+  for seed in 0..50 {
+    var rng = random.new(seed)
+    given = session(edit rng)
+    for spare in [0, 4 * seed] {
+      reloads += compare_session(given, smallest_area(given.program, []) + spare, [])
+    }
+  }
+
+  expect reloads > 200
 }

@@ -3,7 +3,7 @@
 import ringvm { Comparison, Devices, FaultReason, Instruction, Limits }
 
 pub type Source = Map<Text, List<Instruction>>
-pub type Ending = value(Int) | fault(FaultReason, Text)
+pub type Ending = value(Int) | fault(FaultReason, Text) | waiting | not_waiting
 
 // A position in a procedure, and where its registers begin.
 pub data Place { procedure: Text, at: Int, base: Int }
@@ -11,18 +11,39 @@ pub data Place { procedure: Text, at: Int, base: Int }
 // How control came to be in a procedure. A call has its caller and position, and then its callee.
 pub type Transfer = begin(Text) | call(Text, Int, Text) | return_to(Text)
 
+pub data PlainRun { here: Place, callers: List<Place>, registers: List<Int>, limits: Limits }
+
 pub data PlainMachine {
   source: Source,
   devices: Devices,
   steps: Int = 0,
   transfers: List<Transfer> = [],
+  waiting: Map<Int, (PlainRun, u8)> = Map(),  // Each run has the register that its key is for.
 }
 
-pub fn PlainMachine.run(edit self, name: Str, arguments: [Int], limits: Limits) -> Ending {
-  var registers = copy arguments, callers = List<Place>()
-  var here = Place { procedure: name, at: 0, base: 0 }
-  first_step = @steps
-  @transfers.push(:begin(name))
+// The run may only wait if it's given a number to wait under.
+pub fn PlainMachine.run(
+  edit self,
+  name: Str,
+  arguments: [Int],
+  limits: Limits,
+  number: Int? = none,
+) -> Ending {
+  here = Place { procedure: name, at: 0, base: 0 }
+  @go_on(PlainRun { here, callers: [], registers: arguments, limits }, number)
+}
+
+pub fn PlainMachine.give_key(edit self, number: Int, key: Int) -> Ending {
+  (paused, register) = @waiting.swap_remove(number) else return :not_waiting
+  var run = paused
+  run.registers[run.here.base + register] = key
+  @go_on(run, number)
+}
+
+fn PlainMachine.go_on(edit self, run: PlainRun, number: Int?) -> Ending {
+  var here = copy run.here, callers = copy run.callers, registers = copy run.registers
+  (limits, first_step) = (run.limits, @steps)
+  @transfers.push(:begin(here.procedure))
   loop {
     body = @source.get(here.procedure) else panic("the builder accepted this program")
     instruction = body[here.at]
@@ -49,7 +70,11 @@ pub fn PlainMachine.run(edit self, name: Str, arguments: [Int], limits: Limits) 
         here = callers.pop() else return :value(r[0])
         @transfers.push(:return_to(here.procedure))
       }
-      :wait_for_key(_) => return :fault(:cannot_wait, here.procedure)
+      :wait_for_key(to) => {
+        given = number else return :fault(:cannot_wait, here.procedure)
+        @waiting[given] = (PlainRun { here, callers, registers, limits }, to)
+        return :waiting
+      }
       else => perform(instruction, edit r, edit @devices) catch reason {
         return :fault(reason, here.procedure)
       }

@@ -9,11 +9,15 @@ pub data Sample { source: Source, program: Program, runs: List<Run> }
 pub fn new_devices() -> Devices { Devices { memory: List.filled(64, 1) } }
 
 // Makes a program with loops and recursion, and some runs of it. Some of them fault.
-pub fn sample(edit rng: Rng) -> Sample {
+pub fn sample(edit rng: Rng, has_waits: Bool = false) -> Sample {
   count = 1 + rng.below(16)
   var source = Source(), builder = Builder.new()
   for id in 0..count {
     var body = List.filled_by(rng.below(14), _ => instruction(edit rng, id, count))
+    for _ in 0..if has_waits { rng.below(3) } else { 0 } {
+      body.insert(rng.below(body.size + 1), :wait_for_key(register(edit rng)))
+    }
+
     body.insert(rng.below(body.size + 1), :label("anywhere"))
     body.extend([:label("end"), :return_value(register(edit rng))])
     builder.add("p{id}", body)
