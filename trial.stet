@@ -6,7 +6,7 @@ import ./bytecode { word_bytes }
 import ./history { History }
 import ./load_counter { LoadCounter }
 import ./loader { Stats }
-import ./machine { Limits, Machine, Refusal, RunError }
+import ./machine { Limits, Machine, NotWaiting, Progress, Refusal, RunError, Turn }
 import ./processor { Devices }
 import ./program { Program, Storage }
 import ./replay { Script }
@@ -66,6 +66,36 @@ pub fn Trial.run(
   }
 
   turn = @machine.first_turn(name, arguments, limits, may_wait: false)
+  @record(turn, edit devices).value()
+}
+
+// Like `Machine.begin`, and records the run as far as it gets.
+pub fn Trial.begin(
+  edit self,
+  name: Str,
+  arguments: [Int],
+  edit devices: Devices,
+  limits: Limits = Limits {},
+) -> Progress fails RunError {
+  turn = @machine.first_turn(name, arguments, limits, may_wait: true)
+  @record(turn, edit devices)
+}
+
+// Like `Machine.give_key`, and records what the run goes on to do.
+pub fn Trial.give_key(edit self, number: Int, key: Int, edit devices: Devices) -> Progress
+    fails RunError | NotWaiting {
+  turn = @machine.next_turn(number, key)
+  @record(turn, edit devices)
+}
+
+// Like `Machine.abandon`. What the run has done stays in the record.
+pub fn Trial.abandon(edit self, number: Int) fails NotWaiting { @machine.abandon(number) }
+
+// To the history, each turn is a run of its own, since a key loads its procedure as a new run does.
+inline fn Trial.record(edit self, take turn: Turn, edit devices: Devices) -> Progress
+    fails RunError {
+  proved require @machine.can_take(turn)
+
   progress = @machine.carry_out(turn, edit devices, entry => match entry {
     :begin(id) => @history.begin_run(id)
     :call(id) => @history.call(id)
@@ -76,7 +106,7 @@ pub fn Trial.run(
   }
 
   @history.end_run()
-  progress.value()
+  progress
 }
 
 pub fn Trial.stats(self) -> Stats { @machine.stats() }

@@ -78,21 +78,20 @@ test "what a refusal says the program needs is the same with any pins" (seed: u6
 
 // Like `compare`, for a session. Returns how many times a key found its procedure evicted.
 fn compare_session(given: Session, area_bytes: Size, pins: [Text]) -> Int {
-  var host = Host { machine: Machine.new(given.program, area_bytes, pins) }, reloads = 0
+  var machine = Machine.new(given.program, area_bytes, pins), host = Host {}, reloads = 0
   for at, event in given.events {
     if event.action is :key(_, _) and event.ending != :not_waiting {
       :begin(name) =
         given.transfers[given.events[at - 1].transfer_count] else panic("a key begins with one")
-      reloads += Int(host.machine.residents().all(resident => resident.name != name))
+      reloads += Int(machine.residents().all(resident => resident.name != name))
     }
 
-    host.repeat(at, event)
-    expect host.machine.steps == event.steps
+    host.repeat(edit machine, at, event)
   }
 
   (stats, in_ring) = plain_loader(given.program, area_bytes, pins, given.transfers)
-  residents = host.machine.residents()
-  expect host.machine.stats() == stats
+  residents = machine.residents()
+  expect machine.stats() == stats
   expect residents.filter(resident => not resident.is_pinned) == in_ring
   expect residents.filter(resident => resident.is_pinned).map(resident => resident.name) == pins
   reloads

@@ -1,6 +1,6 @@
 // Random programs that wait, and what a host might do with them.
 import random { Rng }
-import ringvm { Devices, Limits, Machine, NotWaiting, Program, Progress, RunError }
+import ringvm { Devices, Limits, Machine, NotWaiting, Program, Progress, RunError, Trial }
 import ./plain { Ending, PlainMachine, Transfer }
 import ./samples { Run, new_devices, sample }
 
@@ -66,29 +66,50 @@ fn choose(edit rng: Rng, runs: [Run], waiting: [Int], event_count: Int) -> Actio
   }
 }
 
-// Repeats a session's events, and expects the plain machine's results.
-pub data Host { machine: Machine, devices: Devices = new_devices(), numbers: Map<Int, Int> = Map() }
+// Repeats a session's events on a machine or a trial, and expects the plain machine's results.
+pub data Host { devices: Devices = new_devices(), numbers: Map<Int, Int> = Map() }
 
-pub fn Host.repeat(edit self, at: Int, event: Event) {
-  ending = @act(at, event.action) catch error {
+pub fn Host.repeat(edit self, edit machine: Machine, at: Int, event: Event) {
+  expect caught(() => @act_on_machine(edit machine, at, event.action)) == event.ending
+  expect @devices == event.devices and machine.steps == event.steps
+}
+
+pub fn Host.repeat_on_trial(edit self, edit trial: Trial, at: Int, event: Event) {
+  expect caught(() => @act_on_trial(edit trial, at, event.action)) == event.ending
+  expect @devices == event.devices
+}
+
+fn caught(act: fn() -> Ending? fails RunError | NotWaiting) -> Ending? {
+  act() catch error {
     match error {
       RunError.fault(reason, procedure) => :fault(reason, procedure)
       RunError.unknown_procedure(_) => panic("a session only runs its own procedures")
       NotWaiting(_) => :not_waiting
     }
   }
-
-  expect ending == event.ending and @devices == event.devices
 }
 
-fn Host.act(edit self, at: Int, action: Action) -> Ending? {
+fn Host.act_on_machine(edit self, edit machine: Machine, at: Int, action: Action) -> Ending? {
   match action {
-    :run(run) => return :value(@machine.run(run.name, run.arguments, edit @devices, run.limits))
+    :run(run) => return :value(machine.run(run.name, run.arguments, edit @devices, run.limits))
     :begin(run) =>
-      return @note(at, @machine.begin(run.name, run.arguments, edit @devices, run.limits))
+      return @note(at, machine.begin(run.name, run.arguments, edit @devices, run.limits))
     :key(dialogue, key) =>
-      return @note(dialogue, @machine.give_key(@number_of(dialogue), key, edit @devices))
-    :abandon(dialogue) => @machine.abandon(@number_of(dialogue))
+      return @note(dialogue, machine.give_key(@number_of(dialogue), key, edit @devices))
+    :abandon(dialogue) => machine.abandon(@number_of(dialogue))
+    :replace_devices(devices) => @devices = devices
+  }
+
+  none
+}
+
+fn Host.act_on_trial(edit self, edit trial: Trial, at: Int, action: Action) -> Ending? {
+  match action {
+    :run(run) => return :value(trial.run(run.name, run.arguments, edit @devices, run.limits))
+    :begin(run) => return @note(at, trial.begin(run.name, run.arguments, edit @devices, run.limits))
+    :key(dialogue, key) =>
+      return @note(dialogue, trial.give_key(@number_of(dialogue), key, edit @devices))
+    :abandon(dialogue) => trial.abandon(@number_of(dialogue))
     :replace_devices(devices) => @devices = devices
   }
 

@@ -1,8 +1,10 @@
 import random
 import ringvm { Advice, Builder, Devices, Instruction, Machine, Program, Trial }
+import ./dialogues { number_of, sales }
 import ./plain { PlainMachine }
 import ./plain_advice { plain_advice }
 import ./samples { Sample, ending_of, menus, new_devices, sample, smallest_area }
+import ./sessions { Host, session }
 
 // A menu of 68 bytes shows eight screens of 100 bytes each.
 fn screens() -> Program {
@@ -112,4 +114,61 @@ test "a long trial's figures are what real machines load, and so are a large one
   expect advice.bytes_without_pins == trial.stats().bytes_loaded
   expect advice.bytes_with_pins == machine.stats().bytes_loaded
   expect advice.bytes_with_pins < advice.bytes_without_pins
+}
+
+test "a trial gives advice while a sale waits, and the sale goes on" {
+  var trial = Trial.new(sales(), 76), devices = Devices {}
+  sale = number_of(trial.begin("sale", [], edit devices))
+  expect trial.run("test", [], edit devices) == 99
+  expect trial.suggest() == Advice { pins: [], bytes_without_pins: 132, bytes_with_pins: 132 }
+  expect trial.give_key(sale, 250, edit devices) == :waiting(sale)
+  expect trial.run("test", [], edit devices) == 99
+  expect trial.give_key(sale, 3, edit devices) == :returned(750)
+  expect trial.suggest() == Advice { pins: ["ask"], bytes_without_pins: 320, bytes_with_pins: 308 }
+}
+
+// What a machine has loaded at those two points.
+fn loaded_by_sale(pins: [Text]) -> (Int, Int) {
+  var machine = Machine.new(sales(), 76, pins), devices = Devices {}
+  sale = number_of(machine.begin("sale", [], edit devices))
+  _ = machine.run("test", [], edit devices)
+  at_first = machine.stats().bytes_loaded
+  _ = machine.give_key(sale, 250, edit devices)
+  _ = machine.run("test", [], edit devices)
+  _ = machine.give_key(sale, 3, edit devices)
+  (at_first, machine.stats().bytes_loaded)
+}
+
+test loaded_by_sale {
+  []      => (132, 320)
+  ["ask"] => (132, 308)
+}
+
+test "advice at any point in a session is the plain search's, and is what machines load" (
+  seed: u64,
+  spare: u8,
+) {
+  var rng = random.new(seed)
+  given = session(edit rng)
+  area_bytes = smallest_area(given.program, []) + spare
+  var trial = Trial.new(given.program, area_bytes), host = Host {}
+  for at, event in given.events {
+    host.repeat_on_trial(edit trial, at, event)
+    if at + 1 < given.events.size and not rng.chance(0.05) { continue }
+
+    advice = trial.suggest(20)
+    expect advice
+      == plain_advice(given.program, area_bytes, given.transfers[..event.transfer_count], 20)
+    for (pins, bytes) in [
+      (List<Text>(), advice.bytes_without_pins),
+      (advice.pins, advice.bytes_with_pins),
+    ] {
+      var machine = Machine.new(given.program, area_bytes, pins), other_host = Host {}
+      for earlier in 0..=at {
+        other_host.repeat(edit machine, earlier, given.events[earlier])
+      }
+
+      expect machine.stats().bytes_loaded == bytes
+    }
+  }
 }
