@@ -1,0 +1,58 @@
+// Times keys for a run that's deep, and beside many others, and panics if those make it slower.
+//
+// The argument is the number of keys. The times go to standard error.
+import ringvm { Builder, Devices, Machine, Program }
+
+// This allows for a busy computer. Work for each caller or each run would take hundreds of times as
+// long.
+const max_ratio = 4
+
+// "sum" calls itself r0 deep, and there adds up keys until it gets a 0.
+fn program() -> Program {
+  var builder = Builder.new()
+  builder.add("sum", [
+    :set(1, 0),
+    :jump_if(0, :equal, 1, "next"),
+    :add_constant(1, 0, -1),
+    :call("sum", 1),
+    :return_value(1),
+    :label("next"),
+    :wait_for_key(2),
+    :add(0, 0, 2),
+    :jump_if(2, :not_equal, 1, "next"),
+    :return_value(0),
+  ])
+
+  builder.build()
+}
+
+fn time_keys(key_count: Int, depth: Int, other_runs: Int) -> Duration {
+  var machine = Machine.new(program(), 64), devices = Devices {}
+  for _ in 0..other_runs { _ = machine.begin("sum", [0], edit devices) }
+  :waiting(number) = machine.begin("sum", [depth], edit devices) else panic("it didn't wait")
+
+  start = Clock.monotonic()
+  for key in 1..=key_count { _ = machine.give_key(number, key, edit devices) }
+  taken = Clock.monotonic() - start
+
+  if machine.give_key(number, 0, edit devices) != :returned(key_count * (key_count + 1) / 2) {
+    panic("the sum is wrong")
+  }
+
+  Log.line("{key_count} keys, {depth} deep and beside {other_runs} runs: {taken}")
+  taken
+}
+
+fn main() {
+  key_count = if Env.args() is [given] {
+    given.to_int() else panic("the argument has to be a number")
+  } else {
+    1_000_000
+  }
+
+  for _ in 0..3 {
+    if time_keys(key_count, 50_000, 10_000) <= time_keys(key_count, 0, 0) * max_ratio { return }
+  }
+
+  panic("keys take longer for a deep run, or beside others")
+}
