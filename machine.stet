@@ -137,7 +137,7 @@ pub fn Machine.run(
   }
 
   turn = @first_turn(name, arguments, limits, may_wait: false)
-  @carry_out(turn, edit devices, ignore).value()
+  @carry_out_unobserved(turn, edit devices).value()
 }
 
 // Like `run`, but the run may wait for a key. It then has a number that this machine never gives to
@@ -150,7 +150,7 @@ pub fn Machine.begin(
   limits: Limits = Limits {},
 ) -> Progress fails RunError {
   turn = @first_turn(name, arguments, limits, may_wait: true)
-  @carry_out(turn, edit devices, ignore)
+  @carry_out_unobserved(turn, edit devices)
 }
 
 // Has a waiting run go on with these devices, until it returns, faults or waits again under the
@@ -158,7 +158,7 @@ pub fn Machine.begin(
 pub fn Machine.give_key(edit self, number: Int, key: Int, edit devices: Devices) -> Progress
     fails RunError | NotWaiting {
   turn = @next_turn(number, key)
-  @carry_out(turn, edit devices, ignore)
+  @carry_out_unobserved(turn, edit devices)
 }
 
 // Ends a waiting run. That loads nothing, and takes no step.
@@ -166,8 +166,17 @@ pub fn Machine.abandon(edit self, number: Int) fails NotWaiting {
   if @waiting.remove(number) is none { fail NotWaiting { number } }
 }
 
-// A closure at each call would give each its own copy of the interpreter.
-fn ignore(_entry: Entry) {}
+// Each closure that's passed to `carry_out` gets its own copy of the interpreter, so there's just
+// one.
+inline fn Machine.carry_out_unobserved(
+  edit self,
+  take turn: Turn,
+  edit devices: Devices,
+) -> Progress fails RunError {
+  proved require @can_take(turn)
+
+  @carry_out(turn, edit devices, _ => {})
+}
 
 // The result of a run that had no number.
 internal fn Progress.value(self) -> Int {
