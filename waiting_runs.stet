@@ -3,7 +3,14 @@ import ./meaning { Checkpoint }
 import ./processor { SavedRun }
 import ./program { Storage }
 
-pub type WaitingRuns { runs: Map<Int, SavedRun> = Map(), pub readonly latest_number: Int = 0 }
+// A table that has only held this many runs isn't worth shrinking.
+const max_kept_runs = 64
+
+pub type WaitingRuns {
+  runs: Map<Int, SavedRun> = Map(),
+  peak_size: Size = 0,  // The most runs that it has had, since it last shrank.
+  pub readonly latest_number: Int = 0,
+}
   claim every number, _ in @runs { number <= @latest_number }
 
 pub fn WaitingRuns.new() -> WaitingRuns { WaitingRuns {} }
@@ -17,9 +24,19 @@ pub fn WaitingRuns.add(edit self, number: Int, take run: SavedRun) {
   proved require number <= @latest_number
 
   @runs[number] = run
+  @peak_size = max(@peak_size, @runs.size)
 }
 
-pub fn WaitingRuns.remove(edit self, number: Int) -> SavedRun? { @runs.swap_remove(number) }
+// The room that ended runs took is given back, seldom enough to cost little for each of them.
+pub fn WaitingRuns.remove(edit self, number: Int) -> SavedRun? {
+  run = try @runs.swap_remove(number)
+  if @peak_size > max(4 * @runs.size, max_kept_runs) {
+    @runs.shrink_to_fit()
+    @peak_size = @runs.size
+  }
+
+  run
+}
 
 // How far the run with this number has got, or none if it isn't waiting.
 pub spec fn WaitingRuns.checkpoint(self, number: Int) -> Checkpoint? {

@@ -136,3 +136,16 @@ test "a run that's begun needn't wait" {
   expect machine.begin("test", [], edit devices) == :returned(99)
   expect machine.begin("slae", [], edit devices) fails :unknown_procedure("slae")
 }
+
+test "the last of many sales go on after the rest have ended" {
+  var machine = Machine.new(sales(), 64), devices = Devices {}
+  numbers = List.filled_by(1000, _ => number_of(machine.begin("sale", [], edit devices)))
+  for fare, number in numbers { _ = machine.give_key(number, fare, edit devices) }
+  for fare, number in numbers {
+    if fare % 3 == 0 {
+      machine.abandon(number)
+    } else {
+      expect machine.give_key(number, 2, edit devices) == :returned(2 * fare)
+    }
+  }
+}
