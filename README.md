@@ -42,17 +42,54 @@ fn main() {
 }
 ```
 
+A run that's started with `begin` may wait for a key, at any depth of calls. Any number of runs may
+wait on one machine, while it does others.
+
+```stet
+import local/ringvm { Builder, Devices, Machine }
+
+fn main() {
+  var builder = Builder.new()
+  builder.add("sale", [
+    :print("Fare?"),
+    :call("ask", 1),
+    :print("Tickets?"),
+    :call("ask", 2),
+    :multiply(0, 1, 2),
+    :return_value(0),
+  ])
+
+  builder.add("ask", [:wait_for_key(0), :print_number(0), :return_value(0)])
+  builder.add("test", [:print("x".repeat(48)), :set(1, 99), :return_value(1)])
+
+  var machine = Machine.new(builder.build(), 64), screen = Devices {}, log = Devices {}
+  var progress = machine.begin("sale", [], edit screen)
+  for key in [250, 3] {
+    :waiting(number) = progress else break
+    _ = machine.run("test", [], edit log)  // This evicts all of the sale's code.
+    progress = machine.give_key(number, key, edit screen)
+  }
+
+  Console.print(screen.output.utf8_lossy())                         // Fare?250Tickets?3
+  if progress is :returned(due) { Console.print("{due}p is due") }  // 750p is due
+}
+```
+
 | Call | What it does |
 |-|-|
 | `builder.add(name, body)` | Adds a procedure. [instruction.stet](instruction.stet) lists the instructions, and says how a call passes its arguments. |
 | `builder.build()` | Returns the Program, which has `names()`, `bytes()` and `bytes_of(name)`. |
 | `Machine.new(program, area_bytes, pins)` | Loads the pins. It fails with a Refusal unless the area holds them and the largest other procedure. `:area_too_small` has the smallest area for the program with no pins, and `:pins_leave_too_little` has the smallest with yours. |
-| `machine.run(name, arguments, edit devices, limits)` | Returns the procedure's result, or fails with a RunError. `devices` has the program's data memory and its output. |
+| `machine.run(name, arguments, edit devices, limits)` | Returns the procedure's result, or fails with a RunError. `devices` has the program's data memory and its output. If it reaches a wait, it faults with `:cannot_wait`. |
+| `machine.begin(name, arguments, edit devices, limits)` | Like `run`, but returns `:returned(value)`, or `:waiting(number)` with a number that this machine never gives to another run. When a run waits, the devices have all its output and stores so far. |
+| `machine.give_key(number, key, edit devices)` | Has a waiting run go on with these devices, until it returns, faults or waits again under the same number. A key is any Int. |
+| `machine.abandon(number)` | Ends a waiting run, with no load and no step. If the number isn't waiting, this and `give_key` fail with NotWaiting, and change nothing. |
 | `machine.stats()` | Counts loads, bytes, evictions and trips through the loader. |
 | `stats.load_time(per_load, bytes_per_second)` | Returns the delay for each load plus the time to read all their bytes, with the total rounded up to a whole microsecond. A speed of zero or less panics. |
 | `machine.residents()` | Lists what's in the code area now. |
 | `Trial.new(program, area_bytes)`, `trial.run(…)` | Records any number of typical runs. A series of calls that it has seen before takes a byte or two, and a new one about 8 bytes for each call. |
-| `trial.suggest(max_tries)` | Returns pins, and the bytes loaded with and without them. It uses up to four cores, and gives the same advice on any number. |
+| `trial.begin(…)`, `trial.give_key(…)`, `trial.abandon(…)` | Do what a machine's do, and record it. |
+| `trial.suggest(max_tries)` | Returns pins, and the bytes loaded with and without them, by everything so far. That includes runs that were abandoned, and those that are waiting, which can still go on. It uses up to four cores, and gives the same advice on any number. |
 
 The search for pins is greedy, so better ones may exist. Against brute force on 2,000 random
 programs of nine procedures, its pins were the best ones 55% of the time. They loaded 8% more than
@@ -62,6 +99,10 @@ By default calls may nest 100,000 deep, and a run may go on forever. `Limits` ch
 registers take up to 2 KB outside the code area, so runaway recursion can take over 200 MB before
 the default stops it. The format allows a program just under 16 GiB of code, with under 4 GiB in one
 text and 8 GiB in one jump.
+
+The limit on steps starts afresh with each key, while the limit on depth counts all of a run's
+callers. A waiting run holds no code space, but keeps its registers and callers, which take at least
+2 KB, until it ends or is abandoned.
 
 [demo/](demo/main.stet) runs a railway kiosk of 37 KB in 2 KB:
 
@@ -78,6 +119,9 @@ is a kiosk of 10,000 procedures and 2.3 MB, which serves 2 million key presses i
 | Its suggestion | 0.23 s, or 0.71 s on one core |
 | A machine without pins | 0.64 s |
 | A machine with the 63 suggested pins | 0.53 s |
+
+[bench/waiting/](bench/waiting/main.stet) gives a million keys to one run. That takes about 40 ms,
+whether the run is alone, or 50,000 calls deep beside 10,000 others.
 
 ## What's proved
 These are about calls that return or fail. They don't rule out a panic, or a call that never ends.

@@ -31,6 +31,29 @@ pub fn program() -> Program {
   builder.build()
 }
 
+// A smaller program, whose "dialogue" asks for each key as it needs it, and returns what's due.
+pub fn dialogue_program() -> Program {
+  var builder = Builder.new()
+  add_selling(edit builder)
+  for part in parts { _ = add_diagnostic(edit builder, part) }
+  builder.add(
+    "test all",
+    parts.map(part => Instruction.call("test {part}", 0)) + [:return_value(0)],
+  )
+  builder.add("ask", [:wait_for_key(0), :print_number(0), :print("\n"), :return_value(0)])
+  builder.add("dialogue", [
+    :print("Which stop? "),
+    :call("ask", 0),
+    :call("sell", 0),
+    :print("How many tickets? "),
+    :call("ask", 1),
+    :multiply(0, 0, 1),
+    :return_value(0),
+  ])
+
+  builder.build()
+}
+
 fn add_core(edit builder: Builder) {
   // r0 is the number of keys, r1 counts those that are done, and r2 is the takings.
   builder.add("serve", [
@@ -52,6 +75,10 @@ fn add_core(edit builder: Builder) {
     :return_value(2),
   ])
 
+  add_selling(edit builder)
+}
+
+fn add_selling(edit builder: Builder) {
   // Prints a ticket to station r0, and returns its fare.
   builder.add("sell", [
     :call("banner", 1),

@@ -1,4 +1,5 @@
 // Runs the kiosk in 2 KB of code memory: first as a trial, and then with the pins that it suggests.
+// Last comes a dialogue, which waits for its keys.
 import random
 import ringvm { Devices, Machine, Program, Trial }
 import ./kiosk
@@ -33,6 +34,24 @@ fn report_day(title: Str, program: Program, pins: [Text]) {
   Console.print("  {stats.redirected_returns} returns found their caller evicted")
 }
 
+fn show_dialogue() {
+  var machine = Machine.new(kiosk.dialogue_program(), area_bytes)
+  var screen = Devices {}
+  var log = Devices {}
+  :waiting(sale) = machine.begin("dialogue", [], edit screen) else panic("it asks for a stop")
+  _ = machine.give_key(sale, 3, edit screen)
+  Console.print("\n{screen.output.take().utf8_lossy()}")
+
+  _ = machine.run("test all", [], edit log)
+  Console.print("  (meanwhile a diagnostic run prints {log.output.size} bytes to its own log,")
+  Console.print(
+    "  and leaves only {machine.residents().map(resident => resident.name).join(", ")} loaded)"
+  )
+
+  :returned(due) = machine.give_key(sale, 2, edit screen) else panic("it takes two keys")
+  Console.print("{screen.output.utf8_lossy()}The dialogue returns {due}p")
+}
+
 fn main() {
   program = kiosk.program()
   Console.print(
@@ -55,4 +74,6 @@ fn main() {
   ]) catch refusal {
     Console.print("Pinning three diagnostics is refused: {refusal}")
   }
+
+  show_dialogue()
 }

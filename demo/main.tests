@@ -13,4 +13,17 @@ test "the kiosk's day is the same with pins, and loads less" {
   expect printed.contains("274044 bytes in 3307 loads, or 79 s of a slow disk\n")
   expect printed.contains("205252 bytes in 1538 loads, or 41 s of a slow disk\n")
   expect printed.contains("refused: these pins need a code area of at least 2416 bytes")
+
+  dialogue = """
+    Which stop? 3
+    ===== Coast Line =====
+    Single to stop 3: 315p
+    How many tickets?{" "}
+      (meanwhile a diagnostic run prints 2804 bytes to its own log,
+      and leaves only test heater, banner, test all, test screen, test modem loaded)
+    2
+    The dialogue returns 630p
+    """
+
+  expect printed.ends_with("{dialogue}\n")
 }
