@@ -290,7 +290,8 @@ Cursor is Instructions {
   }
 
   inline fn wait_for_key(edit self, edit m: Processor) -> Bool fails Stop {
-    claim fails stop and @has_stopped(m, stop)
+    claim fails :waiting
+    claim if fails stop { @has_stopped(m, stop) }
 
     @count_step(m)
     fail :waiting

@@ -185,7 +185,7 @@ internal fn Progress.value(self) -> Int {
 }
 
 // A run that's ready for the processor. It can only wait if it has a number.
-internal type Turn { run: SavedRun, number: Int? }
+internal type Turn { run: SavedRun, internal readonly number: Int? }
 
 internal inline fn Machine.first_turn(
   edit self,
@@ -203,7 +203,7 @@ internal inline fn Machine.first_turn(
 
 internal fn Machine.next_turn(edit self, number: Int, key: Int) -> Turn fails NotWaiting {
   var run = @waiting.remove(number) else fail NotWaiting { number }
-  run.give_key(key)
+  run.give_key(key, proof_only(@storage()))
   Turn { run, number }
 }
 
@@ -215,7 +215,13 @@ internal inline fn Machine.carry_out(
   edit devices: Devices,
   on_entry: fn(Entry),
 ) -> Progress fails RunError {
+  spec end = (old turn).outcome((old self).storage(), old devices)
+
   proved require @can_take(turn)
+  claim @has_taken_turn(old self, old turn.number, end, devices)
+  claim @waiting.latest_number == old @waiting.latest_number
+  claim if succeeds { is_progress_for(result, end, old turn.number) }
+  claim if fails error { is_error_for(error, end, @storage()) }
 
   Turn { run, number } = take turn
   max_steps = run.max_steps
@@ -318,7 +324,19 @@ pub spec fn outcome_of(
   entry = try storage.names.position(name)
   max_steps = if limits.max_steps is some(steps) { Int(steps) } else { Int.max_value() }
   from = meaning.beginning(storage, entry, arguments, limits.max_depth, max_steps)
-  Run { storage, from, memory: devices.memory, output: devices.output }.outcome().without_waiting()
+  outcome_from(storage, from, devices).without_waiting()
+}
+
+// The state that it should end or wait in, if it goes on from here with these devices.
+pub spec fn outcome_from(storage: Storage, from: Checkpoint, devices: Devices) -> State {
+  Run { storage, from, memory: devices.memory, output: devices.output }.outcome()
+}
+
+pub spec fn is_progress_for(progress: Progress, end: State, number: Int?) -> Bool {
+  match progress {
+    :returned(value) => end.ending == :value(value)
+    :waiting(given) => number == given and end.checkpoint() is not none
+  }
 }
 
 pub spec fn is_error_for(error: RunError, end: State, storage: Storage) -> Bool {
@@ -329,5 +347,36 @@ pub spec fn is_error_for(error: RunError, end: State, storage: Storage) -> Bool 
 
 internal spec fn Machine.can_take(self, turn: Turn) -> Bool {
   turn.run.is_right_for(@storage())
-    and if turn.number is some(number) { number <= @waiting.latest_number }
+    and if turn.number is some(number) {
+      number <= @waiting.latest_number and @checkpoint(number) is none
+    }
 }
+
+// The state that a turn should end in.
+internal spec fn Turn.outcome(self, storage: Storage, devices: Devices) -> State {
+  end = outcome_from(storage, @run.meant, devices)
+  if @number is none { end.without_waiting() } else { end }
+}
+
+// Whether the devices, the steps and the run with this number are as `end` says. Every other
+// waiting run is as it was, and so are the program and the pins.
+pub spec fn Machine.has_taken_turn(
+  self,
+  before: Machine,
+  number: Int?,
+  end: State,
+  devices: Devices,
+) -> Bool {
+  devices.memory == end.memory
+    and devices.output == end.output
+    and @steps == before.steps + end.steps
+    and @processor.loader.ring.keeps_pins(before.processor.loader.ring)
+    and identical(@storage(), before.storage())
+    and every other: Int {
+      @checkpoint(other)
+        == if number == other { end.checkpoint() } else { before.checkpoint(other) }
+    }
+}
+
+// How far the run with this number has got, or none if it isn't waiting.
+pub spec fn Machine.checkpoint(self, number: Int) -> Checkpoint? { @waiting.checkpoint(number) }

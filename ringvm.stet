@@ -12,6 +12,15 @@ import ./machine
 import ./processor
 import ./program
 import ./trial
+import ./meaning
+
+pub type Ending = meaning.Ending
+
+pub type State = meaning.State
+
+pub type Place = meaning.Place
+
+pub type Checkpoint = meaning.Checkpoint
 
 // Building a program.
 pub type Builder = program.Builder

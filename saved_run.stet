@@ -43,14 +43,14 @@ pub inline fn Processor.prepare(
   SavedRun { procedure: entry, stack, registers, max_depth, max_steps, meant: proof_only(meant) }
 }
 
-pub fn SavedRun.give_key(edit self, key: Int) {
-  claim @meant == (old @meant).with_key(key)
-  claim every storage: Storage {
-    if (old self).is_right_for(storage) { @is_right_for(storage) }
-  }
+pub fn SavedRun.give_key(edit self, key: Int, storage: ProofOnly<Storage>) {
+  proved require @is_right_for(storage)
+  claim @is_right_for(storage) and @meant == (old @meant).with_key(key)
 
   @registers[@base + @key_register] = key
   @meant = proof_only(@meant.with_key(key))
+  prove have_same_values(old @registers, (old @meant).registers) and 0 <= @base == @meant.here.base
+  prove have_same_values(@registers, @meant.registers)
 }
 
 // Makes this the current run, and loads its procedure if that's absent.
@@ -70,6 +70,7 @@ fn Processor.save(edit self, max_depth: Size, max_steps: Int) -> SavedRun {
   claim result.is_right_for(@loader.storage.value)
   claim @cursor.has_ended(self, :waiting(result.meant))
 
+  proof next_wait(Cursor { ..@cursor, steps_left: @cursor.steps_left + 1 }, self)
   Cursor { at, base, .. } = @cursor
   depth = replace(edit @depth, 0)
   SavedRun {
@@ -95,6 +96,7 @@ pub spec fn SavedRun.is_right_for(self, storage: Storage) -> Bool {
     and @procedure == here.procedure
     and @offset == byte_offset(storage, here)
     and @base == here.base
+    and @key_register == @meant.key_register
     and @depth == @meant.callers.size
     and has_frames(storage, @stack, @meant.callers, here.base)
     and have_same_values(@registers, @meant.registers)

@@ -94,7 +94,12 @@ pub fn Trial.abandon(edit self, number: Int) fails NotWaiting { @machine.abandon
 // To the history, each turn is a run of its own, since a key loads its procedure as a new run does.
 inline fn Trial.record(edit self, take turn: Turn, edit devices: Devices) -> Progress
     fails RunError {
+  spec end = (old turn).outcome((old @machine).storage(), old devices)
+
   proved require @machine.can_take(turn)
+  claim @machine.has_taken_turn(old @machine, old turn.number, end, devices)
+  claim if succeeds { machine.is_progress_for(result, end, old turn.number) }
+  claim if fails error { machine.is_error_for(error, end, @machine.storage()) }
 
   progress = @machine.carry_out(turn, edit devices, entry => match entry {
     :begin(id) => @history.begin_run(id)

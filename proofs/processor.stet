@@ -218,6 +218,33 @@ proof fn next_return(cpu: Cursor, m: Processor) {
   }
 }
 
+// The run's next step, if that's a wait. A key will go on from the word after it.
+proof fn next_wait(cpu: Cursor, m: Processor) {
+  (state, next) = (m.meant.state(cpu.steps_left), m.meant.state(cpu.steps_left - 1))
+
+  require cpu.is_at(m, bytecode.op_wait)
+
+  claim 0 <= cpu.at < m.loader.code.size - read_ahead
+  claim m.meant.is_instruction(next.here)
+    and byte_offset(m.meant.storage, next.here) == cpu.at + word_bytes - m.origin
+  claim next == State {
+    ..state,
+    here: m.meant.follower(state.here),
+    steps: state.steps + 1,
+    ending: :waiting(Checkpoint {
+      ..m.meant.from,
+      here: next.here,
+      callers: state.callers,
+      registers: state.registers,
+      key_register: m.loader.code[cpu.at + 1],
+    }),
+  }
+
+  next_instruction(cpu, m)
+  prove m.meant.storage.body(m.running)[state.here.line] is :wait_for_key(to)
+    and to == m.loader.code[cpu.at + 1]
+}
+
 proof fn long_value_reads_back(code: [u8], at: Int, written: instruction.Instruction) {
   require layout.opcode_of(written) == bytecode.op_set_long, layout.has_operands(code, at, written)
   claim layout.words_of(written) == 3
