@@ -55,6 +55,8 @@ pub type Machine {
 }
   claim @processor.is_idle()
   claim @waiting.are_right_for(@processor.loader.storage.value)
+  // A new run takes the next number, so with this none is given twice.
+  claim every method { @latest_number() >= (old self).latest_number() }
 
 // Makes a machine with a code area of this size, and loads the procedures that are named in `pins`.
 pub fn Machine.new(program: Program, area_bytes: Size, pins: [Text] = []) -> Machine fails Refusal {
@@ -76,6 +78,10 @@ pub fn Machine.new(program: Program, area_bytes: Size, pins: [Text] = []) -> Mac
 
   claim if succeeds {
     identical(result.storage(), program.storage.value) and result.steps == 0
+  }
+
+  claim if succeeds {
+    result.latest_number() == 0 and every number: Int { result.checkpoint(number) is none }
   }
 
   storage = program.storage
@@ -121,6 +127,7 @@ pub fn Machine.run(
 ) -> Int fails RunError {
   claim @processor.loader.ring.keeps_pins((old self).processor.loader.ring)
   claim identical(@storage(), (old self).storage())
+  claim @has_same_runs(old self)
 
   // It does what the instructions say, so the area, the pins and earlier runs make no difference.
   claim if outcome_of(@storage(), name, arguments, old devices, limits) is some(end) {
@@ -149,6 +156,22 @@ pub fn Machine.begin(
   edit devices: Devices,
   limits: Limits = Limits {},
 ) -> Progress fails RunError {
+  spec number = (old self).latest_number() + 1
+
+  claim if beginning_of(@storage(), name, arguments, limits) is some(from) {
+    end = outcome_from(@storage(), from, old devices)
+    @latest_number() == number
+      and (old self).checkpoint(@latest_number()) is none
+      and @has_taken_turn(old self, number, end, devices)
+      and (if succeeds { is_progress_for(result, end, number) })
+      and (if fails error { is_error_for(error, end, @storage()) })
+  } else {
+    fails :unknown_procedure(unknown)
+      and unknown == name
+      and devices == old devices
+      and identical(self, old self)
+  }
+
   turn = @first_turn(name, arguments, limits, may_wait: true)
   @carry_out_unobserved(turn, edit devices)
 }
@@ -157,12 +180,32 @@ pub fn Machine.begin(
 // same number.
 pub fn Machine.give_key(edit self, number: Int, key: Int, edit devices: Devices) -> Progress
     fails RunError | NotWaiting {
+  // It goes on just where it stopped, so what has run or been evicted since makes no difference.
+  claim if (old self).checkpoint(number) is some(from) {
+    end = outcome_from(@storage(), from.with_key(key), old devices)
+    @has_taken_turn(old self, number, end, devices)
+      and @latest_number() == (old self).latest_number()
+      and (if succeeds { is_progress_for(result, end, number) })
+      and (if fails {
+        fails RunError(error) and is_error_for(error, end, @storage())
+      })
+  } else {
+    fails NotWaiting(error)
+      and error.number == number
+      and devices == old devices
+      and identical(self, old self)
+  }
+
   turn = @next_turn(number, key)
   @carry_out_unobserved(turn, edit devices)
 }
 
 // Ends a waiting run. That loads nothing, and takes no step.
 pub fn Machine.abandon(edit self, number: Int) fails NotWaiting {
+  claim fails == ((old self).checkpoint(number) is none)
+  claim if fails error { error.number == number and identical(self, old self) }
+  claim @has_abandoned(old self, number)
+
   if @waiting.remove(number) is none { fail NotWaiting { number } }
 }
 
@@ -219,7 +262,7 @@ internal inline fn Machine.carry_out(
 
   proved require @can_take(turn)
   claim @has_taken_turn(old self, old turn.number, end, devices)
-  claim @waiting.latest_number == old @waiting.latest_number
+  claim @latest_number() == (old self).latest_number()
   claim if succeeds { is_progress_for(result, end, old turn.number) }
   claim if fails error { is_error_for(error, end, @storage()) }
 
@@ -313,7 +356,19 @@ pub spec fn demands_with(storage: Storage, pins: [Text]) -> [Demand] {
   })
 }
 
-// The state that a run should end in, or none if there's no such procedure.
+// Where a run should begin, or none if there's no such procedure.
+pub spec fn beginning_of(
+  storage: Storage,
+  name: Str,
+  arguments: [Int],
+  limits: Limits,
+) -> Checkpoint? {
+  entry = try storage.names.position(name)
+  max_steps = if limits.max_steps is some(steps) { Int(steps) } else { Int.max_value() }
+  meaning.beginning(storage, entry, arguments, limits.max_depth, max_steps)
+}
+
+// The state that it should end in, if it can't wait.
 pub spec fn outcome_of(
   storage: Storage,
   name: Str,
@@ -321,9 +376,7 @@ pub spec fn outcome_of(
   devices: Devices,
   limits: Limits,
 ) -> State? {
-  entry = try storage.names.position(name)
-  max_steps = if limits.max_steps is some(steps) { Int(steps) } else { Int.max_value() }
-  from = meaning.beginning(storage, entry, arguments, limits.max_depth, max_steps)
+  from = try beginning_of(storage, name, arguments, limits)
   outcome_from(storage, from, devices).without_waiting()
 }
 
@@ -348,7 +401,7 @@ pub spec fn is_error_for(error: RunError, end: State, storage: Storage) -> Bool 
 internal spec fn Machine.can_take(self, turn: Turn) -> Bool {
   turn.run.is_right_for(@storage())
     and if turn.number is some(number) {
-      number <= @waiting.latest_number and @checkpoint(number) is none
+      number <= @latest_number() and @checkpoint(number) is none
     }
 }
 
@@ -377,6 +430,24 @@ pub spec fn Machine.has_taken_turn(
         == if number == other { end.checkpoint() } else { before.checkpoint(other) }
     }
 }
+
+// Whether the run with this number is gone, and nothing else has changed.
+pub spec fn Machine.has_abandoned(self, before: Machine, number: Int) -> Bool {
+  identical(@processor, before.processor)
+    and @steps == before.steps
+    and @latest_number() == before.latest_number()
+    and every other: Int {
+      @checkpoint(other) == if other == number { none } else { before.checkpoint(other) }
+    }
+}
+
+// Whether two machines have the same runs waiting, and will give the next the same number.
+pub spec fn Machine.has_same_runs(self, other: Machine) -> Bool {
+  @latest_number() == other.latest_number()
+    and every number: Int { @checkpoint(number) == other.checkpoint(number) }
+}
+
+pub spec fn Machine.latest_number(self) -> Int { @waiting.latest_number }
 
 // How far the run with this number has got, or none if it isn't waiting.
 pub spec fn Machine.checkpoint(self, number: Int) -> Checkpoint? { @waiting.checkpoint(number) }

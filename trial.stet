@@ -55,6 +55,8 @@ pub fn Trial.run(
 ) -> Int fails RunError {
   spec storage = (old @program).storage.value
 
+  claim @machine.has_same_runs(old @machine)
+
   // It does what the instructions say, as a machine's run does.
   claim if machine.outcome_of(storage, name, arguments, old devices, limits) is some(end) {
     devices.memory == end.memory
@@ -77,6 +79,22 @@ pub fn Trial.begin(
   edit devices: Devices,
   limits: Limits = Limits {},
 ) -> Progress fails RunError {
+  spec storage = (old @program).storage.value
+  spec number = (old @machine).latest_number() + 1
+
+  claim if machine.beginning_of(storage, name, arguments, limits) is some(from) {
+    end = machine.outcome_from(storage, from, old devices)
+    @machine.latest_number() == number
+      and @machine.has_taken_turn(old @machine, number, end, devices)
+      and (if succeeds { machine.is_progress_for(result, end, number) })
+      and (if fails error { machine.is_error_for(error, end, storage) })
+  } else {
+    fails :unknown_procedure(unknown)
+      and unknown == name
+      and devices == old devices
+      and identical(self, old self)
+  }
+
   turn = @machine.first_turn(name, arguments, limits, may_wait: true)
   @record(turn, edit devices)
 }
@@ -84,12 +102,34 @@ pub fn Trial.begin(
 // Like `Machine.give_key`, and records what the run goes on to do.
 pub fn Trial.give_key(edit self, number: Int, key: Int, edit devices: Devices) -> Progress
     fails RunError | NotWaiting {
+  spec storage = (old @program).storage.value
+
+  claim if (old @machine).checkpoint(number) is some(from) {
+    end = machine.outcome_from(storage, from.with_key(key), old devices)
+    @machine.has_taken_turn(old @machine, number, end, devices)
+      and (if succeeds { machine.is_progress_for(result, end, number) })
+      and (if fails {
+        fails RunError(error) and machine.is_error_for(error, end, storage)
+      })
+  } else {
+    fails NotWaiting(error)
+      and error.number == number
+      and devices == old devices
+      and identical(self, old self)
+  }
+
   turn = @machine.next_turn(number, key)
   @record(turn, edit devices)
 }
 
 // Like `Machine.abandon`. What the run has done stays in the record.
-pub fn Trial.abandon(edit self, number: Int) fails NotWaiting { @machine.abandon(number) }
+pub fn Trial.abandon(edit self, number: Int) fails NotWaiting {
+  claim fails == ((old @machine).checkpoint(number) is none)
+  claim if fails error { error.number == number and identical(self, old self) }
+  claim @machine.has_abandoned(old @machine, number) and identical(@history, old @history)
+
+  @machine.abandon(number)
+}
 
 // To the history, each turn is a run of its own, since a key loads its procedure as a new run does.
 inline fn Trial.record(edit self, take turn: Turn, edit devices: Devices) -> Progress
