@@ -40,5 +40,7 @@
 - A run's number means nothing to another machine or trial, which may use it for a run of its own. A
   copy of a machine has its own copies of the waiting runs, under the same numbers.
 - Of the statistics, a key that reloads its procedure adds only to the loads, bytes and evictions.
+- The table of waiting runs is resized now and then as their number grows or falls. That one call
+  takes time for each of them, but the average for a call doesn't depend on how many there are.
 - A trial's record may grow with its keys, as it does with its runs, since its advice covers them
   all.

@@ -141,7 +141,18 @@ minutes on four cores, and `stet prove deps` proves them all.
 - So two machines with one program give the same results, whatever their areas, their pins and their
   earlier runs ([proved.stet](proved.stet)).
 
-**No call or return enters reused space**
+**Waiting**
+- `begin` and `give_key` do what meaning.stet says too, as far as the next wait, on a machine or a
+  trial. A key goes on just after its wait, with the registers, callers and limits that the run had
+  there, and the devices that came with the key.
+- Nothing that other runs do changes the results of a waiting run's key. Two machines with one
+  program answer the same runs and keys alike, whatever their areas and pins
+  ([proved.stet](proved.stet)).
+- A run keeps its number, and a machine never gives that to another.
+- `give_key` and `abandon` fail with NotWaiting exactly when the number isn't waiting, and then
+  change nothing. Abandoning a run ends just that one, with no load and no step.
+
+**No key, call or return enters reused space**
 - Each loaded instruction is as it was written, apart from the patched calls, and each of those
   leads to where its callee is now.
 - A return goes to just after its call, where the caller is now, or else to the loader.
@@ -171,9 +182,9 @@ minutes on four cores, and `stet prove deps` proves them all.
 
 **Trials**
 - A machine with the trial's program and area accepts the pins that it suggests.
-- Each of its two figures is what [ring_rule.stet](ring_rule.stet) loads for the calls and returns
-  that it recorded, and the one with pins is never the larger. Each load into a machine's ring
-  follows that same rule. That the record is what a machine does is only tested.
+- Each of its two figures is what [ring_rule.stet](ring_rule.stet) loads for the keys, calls and
+  returns that it recorded, and the one with pins is never the larger. Each load into a machine's
+  ring follows that same rule. That the record is what a machine does is only tested.
 
 ## What's checked at run time
 - Every `build` checks the sizes in storage.
@@ -182,16 +193,18 @@ minutes on four cores, and `stet prove deps` proves them all.
   panics if it isn't.
 
 ## What's only tested
-- Runs end when they should, and don't panic. Random programs, areas and pins are compared with a
-  plain machine, which shares nothing with meaning.stet.
-- A trial's figure with pins is what a real machine loads in the same runs.
+- Runs end when they should, and don't panic. Random programs, areas, pins and orders of keys are
+  compared with a plain machine, which shares nothing with meaning.stet.
+- A trial's figure with pins is what a real machine loads for the same runs and keys.
+- A key takes no longer for a deep run, or beside many others. That a machine's memory doesn't grow
+  with its keys, or with runs that have ended, was only measured by hand.
 - The pins are good ones. The advice is compared with that of a plain search, and the vector lanes
   that rule pins out are compared with a real ring.
 - Each of a suggestion's tries takes time for the runs plus the procedures, and not for their
   product. [bench/lopsided/](bench/lopsided/main.stet) times it for a few huge procedures among many
   tiny ones.
-- The statistics and the residents are exact, and a patched call doesn't go through the loader.
-  They're compared with a plain model of the ring.
+- The statistics and the residents are exact, and a patched call doesn't go through the loader, even
+  after a wait. They're compared with a plain model of the ring.
 - The reasons and numbers in the builder's refusals, and the wording of a machine's.
   [slow/limits.sh](slow/limits.sh) tries a text and a jump that are too long, at full size. It needs
   17 GB of memory, so it has to be run by hand.

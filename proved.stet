@@ -1,9 +1,9 @@
 // Rules that compare several calls. Nothing calls these, but they're proved.
-import ./machine { Limits, Machine, RunError }
+import ./machine { Limits, Machine, NotWaiting, Progress, RunError }
 import ./processor { Devices }
 import ./trial { Trial }
 
-type Answer = value(Int) | error(RunError)
+type Answer = value(Int) | error(RunError) | progress(Progress) | abandoned | not_waiting
 
 // All that a caller sees of a run, apart from what it loaded.
 data Results { answer: Answer, devices: Devices, steps: Int }
@@ -38,6 +38,79 @@ fn results_of(
   }
 
   Results { answer, devices, steps: machine.steps - steps_before }
+}
+
+// All that a host can ask of a machine.
+pub type Request =
+  | run(Text, List<Int>, Limits)
+  | begin(Text, List<Int>, Limits)
+  | give_key(Int, Int)
+  | abandon(Int)
+
+// Two machines with one program and the same waiting runs answer any request alike, and then still
+// have the same waiting runs. New machines have none, so their areas and pins never matter.
+pub fn dialogues_are_the_same(
+  edit one: Machine,
+  edit other: Machine,
+  request: Request,
+  devices: Devices,
+) -> Bool {
+  claim if identical((old one).storage(), (old other).storage())
+      and (old one).has_same_runs(old other) {
+    result and identical(one.storage(), other.storage()) and one.has_same_runs(other)
+  }
+
+  reply_to(edit one, request, devices) == reply_to(edit other, request, devices)
+}
+
+// A key has the same results after any requests about other runs as it would have had before them.
+pub fn waiting_run_is_undisturbed(
+  machine: Machine,
+  number: Int,
+  key: Int,
+  devices: Devices,
+  meanwhile: [(Request, Devices)],
+) -> Bool {
+  spec checkpoint = machine.checkpoint(number)
+  claim if checkpoint is not none { result }
+
+  var quiet = copy machine, busy = copy machine
+  for (request, its_devices) in meanwhile {
+    invariant identical(busy.storage(), machine.storage())
+    invariant if checkpoint is not none { busy.checkpoint(number) == checkpoint }
+
+    if request is (:give_key(named, _) | :abandon(named)) and named == number { continue }
+    _ = reply_to(edit busy, request, its_devices)
+  }
+
+  reply_to(edit busy, :give_key(number, key), devices)
+    == reply_to(edit quiet, :give_key(number, key), devices)
+}
+
+fn reply_to(edit machine: Machine, request: Request, before: Devices) -> Results {
+  var devices = copy before
+  steps_before = machine.steps
+  answer = answer_to(edit machine, request, edit devices) catch failure {
+    match failure {
+      RunError(error) => :error(error)
+      NotWaiting(_) => :not_waiting
+    }
+  }
+
+  Results { answer, devices, steps: machine.steps - steps_before }
+}
+
+fn answer_to(edit machine: Machine, request: Request, edit devices: Devices) -> Answer {
+  match request {
+    :run(name, arguments, limits) => :value(machine.run(name, arguments, edit devices, limits))
+    :begin(name, arguments, limits) =>
+      :progress(machine.begin(name, arguments, edit devices, limits))
+    :give_key(number, key) => :progress(machine.give_key(number, key, edit devices))
+    :abandon(number) => {
+      machine.abandon(number)
+      :abandoned
+    }
+  }
 }
 
 // A machine accepts the pins that a trial suggests, whatever runs that has made.
