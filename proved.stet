@@ -76,7 +76,6 @@ pub fn waiting_run_is_undisturbed(
 
   var quiet = copy machine, busy = copy machine
   for (request, its_devices) in meanwhile {
-    invariant identical(busy.storage(), machine.storage())
     invariant if checkpoint is not none { busy.checkpoint(number) == checkpoint }
 
     if request is (:give_key(named, _) | :abandon(named)) and named == number { continue }

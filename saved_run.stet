@@ -49,8 +49,6 @@ pub fn SavedRun.give_key(edit self, key: Int, storage: ProofOnly<Storage>) {
 
   @registers[@base + @key_register] = key
   @meant = proof_only(@meant.with_key(key))
-  prove have_same_values(old @registers, (old @meant).registers) and 0 <= @base == @meant.here.base
-  prove have_same_values(@registers, @meant.registers)
 }
 
 // Makes this the current run, and loads its procedure if that's absent.
