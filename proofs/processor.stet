@@ -62,7 +62,12 @@ spec fn byte_offset(storage: Storage, place: Place) -> Int {
   layout.offset_of(storage.body(place.procedure), place.line) * word_bytes
 }
 
-spec fn Processor.is_present(self) -> Bool { @loader.place_of(@running) != ring.absent }
+// The proof of `Cursor.step` meets this at each instruction of each sequence. Without `opaque`,
+// it's too long for a project that imports this package.
+spec fn Processor.is_present(self) -> Bool {
+  opaque
+  @loader.place_of(@running) != ring.absent
+}
 
 // Whether an instruction has been carried out. A sequence may only go on at its follower.
 spec fn Cursor.has_stepped(self, m: Processor, before: Cursor, may_go_on: Bool) -> Bool {
