@@ -5,10 +5,10 @@
    it, whatever I pin: the same value, fault or wait, the same output and the same memory.
 2. No key, call or return ever lands in space that has been given to other code.
 3. A procedure that I pinned is never evicted.
-4. Pins that leave too little room for another procedure are refused before anything runs, and
-   pins that leave enough are accepted.
+4. Pins that leave too little room for another procedure are refused before anything runs with them,
+   and pins that leave enough are accepted. Those that I add count together with the earlier ones.
 5. A call that has been made once jumps directly for as long as both its ends stay loaded, even
-   across a wait.
+   across a wait, or when I add pins.
 6. The bytes that a trial reports are the bytes that the same runs and keys really load, in the same
    order, and the pins that it suggests are accepted and never make those runs load more.
 7. The load time is never shorter than the loads would take at my delay and speed, and is less than
@@ -16,7 +16,10 @@
 8. The area that a refusal says the program needs is accepted with no pins, and one byte less is
    refused. The area that it says my pins need is accepted with them, and one byte less is refused.
 9. A waiting run goes on exactly where it stopped, with its registers and callers as it left them,
-   whatever ran or was evicted meanwhile.
+   whatever ran, was evicted or was pinned meanwhile.
+10. Once adding pins succeeds, the pinned procedures are exactly the earlier ones and those that I
+    named, and all of them are in the code area.
+11. If adding pins fails, the machine is just as it was.
 
 ## Other rules
 - Pins have to leave room for every procedure that isn't pinned, even one that nothing calls, since
@@ -28,8 +31,12 @@
 - A negative delay for each load is subtracted from the load time, and isn't refused.
 - An area's size needn't be a multiple of 4, and the odd bytes go unused.
 - Naming a pin twice is the same as naming it once. Pins are laid out, and suggested, in the order
-  that their procedures were added.
+  that their procedures were added. Those that are added to a machine go after its earlier ones.
 - If the program wouldn't fit even without the pins, the refusal is `:area_too_small`.
+- When added pins leave too little room, the refusal has the area that they need together with the
+  earlier ones.
+- A trial's advice and figures are for a new machine with just those pins. One that has other pins
+  may refuse them, and one that's in use may load a different number of bytes.
 - A callee's registers past its arguments hold whatever that run last left there. Each run starts
   with all but its arguments at zero.
 - An instruction that faults counts as a step. A label or a trip through the loader doesn't.
