@@ -10,7 +10,7 @@ part proofs/loader
 import ./bytecode { op_call, op_patched_call, word_bytes }
 import ./layout { is_instruction, offset_of }
 import ./program { Storage }
-import ./ring { Ring, Slot, absent }
+import ./ring { Demand, Ring, Slot, absent }
 import ./site_lists { Site, SiteLists }
 
 // The interpreter may read this many bytes from the start of any instruction. That's more than the
@@ -189,6 +189,28 @@ pub simd fn Loader.resolve_return(edit self, caller: u32) -> u32 {
 
   @stats.redirected_returns += 1
   @fetch(caller)
+}
+
+// Evicts all that isn't pinned yet, and then loads the new pins that `demands` has.
+pub fn Loader.add_pins(edit self, demands: [Demand]) {
+  @clear_ring()
+  for id, demand in demands {
+    if demand.is_pinned and not @ring.is_pinned(id) { @pin(u32(id)) }
+  }
+}
+
+// The pins' calls into the ring are put back, and their calls to each other stay patched.
+fn Loader.clear_ring(edit self) {
+  storage: ProofOnly<Storage> = proof_only(@storage.value)
+  @ring.clear((victim, sites, slots) => {
+    @stats.evictions += 1
+    unpatch(edit @lists, sites, victim, slots, edit @code, storage)
+  })
+}
+
+fn Loader.pin(edit self, id: u32) {
+  address = @ring.pin(id)
+  @copy_in(id, address)
 }
 
 // This is the only place that reads code from storage.

@@ -71,6 +71,17 @@ test "a return follows its caller to a new address" {
   expect loader.resolve_return(0) == 1
 }
 
+test "adding a pin puts back the calls into the ring, and leaves those between pins" {
+  var loader = loader_for([[1, 2, 3], [], [], []], [0, 1], 1)
+  expect loader.call(0, 0) == 7 and loader.call(0, 1) == 8 and loader.call(0, 2) == 9
+  loader.add_pins(ring.with_pins(loader.ring.demands(), [3]))
+  expect loader.target_of(0, 0) == 7
+  expect loader.target_of(0, 1) is none and loader.target_of(0, 2) is none
+  expect loader.stats == Stats { loads: 5, bytes_loaded: 44, evictions: 2, indirect_calls: 3 }
+  expect loader.call(0, 1) == 9 and loader.call(0, 2) == 8
+  loader.audit()
+}
+
 expect Stats { loads: 3, bytes_loaded: 500 }.load_time(10ms, 10_000) == 80ms
 
 // Looks at every loaded word.
@@ -105,7 +116,7 @@ test "a list of sites doesn't keep growing while the head skips its procedure" {
 }
 
 type Few = u32 where it < 12
-type Step = fetch(Few) | call(Few, Few) | come_back(Few)
+type Step = fetch(Few) | call(Few, Few) | come_back(Few) | add_pin(Few)
 
 test "no address is ever stale" (steps: List<Step>, pin: Few, spare_words: Few) {
   callees: List<List<Int>> = [[1, 2, 3], [1, 4], [], [0, 5, 5, 2], [3], [4, 2]]
@@ -116,6 +127,12 @@ test "no address is ever stale" (steps: List<Step>, pin: Few, spare_words: Few) 
       :fetch(id) => loader.fetch(id % 6)
       :call(id, n) => loader.call(id % 6, n % (CodeSize.of(callees[id % 6].size) else continue))
       :come_back(id) => loader.resolve_return(id % 6)
+      :add_pin(id) => {
+        demands = ring.with_pins(loader.ring.demands(), [id % 6])
+        if ring.room_needed(demands) > loader.ring.end { continue }
+        loader.add_pins(demands)
+        loader.address_of(id % 6)
+      }
     }
 
     loader.audit()

@@ -164,6 +164,33 @@ pub inline fn Ring.admit(edit self, id: u32, on_evicting: fn(u32, u32, [Slot])) 
   address
 }
 
+// Evicts every procedure that isn't pinned, in the way that `admit` does.
+pub inline fn Ring.clear(edit self, on_evicting: fn(u32, u32, [Slot])) {
+  for id in 0..u32(@slots.size) {
+    if not @start <= @slots[id].address < absent { continue }
+    on_evicting(id, @slots[id].note, @slots)
+    @slots[id] = Slot { size: @slots[id].size }
+  }
+
+  (@head, @first, @latest) = (@end, nobody, nobody)
+}
+
+// Pins an absent procedure just after the other pins, and returns its address. The ring gives up
+// that space, so it has to be empty.
+pub fn Ring.pin(edit self, id: u32) -> u32 {
+  address = @start
+  @slots[id].address = address
+  @start += @slots[id].size
+  address
+}
+
+pub fn Ring.is_pinned(self, id: Int) -> Bool { @slots[id].address < @start }
+
+// What the procedures ask of the area, with the pins that it has now.
+pub fn Ring.demands(self) -> List<Demand> {
+  @slots.map(slot => Demand { size: slot.size, is_pinned: slot.address < @start })
+}
+
 pub inline fn Ring.set_note(edit self, id: u32, note: u32) { @slots[id].note = note }
 
 // Whether a procedure that's loaded at `address` will be there for as long as one at `other` is.
