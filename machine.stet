@@ -7,8 +7,9 @@ import ./program { Program, Storage }
 import ./ring { Demand, Ring, absent }
 import ./waiting_runs { WaitingRuns }
 
-// Why a machine can't be made. `area_too_small` has the smallest area, in bytes, that accepts the
-// program with no pins, and `pins_leave_too_little` has the smallest that accepts it with these.
+// Why a machine can't be made, or given more pins. `area_too_small` has the smallest area, in
+// bytes, that accepts the program with no pins, and `pins_leave_too_little` has the smallest that
+// accepts it with these and any earlier ones.
 pub type Refusal = unknown_pin(Text) | area_too_small(Int) | pins_leave_too_little(Int)
 
 Refusal is Shown {
@@ -86,13 +87,7 @@ pub fn Machine.new(program: Program, area_bytes: Size, pins: [Text] = []) -> Mac
 
   storage = program.storage
   unpinned = demands_of(storage.value)
-  var demands = copy unpinned
-  for at, name in pins {
-    invariant demands == demands_with(storage.value, pins[..at])
-
-    id = storage.id_of(name) else fail Refusal.unknown_pin(name)
-    demands[id].is_pinned = true
-  }
+  demands = with_named_pins(unpinned, storage.value, pins)
 
   // Nothing is evicted from an area that holds the whole program, so any more would go unused.
   capacity = min(area_bytes / word_bytes, demands.sum(demand => Int(demand.size)))
@@ -107,6 +102,29 @@ pub fn Machine.new(program: Program, area_bytes: Size, pins: [Text] = []) -> Mac
   }
 
   Machine { processor: Processor.new(Loader.new(storage, layout)) }
+}
+
+// Pins these procedures too. If any of them is a new pin, all that wasn't pinned is evicted, and
+// the new pins are loaded after the earlier ones. Waiting runs can still go on.
+pub fn Machine.add_pins(edit self, names: [Text]) fails Refusal {
+  layout = @processor.loader.ring
+  if names.all(name => @storage().id_of(name) is some(id) and layout.is_pinned(id)) { return }
+
+  demands = with_named_pins(layout.demands(), @storage(), names)
+  needed = ring.room_needed(demands)
+  if needed > layout.end { fail Refusal.pins_leave_too_little(needed * word_bytes) }
+  @processor.add_pins(demands)
+}
+
+fn with_named_pins(earlier: [Demand], storage: Storage, names: [Text]) -> List<Demand>
+    fails Refusal {
+  var demands = copy earlier
+  for name in names {
+    id = storage.id_of(name) else fail Refusal.unknown_pin(name)
+    demands[id].is_pinned = true
+  }
+
+  demands
 }
 
 // What a program asks of the code area when nothing is pinned.

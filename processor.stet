@@ -9,7 +9,7 @@ import ./loader { Loader, read_ahead }
 import ./meaning { Checkpoint, Place, Run, State }
 import ./printer { Printer, short_text_size }
 import ./program { Storage }
-import ./ring { Ring }
+import ./ring { Demand, Ring }
 import ./site_lists { Site }
 
 const window_size = 256
@@ -83,6 +83,8 @@ pub spec fn Processor.is_idle(self) -> Bool {
 
 // How many more steps the latest run could have taken.
 pub fn Processor.steps_left(self) -> Int { @cursor.steps_left }
+
+pub fn Processor.add_pins(edit self, demands: [Demand]) { @loader.add_pins(demands) }
 
 // Carries out a run until it returns, faults or waits.
 pub inline fn Processor.run(
