@@ -1,7 +1,7 @@
-import random
-import ringvm { Machine, Stats }
+import random { Rng }
+import ringvm { Machine, Refusal, Stats }
 import ./plain { PlainMachine }
-import ./plain_loader { plain_loader }
+import ./plain_loader { PlainLoader, plain_loader }
 import ./samples { Sample, ending_of, menus, new_devices, sample, smallest_area }
 import ./sessions { Host, Session, session }
 
@@ -117,4 +117,58 @@ test "such runs really are evicted while they wait" {
   }
 
   expect reloads > 200
+}
+
+fn refusal_from(add_pins: fn() fails Refusal) -> Refusal? {
+  add_pins() catch refusal { return refusal }
+  none
+}
+
+// Adds pins at random points in a session, and compares the loaders after every event. Returns how
+// many lists evicted something, and how many left too little room.
+fn compare_added_pins(edit rng: Rng, given: Session, spare: Size) -> (Int, Int) {
+  names = given.program.names()
+  pins = names.filter(_ => rng.chance(0.15))
+  area_bytes = smallest_area(given.program, pins) + spare
+  var machine = Machine.new(given.program, area_bytes, pins), host = Host {}
+  var model = PlainLoader.new(given.program, area_bytes, pins), followed = 0
+  var evicting = 0, too_large = 0
+  for at, event in given.events {
+    while rng.chance(0.15) {
+      // A number past the last procedure's gives a name that's no procedure's.
+      added = List.filled_by(rng.below(4), _ => "p{rng.below(names.size + 2)}")
+      evictions = model.stats.evictions
+      refusal = refusal_from(() => model.add_pins(added))
+      expect refusal_from(() => machine.add_pins(added)) == refusal
+      expect machine.stats() == model.stats and machine.residents() == model.residents
+      evicting += Int(model.stats.evictions > evictions)
+      too_large += Int(refusal is some(:pins_leave_too_little(_)))
+    }
+
+    host.repeat(edit machine, at, event)
+    for transfer in given.transfers[followed..event.transfer_count] { model.follow(transfer) }
+    followed = event.transfer_count
+    expect machine.stats() == model.stats and machine.residents() == model.residents
+  }
+
+  (evicting, too_large)
+}
+
+test "pins that are added during a session change only what's loaded" (seed: u64) {
+  var rng = random.new(seed)
+  given = session(edit rng)
+  for spare in [0, rng.below(100), rng.below(400), 1 << 40] {
+    _ = compare_added_pins(edit rng, given, spare)
+  }
+}
+
+test "such pins really do evict, and really are refused" {
+  counts = List.filled_by(100, seed => {
+    var rng = random.new(seed)
+    given = session(edit rng)
+    compare_added_pins(edit rng, given, 4 * seed)
+  })
+
+  expect counts.sum(((evicting, _)) => evicting) > 100
+  expect counts.sum(((_, too_large)) => too_large) > 100
 }
