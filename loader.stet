@@ -193,24 +193,58 @@ pub simd fn Loader.resolve_return(edit self, caller: u32) -> u32 {
 
 // Evicts all that isn't pinned yet, and then loads the new pins that `demands` has.
 pub fn Loader.add_pins(edit self, demands: [Demand]) {
+  spec earlier = ring.demands_in(old @ring.slots, old @ring.start)
+
+  proved require @is_sound() and @ring.can_add_pins(demands)
+  claim @is_sound()
+    and @keeps_calls_between_pins(old self)
+    and @ring.has_added_pins(old @ring, demands)
+
   @clear_ring()
   for id, demand in demands {
-    if demand.is_pinned and not @ring.is_pinned(id) { @pin(u32(id)) }
+    invariant @is_sound() and @keeps_calls_between_pins(old self)
+    invariant @ring.has_added_pins(old @ring, demands[..id] + earlier[id..])
+
+    if not demand.is_pinned or @ring.is_pinned(id) { continue }
+    proof ring.fewer_pins_fit(ring.with_pin(demands[..id] + earlier[id..], id), demands, @ring.end)
+    @pin(u32(id))
   }
 }
 
 // The pins' calls into the ring are put back, and their calls to each other stay patched.
 fn Loader.clear_ring(edit self) {
+  proved require @is_sound()
+  claim @is_sound() and @keeps_patches(old self)
+  claim @ring.is_clear()
+    and @ring.keeps_pins(old @ring)
+    and @ring.demands() == (old @ring).demands()
+
   storage: ProofOnly<Storage> = proof_only(@storage.value)
   @ring.clear((victim, sites, slots) => {
+    invariant @ring.slots.size == old @ring.slots.size and every other, was in old @ring.slots {
+      @ring.slots[other].size == was.size
+        and (@ring.slots[other].address == was.address or @ring.slots[other].address == absent)
+    }
+
+    invariant @code.size == old @code.size and has_procedures(storage, @ring.slots, @code)
+    invariant lists_are_right(storage, @ring.slots, @lists)
+    invariant pinned_calls_are_right(storage, @ring.slots, @code, @lists, old @ring.start)
+    invariant has_patches_of(old self, @ring.slots, @code)
+
     @stats.evictions += 1
     unpatch(edit @lists, sites, victim, slots, edit @code, storage)
   })
 }
 
 fn Loader.pin(edit self, id: u32) {
+  proved require @is_sound() and @ring.can_pin(id)
+  claim @is_sound() and @keeps_patches(old self)
+  claim @ring.is_clear() and @ring.has_pinned(old @ring, id)
+
   address = @ring.pin(id)
   @copy_in(id, address)
+  proof copy_is_fresh(@storage.value, @code, id, address)
+  proof others_are_kept(@storage.value, @ring.slots, old @code, @code, id)
 }
 
 // This is the only place that reads code from storage.
@@ -392,6 +426,21 @@ spec fn has_patches_of(before: Loader, slots: [Slot], code: [u8]) -> Bool {
           and address_in(slots, site.caller) != absent
           and address_in(slots, callee) != absent {
         call_in(slots, code, site) == was
+      }
+    }
+  }
+}
+
+// A call that was patched still is, if both its ends were pinned.
+pub spec fn Loader.keeps_calls_between_pins(self, before: Loader) -> Bool {
+  every site: Site {
+    every callee: u32 {
+      was = call_in(before.ring.slots, before.code, site)
+      if is_call_to(before.storage.value, site, callee)
+          and before.place_of(site.caller) < before.ring.start
+          and before.place_of(callee) < before.ring.start
+          and was == (op_patched_call, before.place_of(callee)) {
+        call_in(@ring.slots, @code, site) == was
       }
     }
   }

@@ -88,6 +88,7 @@ pub fn Machine.new(program: Program, area_bytes: Size, pins: [Text] = []) -> Mac
   storage = program.storage
   unpinned = demands_of(storage.value)
   demands = with_named_pins(unpinned, storage.value, pins)
+  prove demands == wanted
 
   // Nothing is evicted from an area that holds the whole program, so any more would go unused.
   capacity = min(area_bytes / word_bytes, demands.sum(demand => Int(demand.size)))
@@ -118,8 +119,16 @@ pub fn Machine.add_pins(edit self, names: [Text]) fails Refusal {
 
 fn with_named_pins(earlier: [Demand], storage: Storage, names: [Text]) -> List<Demand>
     fails Refusal {
+  claim succeeds == every name in names { storage.names.has(name) }
+  claim if succeeds { result == with_more_pins(earlier, storage, names) }
+  claim if fails refusal {
+    refusal is :unknown_pin(name) and name == first_unknown(storage, names)
+  }
+
   var demands = copy earlier
-  for name in names {
+  for at, name in names {
+    invariant demands == with_more_pins(earlier, storage, names[..at])
+
     id = storage.id_of(name) else fail Refusal.unknown_pin(name)
     demands[id].is_pinned = true
   }
@@ -372,6 +381,17 @@ pub spec fn demands_with(storage: Storage, pins: [Text]) -> [Demand] {
     size: storage.size_of(id),
     is_pinned: pins.any(name => storage.names.position(name) == id),
   })
+}
+
+spec fn with_more_pins(earlier: [Demand], storage: Storage, names: [Text]) -> [Demand] {
+  range_list(0, earlier.size).map(id => Demand {
+    size: earlier[id].size,
+    is_pinned: earlier[id].is_pinned or names.any(name => storage.names.position(name) == id),
+  })
+}
+
+spec fn first_unknown(storage: Storage, names: [Text]) -> Text? {
+  names.get(try names.find_where(name => not storage.names.has(name)))
 }
 
 // Where a run should begin, or none if there's no such procedure.

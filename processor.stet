@@ -84,7 +84,11 @@ pub spec fn Processor.is_idle(self) -> Bool {
 // How many more steps the latest run could have taken.
 pub fn Processor.steps_left(self) -> Int { @cursor.steps_left }
 
-pub fn Processor.add_pins(edit self, demands: [Demand]) { @loader.add_pins(demands) }
+pub fn Processor.add_pins(edit self, demands: [Demand]) {
+  proved require @is_idle() and @loader.ring.can_add_pins(demands)
+
+  @loader.add_pins(demands)
+}
 
 // Carries out a run until it returns, faults or waits.
 pub inline fn Processor.run(

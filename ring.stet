@@ -40,6 +40,8 @@ pub type Ring {
     slot.lies_in(0, @start)
       or (slot.size <= @end - @start and (slot.address == absent or slot.lies_in(@start, @end)))
   }
+  // The pins leave no gaps.
+  claim are_pinned_up_to(@slots, @start)
   // The procedures in the ring are linked in order of address.
   claim is_first_from(@slots, @start, @first)
   claim every slot in @slots {
@@ -93,6 +95,8 @@ pub fn Ring.new(demands: [Demand], capacity: Size) -> Ring? {
     slots.push(Slot { size, address: if is_pinned { start } else { absent } })
     if is_pinned { start += size }
   }
+
+  prove demands_in(slots, start) == demands
 
   // With the head at the end, the first load begins a lap.
   Ring { slots, start, head: u32(capacity), end: u32(capacity), first: nobody, latest: nobody }
@@ -161,26 +165,39 @@ pub inline fn Ring.admit(edit self, id: u32, on_evicting: fn(u32, u32, [Slot])) 
   edit slot = @slots[id]
   (slot.address, slot.next) = (address, next)
   (@head, @latest) = (head, id)
+  proof pins_stay_packed(old @slots, @slots, @start)
   address
 }
 
 // Evicts every procedure that isn't pinned, in the way that `admit` does.
 pub inline fn Ring.clear(edit self, on_evicting: fn(u32, u32, [Slot])) {
+  claim @is_clear() and @keeps_pins(old self) and @demands() == (old self).demands()
+
   for id in 0..u32(@slots.size) {
+    invariant @slots.size == old @slots.size and every other, was in old @slots {
+      is_passed = other < id and @start <= was.address < absent
+      @slots[other] == if is_passed { Slot { size: was.size } } else { was }
+    }
+
     if not @start <= @slots[id].address < absent { continue }
     on_evicting(id, @slots[id].note, @slots)
     @slots[id] = Slot { size: @slots[id].size }
   }
 
   (@head, @first, @latest) = (@end, nobody, nobody)
+  proof pins_stay_packed(old @slots, @slots, @start)
 }
 
 // Pins an absent procedure just after the other pins, and returns its address. The ring gives up
 // that space, so it has to be empty.
 pub fn Ring.pin(edit self, id: u32) -> u32 {
+  proved require @can_pin(id)
+  claim @is_clear() and @has_pinned(old self, id) and result == old @start
+
   address = @start
   @slots[id].address = address
   @start += @slots[id].size
+  prove demands_in(@slots, @start) == with_pin(demands_in(old @slots, old @start), id)
   address
 }
 
@@ -188,10 +205,15 @@ pub fn Ring.is_pinned(self, id: Int) -> Bool { @slots[id].address < @start }
 
 // What the procedures ask of the area, with the pins that it has now.
 pub fn Ring.demands(self) -> List<Demand> {
+  claim result == demands_in(@slots, @start)
+
   @slots.map(slot => Demand { size: slot.size, is_pinned: slot.address < @start })
 }
 
-pub inline fn Ring.set_note(edit self, id: u32, note: u32) { @slots[id].note = note }
+pub inline fn Ring.set_note(edit self, id: u32, note: u32) {
+  @slots[id].note = note
+  proof pins_stay_packed(old @slots, @slots, @start)
+}
 
 // Whether a procedure that's loaded at `address` will be there for as long as one at `other` is.
 // That's so if it's pinned, or if the head has to pass over the other to get to it.
@@ -231,6 +253,75 @@ pub spec fn Ring.keeps_pins(self, before: Ring) -> Bool {
   (@start, @end) == (before.start, before.end)
     and @slots.size == before.slots.size
     and every id, was in before.slots { was.address >= @start or @slots[id].address == was.address }
+}
+
+// Whether only the pins are loaded, and the next load will go just after them.
+pub spec fn Ring.is_clear(self) -> Bool {
+  @head == @end and every slot in @slots { slot.address < @start or slot.address == absent }
+}
+
+pub spec fn Ring.can_add_pins(self, demands: [Demand]) -> Bool {
+  has_pins_of(demands, demands_in(@slots, @start)) and leaves_room(demands, @end)
+}
+
+pub spec fn Ring.can_pin(self, id: Int) -> Bool {
+  @is_clear()
+    and @slots.get(id)?.address == absent
+    and leaves_room(with_pin(demands_in(@slots, @start), id), @end)
+}
+
+// Whether one procedure has been pinned where the ring began, and no other has been touched.
+pub spec fn Ring.has_pinned(self, before: Ring, id: Int) -> Bool {
+  before.slots.get(id) is some(was)
+    and @slots == before.slots.with_item_at(id, Slot { ..was, address: before.start })
+    and @start == before.start + was.size
+    and @end == before.end
+}
+
+// Whether just the pins in `demands` are loaded. The earlier ones are where they were, and the new
+// ones follow them in order of id, with no gaps.
+pub spec fn Ring.has_added_pins(self, before: Ring, demands: [Demand]) -> Bool {
+  @is_clear()
+    and demands_in(@slots, @start) == demands
+    and @start == pinned_size(demands)
+    and @extends_pins(before)
+}
+
+pub spec fn Ring.extends_pins(self, before: Ring) -> Bool {
+  @end == before.end
+    and @start >= before.start
+    and @slots.size == before.slots.size
+    and every id, was in before.slots {
+      address = @slots[id].address
+      if was.address < before.start {
+        address == was.address
+      } else if address < @start {
+        address >= before.start
+          and every earlier in 0..id { not address <= @slots[earlier].address < @start }
+      } else {
+        true
+      }
+    }
+}
+
+pub spec fn demands_in(slots: [Slot], start: Int) -> [Demand] {
+  slots.map(slot => Demand { size: slot.size, is_pinned: slot.address < start })
+}
+
+pub spec fn with_pin(demands: [Demand], id: Int) -> [Demand] {
+  demand = demands.get(id) else return demands
+  demands.with_item_at(id, Demand { ..demand, is_pinned: true })
+}
+
+// Whether `more` is for the same procedures, and pins all that `fewer` does.
+pub spec fn has_pins_of(more: [Demand], fewer: [Demand]) -> Bool {
+  have_same_sizes(more, fewer)
+    and every id, demand in fewer { more[id].is_pinned or not demand.is_pinned }
+}
+
+spec fn are_pinned_up_to(slots: [Slot], start: Int) -> Bool {
+  opaque
+  pinned_size(demands_in(slots, start)) == start
 }
 
 // The ring without its pins.
@@ -290,4 +381,35 @@ pub proof fn everything_fits(demands: [Demand]) {
   claim leaves_room(demands, demands.sum(demand => Int(demand.size)))
 
   if demands.size > 0 { everything_fits(demands[..demands.size - 1]) }
+}
+
+// Pins that leave room still do without some of them, so they can be added one at a time.
+pub proof fn fewer_pins_fit(fewer: [Demand], more: [Demand], capacity: Int) {
+  require has_pins_of(more, fewer), leaves_room(more, capacity)
+  claim leaves_room(fewer, capacity)
+
+  fewer_pins_are_smaller(fewer, more)
+  prove every id, demand in fewer {
+    if more[id].is_pinned and not demand.is_pinned {
+      pinned_size(fewer) + demand.size <= pinned_size(more)
+    }
+  } by {
+    fewer_pins_are_smaller(with_pin(fewer, id), more)
+  }
+}
+
+proof fn fewer_pins_are_smaller(fewer: [Demand], more: [Demand]) {
+  require has_pins_of(more, fewer)
+  claim pinned_size(fewer) <= pinned_size(more)
+}
+
+proof fn pins_stay_packed(before: [Slot], after: [Slot], start: Int) {
+  require are_pinned_up_to(before, start), after.size == before.size
+  require every id, was in before {
+    after[id].size == was.size and (after[id].address < start) == (was.address < start)
+  }
+
+  claim are_pinned_up_to(after, start)
+
+  prove demands_in(after, start) == demands_in(before, start)
 }

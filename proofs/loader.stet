@@ -52,6 +52,28 @@ spec fn is_unpatched(
   }
 }
 
+// This is `calls_are_right`, for just the callers that are pinned. While the ring is being cleared,
+// the others may outlast their callees.
+spec fn pinned_calls_are_right(
+  storage: Storage,
+  slots: [Slot],
+  code: [u8],
+  lists: SiteLists,
+  ring_start: Int,
+) -> Bool {
+  every site: Site {
+    every callee: u32 {
+      if is_call_to(storage, site, callee) and address_in(slots, site.caller) < ring_start {
+        target = address_in(slots, callee)
+        call_in(slots, code, site) == (op_call, callee)
+          or (call_in(slots, code, site) == (op_patched_call, target)
+            and target != absent
+            and (target < ring_start or lists.holds(callee, site)))
+      }
+    }
+  }
+}
+
 // Whether a procedure is at this address, with none of its calls patched.
 spec fn is_fresh(storage: Storage, code: [u8], id: Int, address: Int) -> Bool {
   is_intact(storage, code, id, address) and every site: Site {
