@@ -71,6 +71,10 @@ pub fn Machine.new(program: Program, area_bytes: Size, pins: [Text] = []) -> Mac
   claim if succeeds { result.processor.loader.ring.starts_as(wanted) }
   claim if succeeds { result.processor.loader.ring.end * word_bytes <= area_bytes }
 
+  claim if succeeds {
+    every name: Text { result.is_pinned(name) == pins.has(name) }
+  }
+
   // It uses all of the area, unless that's more than the whole program.
   claim if succeeds {
     result.processor.loader.ring.end
@@ -108,6 +112,34 @@ pub fn Machine.new(program: Program, area_bytes: Size, pins: [Text] = []) -> Mac
 // Pins these procedures too. If any of them is a new pin, all that wasn't pinned is evicted, and
 // the new pins are loaded after the earlier ones. Waiting runs can still go on.
 pub fn Machine.add_pins(edit self, names: [Text]) fails Refusal {
+  spec all_pins = (old self).pins() + names
+  spec has_new_pin = any name in names { not (old self).is_pinned(name) }
+
+  // It's refused just as a new machine would be with all these pins, and then changes nothing.
+  claim succeeds == accepts(@storage(), (old self).area_bytes(), all_pins)
+  claim if fails refusal {
+    is_refusal_for(refusal, @storage(), @area_bytes(), all_pins) and identical(self, old self)
+  }
+
+  claim if succeeds {
+    every name: Text {
+      @is_pinned(name) == ((old self).is_pinned(name) or names.has(name))
+    }
+  }
+
+  claim if not has_new_pin { succeeds and identical(self, old self) }
+  claim if succeeds and has_new_pin {
+    @processor.loader.ring.has_added_pins(
+      (old self).processor.loader.ring,
+      demands_with(@storage(), all_pins),
+    )
+  }
+
+  claim @processor.loader.keeps_calls_between_pins((old self).processor.loader)
+  claim identical(@storage(), (old self).storage())
+  claim @has_same_runs(old self) and @steps == old @steps
+
+  proof pins_are_as_named(self, names)
   layout = @processor.loader.ring
   if names.all(name => @storage().id_of(name) is some(id) and layout.is_pinned(id)) { return }
 
@@ -359,7 +391,7 @@ pub spec fn is_refusal_for(
   pins: [Text],
 ) -> Bool {
   match refusal {
-    :unknown_pin(name) => pins.has(name) and not storage.names.has(name)
+    :unknown_pin(name) => name == first_unknown(storage, pins)
     :area_too_small(needed) => {
       (every name in pins { storage.names.has(name) })
         and not accepts(storage, area_bytes, [])
@@ -390,7 +422,7 @@ spec fn with_more_pins(earlier: [Demand], storage: Storage, names: [Text]) -> [D
   })
 }
 
-spec fn first_unknown(storage: Storage, names: [Text]) -> Text? {
+pub spec fn first_unknown(storage: Storage, names: [Text]) -> Text? {
   names.get(try names.find_where(name => not storage.names.has(name)))
 }
 
@@ -489,3 +521,37 @@ pub spec fn Machine.latest_number(self) -> Int { @waiting.latest_number }
 
 // How far the run with this number has got, or none if it isn't waiting.
 pub spec fn Machine.checkpoint(self, number: Int) -> Checkpoint? { @waiting.checkpoint(number) }
+
+// Whether there's a procedure with this name in the pins' part of the code area.
+pub spec fn Machine.is_pinned(self, name: Str) -> Bool {
+  @storage().names.position(name) is some(id)
+    and @processor.loader.place_of(id) < @processor.loader.ring.start
+}
+
+pub spec fn Machine.pins(self) -> [Text] {
+  claim every name: Text { result.has(name) == @is_pinned(name) }
+
+  @storage().names.keys().filter(name => @is_pinned(name))
+}
+
+// How much of its area the machine uses.
+pub spec fn Machine.area_bytes(self) -> Int { @processor.loader.ring.end * word_bytes }
+
+// The ring knows a machine's pins by their places, and the claims know them by their names.
+proof fn pins_are_as_named(machine: Machine, names: [Text]) {
+  (storage, layout) = (machine.storage(), machine.processor.loader.ring)
+  earlier = ring.demands_in(layout.slots, layout.start)
+
+  claim with_more_pins(earlier, storage, names) == demands_with(storage, machine.pins() + names)
+  claim ring.leaves_room(earlier, layout.end) and accepts(storage, machine.area_bytes(), [])
+
+  prove earlier.size == storage.names.size
+  prove every id, demand in earlier { demand.size == storage.size_of(id) }
+  prove every id, demand in earlier {
+    demand.is_pinned == machine.pins().has(storage.names.keys()[id])
+  }
+
+  prove earlier == demands_with(storage, machine.pins())
+  ring.pins_leave_room(layout)
+  ring.fewer_pins_fit(demands_with(storage, []), earlier, layout.end)
+}

@@ -1,6 +1,8 @@
 // Rules that compare several calls. Nothing calls these, but they're proved.
-import ./machine { Limits, Machine, NotWaiting, Progress, RunError }
+import ./machine { Limits, Machine, NotWaiting, Progress, Refusal, RunError }
 import ./processor { Devices }
+import ./program { Program }
+import ./ring
 import ./trial { Trial }
 
 type Answer = value(Int) | error(RunError) | progress(Progress) | abandoned | not_waiting
@@ -40,7 +42,7 @@ fn results_of(
   Results { answer, devices, steps: machine.steps - steps_before }
 }
 
-// All that a host can ask of a machine.
+// All that a host can ask of a machine, apart from adding pins.
 pub type Request =
   | run(Text, List<Int>, Limits)
   | begin(Text, List<Int>, Limits)
@@ -86,6 +88,21 @@ pub fn waiting_run_is_undisturbed(
     == reply_to(edit quiet, :give_key(number, key), devices)
 }
 
+// Adding pins changes no answer, whether it succeeds or not. The two machines still have the same
+// waiting runs, so by `dialogues_are_the_same` it changes no later answer either.
+pub fn added_pins_change_no_answer(
+  machine: Machine,
+  names: [Text],
+  request: Request,
+  devices: Devices,
+) -> Bool {
+  claim result
+
+  var untouched = copy machine, pinned = copy machine
+  pinned.add_pins(names) catch _ {}
+  dialogues_are_the_same(edit pinned, edit untouched, request, devices)
+}
+
 fn reply_to(edit machine: Machine, request: Request, before: Devices) -> Results {
   var devices = copy before
   steps_before = machine.steps
@@ -117,4 +134,37 @@ pub fn follow_advice(trial: Trial, max_tries: Size) -> Machine {
   claim succeeds
 
   Machine.new(trial.program, trial.area_bytes, trial.suggest(max_tries).pins)
+}
+
+// Pins get the same refusal, or none, whether some of them are added later or not. That's so even
+// in an area that's larger than the machine uses.
+pub fn adding_pins_is_like_making(
+  program: Program,
+  area_bytes: Size,
+  earlier: [Text],
+  later: [Text],
+) -> Bool {
+  claim if succeeds { result }
+
+  var in_use = Machine.new(program, area_bytes, earlier)
+  proof {
+    storage = program.storage.value
+    wanted = machine.demands_with(storage, earlier + later)
+    prove every name: Text { in_use.pins().has(name) == earlier.has(name) }
+    prove machine.demands_with(storage, in_use.pins() + later) == wanted
+    prove wanted.sum(demand => Int(demand.size))
+      == machine.demands_with(storage, earlier).sum(demand => Int(demand.size))
+    ring.everything_fits(wanted)
+    prove machine.accepts(storage, in_use.area_bytes(), in_use.pins() + later)
+      == machine.accepts(storage, area_bytes, earlier + later)
+    prove machine.first_unknown(storage, earlier + later) == machine.first_unknown(storage, later)
+  }
+
+  refusal_from(() => in_use.add_pins(later))
+    == refusal_from(() => { _ = Machine.new(program, area_bytes, earlier + later) })
+}
+
+fn refusal_from(act: fn() fails Refusal) -> Refusal? {
+  act() catch refusal { return refusal }
+  none
 }

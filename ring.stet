@@ -383,6 +383,10 @@ pub proof fn everything_fits(demands: [Demand]) {
   if demands.size > 0 { everything_fits(demands[..demands.size - 1]) }
 }
 
+pub proof fn pins_leave_room(ring: Ring) {
+  claim leaves_room(demands_in(ring.slots, ring.start), ring.end)
+}
+
 // Pins that leave room still do without some of them, so they can be added one at a time.
 pub proof fn fewer_pins_fit(fewer: [Demand], more: [Demand], capacity: Int) {
   require has_pins_of(more, fewer), leaves_room(more, capacity)
