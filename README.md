@@ -84,12 +84,25 @@ fn main() {
 | `machine.begin(name, arguments, edit devices, limits)` | Like `run`, but returns `:returned(value)`, or `:waiting(number)` with a number that this machine never gives to another run. When a run waits, the devices have all its output and stores so far. |
 | `machine.give_key(number, key, edit devices)` | Has a waiting run go on with these devices, until it returns, faults or waits again under the same number. A key is any Int. |
 | `machine.abandon(number)` | Ends a waiting run, with no load and no step. If the number isn't waiting, this and `give_key` fail with NotWaiting, and change nothing. |
+| `machine.add_pins(names)` | Pins these procedures too, on a machine that may be in use. It fails with a Refusal, and changes nothing, if a new machine would refuse them together with the earlier pins. `:unknown_pin` has the first name that's no procedure's, and `:pins_leave_too_little` has the smallest area for all the pins. |
 | `machine.stats()` | Counts loads, bytes, evictions and trips through the loader. |
 | `stats.load_time(per_load, bytes_per_second)` | Returns the delay for each load plus the time to read all their bytes, with the total rounded up to a whole microsecond. A speed of zero or less panics. |
 | `machine.residents()` | Lists what's in the code area now. |
 | `Trial.new(program, area_bytes)`, `trial.run(…)` | Records any number of typical runs. A series of calls that it has seen before takes a byte or two, and a new one about 8 bytes for each call. |
 | `trial.begin(…)`, `trial.give_key(…)`, `trial.abandon(…)` | Do what a machine's do, and record it. |
 | `trial.suggest(max_tries)` | Returns pins, and the bytes loaded with and without them, by everything so far. That includes runs that were abandoned, and those that are waiting, which can still go on. It uses up to four cores, and gives the same advice on any number. |
+
+To follow a trial's advice without losing the runs that are waiting, call
+`machine.add_pins(advice.pins)`, at any time between runs and keys. A repeated name counts once, and
+one that's already pinned is passed over. If that leaves no new pin, nothing changes. Otherwise:
+- Every resident that wasn't pinned is evicted, even one that you named, and each counts as an
+  eviction.
+- Each new pin is loaded at once, and counts as a load. They go directly after the earlier pins, in
+  the order that their procedures were added, and the ring begins afresh after them.
+- It takes no step, and is neither an indirect call nor a redirected return. Waiting runs keep their
+  numbers, and can still go on.
+
+There's no way to take a pin off, and a trial can't be given any.
 
 The search for pins is greedy, so better ones may exist. Against brute force on 2,000 random
 programs of nine procedures, its pins were the best ones 55% of the time. They loaded 8% more than
@@ -122,6 +135,10 @@ is a kiosk of 10,000 procedures and 2.3 MB, which serves 2 million key presses i
 
 [bench/waiting/](bench/waiting/main.stet) gives a million keys to one run. That takes about 40 ms,
 whether the run is alone, or 50,000 calls deep beside 10,000 others.
+
+[bench/pinning/](bench/pinning/main.stet) adds pins to a machine with a million procedures. Pinning
+half of them takes about 30 ms. A list that has a new pin takes time for each of the program's
+procedures, so one long list is quicker than many short ones.
 
 ## What's proved
 These are about calls that return or fail. They don't rule out a panic, or a call that never ends.
@@ -164,7 +181,7 @@ minutes on four cores, and `stet prove deps` proves them all.
 **The ring and its pins**
 - The ring never gives two loaded procedures the same space.
 - The area has the size that was asked for, in whole words, or the program's size if that's less. No
-  run changes that.
+  run or added pin changes that.
 - A load evicts exactly the procedures that it overlaps, and moves nothing.
 - Pinned procedures have their places from the start, and no run evicts or moves one, even if it
   faults.
@@ -174,6 +191,18 @@ minutes on four cores, and `stet prove deps` proves them all.
   even with no pins, or the pins leave too little room.
 - The area that a refusal gives for the program is accepted with no pins, and the area that it gives
   for your pins is accepted with them. One byte less than either is refused.
+
+**Adding pins**
+- Once it succeeds, the pinned procedures are exactly the earlier ones and those that you named, and
+  all of them are in the code area.
+- If it fails, or there's no new pin, the machine is just as it was.
+- It's refused exactly when a new machine would be with the earlier pins and these, and with the
+  same refusal.
+- After a new pin, only pins are loaded. The earlier ones haven't moved, the new ones follow them in
+  order with no gaps, and the ring begins just after those. A patched call between two earlier pins
+  stays patched.
+- It takes no step, and changes no waiting run, nor the results of any later run or key
+  ([proved.stet](proved.stet)). What it adds to the statistics is only tested.
 
 **Load time**
 - It's never shorter than the counted loads and bytes take at your delay and speed, and is less than
@@ -204,7 +233,8 @@ minutes on four cores, and `stet prove deps` proves them all.
   product. [bench/lopsided/](bench/lopsided/main.stet) times it for a few huge procedures among many
   tiny ones.
 - The statistics and the residents are exact, and a patched call doesn't go through the loader, even
-  after a wait. They're compared with a plain model of the ring.
+  after a wait. They're compared with a plain model of the ring, also in sessions that add pins at
+  random.
 - The reasons and numbers in the builder's refusals, and the wording of a machine's.
   [slow/limits.sh](slow/limits.sh) tries a text and a jump that are too long, at full size. It needs
   17 GB of memory, so it has to be run by hand.
