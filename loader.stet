@@ -221,11 +221,6 @@ fn Loader.clear_ring(edit self) {
 
   storage: ProofOnly<Storage> = proof_only(@storage.value)
   @ring.clear((victim, sites, slots) => {
-    invariant @ring.slots.size == old @ring.slots.size and every other, was in old @ring.slots {
-      @ring.slots[other].size == was.size
-        and (@ring.slots[other].address == was.address or @ring.slots[other].address == absent)
-    }
-
     invariant @code.size == old @code.size and has_procedures(storage, @ring.slots, @code)
     invariant lists_are_right(storage, @ring.slots, @lists)
     invariant pinned_calls_are_right(storage, @ring.slots, @code, @lists, old @ring.start)

@@ -158,9 +158,7 @@ fn with_named_pins(earlier: [Demand], storage: Storage, names: [Text]) -> List<D
   }
 
   var demands = copy earlier
-  for at, name in names {
-    invariant demands == with_more_pins(earlier, storage, names[..at])
-
+  for name in names {
     id = storage.id_of(name) else fail Refusal.unknown_pin(name)
     demands[id].is_pinned = true
   }

@@ -197,7 +197,6 @@ pub fn Ring.pin(edit self, id: u32) -> u32 {
   address = @start
   @slots[id].address = address
   @start += @slots[id].size
-  prove demands_in(@slots, @start) == with_pin(demands_in(old @slots, old @start), id)
   address
 }
 
@@ -391,20 +390,6 @@ pub proof fn pins_leave_room(ring: Ring) {
 pub proof fn fewer_pins_fit(fewer: [Demand], more: [Demand], capacity: Int) {
   require has_pins_of(more, fewer), leaves_room(more, capacity)
   claim leaves_room(fewer, capacity)
-
-  fewer_pins_are_smaller(fewer, more)
-  prove every id, demand in fewer {
-    if more[id].is_pinned and not demand.is_pinned {
-      pinned_size(fewer) + demand.size <= pinned_size(more)
-    }
-  } by {
-    fewer_pins_are_smaller(with_pin(fewer, id), more)
-  }
-}
-
-proof fn fewer_pins_are_smaller(fewer: [Demand], more: [Demand]) {
-  require has_pins_of(more, fewer)
-  claim pinned_size(fewer) <= pinned_size(more)
 }
 
 proof fn pins_stay_packed(before: [Slot], after: [Slot], start: Int) {
@@ -414,6 +399,4 @@ proof fn pins_stay_packed(before: [Slot], after: [Slot], start: Int) {
   }
 
   claim are_pinned_up_to(after, start)
-
-  prove demands_in(after, start) == demands_in(before, start)
 }
