@@ -142,7 +142,10 @@ procedures, so one long list is quicker than many short ones.
 
 ## What's proved
 These are about calls that return or fail. They don't rule out a panic, or a call that never ends.
-Your project's first `stet prove` proves those that your code relies on, which takes about two
+Where a rule says that results are the same, that's for the same arguments, limits, keys and
+devices. So if you give two runs the same devices, what one stores can change the other's results.
+
+Your project's first `stet prove` proves the rules that your code relies on, which takes about two
 minutes on four cores, and `stet prove deps` proves them all.
 
 **Building**
@@ -170,18 +173,20 @@ minutes on four cores, and `stet prove deps` proves them all.
   change nothing. Abandoning a run ends just that one, with no load and no step.
 
 **No key, call or return enters reused space**
-- Each loaded instruction is as it was written, apart from the patched calls, and each of those
-  leads to where its callee is now.
-- A return goes to just after its call, where the caller is now, or else to the loader.
-- Each instruction that's carried out is the running procedure's, where that is loaded now, even in
-  the middle of a fused sequence. What the interpreter reads ahead stays within the area's padding.
-- The loader is only asked to patch a real call. It patches it unless the caller was just evicted,
-  and leaves it patched for as long as both its ends stay loaded.
+- Each loaded instruction is as it was written, apart from calls that are patched to jump directly.
+  Each of those leads to where its callee is now.
+- A return goes to just after its call, where the caller is now. If the caller was evicted, it's
+  reloaded first.
+- Each instruction that's carried out is read from where the running procedure is loaded now. The
+  interpreter never reads past the area and its 256 bytes of padding.
+- The loader only patches calls. It patches each one that it's handed, unless loading the callee
+  evicts the caller, and leaves it patched for as long as both are loaded. That it's handed just the
+  calls that aren't patched yet is only tested.
 
 **The ring and its pins**
 - The ring never gives two loaded procedures the same space.
-- The area has the size that was asked for, in whole words, or the program's size if that's less. No
-  run or added pin changes that.
+- The area is never larger than you asked for. It's only smaller by being rounded down to a multiple
+  of 4 bytes, or when it still holds the whole program. No run or added pin changes its size.
 - A load evicts exactly the procedures that it overlaps, and moves nothing.
 - Pinned procedures have their places from the start, and no run evicts or moves one, even if it
   faults.
@@ -198,9 +203,10 @@ minutes on four cores, and `stet prove deps` proves them all.
 - If it fails, or there's no new pin, the machine is just as it was.
 - It's refused exactly when a new machine would be with the earlier pins and these, and with the
   same refusal.
-- After a new pin, only pins are loaded. The earlier ones haven't moved, the new ones follow them in
-  order with no gaps, and the ring begins just after those. A patched call between two earlier pins
-  stays patched.
+- Just after a new pin is added, the area holds only pins. The earlier ones haven't moved. The new
+  ones follow them with no gaps, in the order that their procedures were added, and the ring begins
+  just after those.
+- A patched call between two earlier pins stays patched.
 - It takes no step, and changes no waiting run, nor the results of any later run or key
   ([proved.stet](proved.stet)). What it adds to the statistics is only tested.
 
@@ -210,10 +216,14 @@ minutes on four cores, and `stet prove deps` proves them all.
   Duration. No speed above zero makes it panic. That the counts are exact is only tested.
 
 **Trials**
-- A machine with the trial's program and area accepts the pins that it suggests.
-- Each of its two figures is what [ring_rule.stet](ring_rule.stet) loads for the keys, calls and
-  returns that it recorded, and the one with pins is never the larger. Each load into a machine's
-  ring follows that same rule. That the record is what a machine does is only tested.
+
+These are for a new machine with the trial's program and area, and no other pins. One that already
+has other pins may refuse the advice, or load far more than it says.
+- The machine accepts the suggested pins.
+- The figure with pins is never larger than the one without.
+- Each figure is what the rule in [ring_rule.stet](ring_rule.stet) loads for the keys, calls and
+  returns that the trial recorded, and a machine's ring follows that rule too. That the record
+  matches what a machine does is only tested.
 
 ## What's checked at run time
 - Every `build` checks the sizes in storage.
@@ -224,7 +234,7 @@ minutes on four cores, and `stet prove deps` proves them all.
 ## What's only tested
 - Runs end when they should, and don't panic. Random programs, areas, pins and orders of keys are
   compared with a plain machine, which shares nothing with meaning.stet.
-- A trial's figure with pins is what a real machine loads for the same runs and keys.
+- A trial's figure with pins is what a new machine loads for the same runs and keys.
 - A key takes no longer for a deep run, or beside many others. That a machine's memory doesn't grow
   with its keys, or with runs that have ended, was only measured by hand.
 - The pins are good ones. The advice is compared with that of a plain search, and the vector lanes
