@@ -4,9 +4,10 @@
 1. With the same keys and devices, my program gives the same results in any code area that accepts
    it, whatever I pin: the same value, fault or wait, the same output and the same memory.
 2. No key, call or return ever lands in space that has been given to other code.
-3. A procedure that I pinned is never evicted.
+3. While a procedure is pinned, it's never evicted.
 4. Pins that leave too little room for another procedure are refused before anything runs with them,
-   and pins that leave enough are accepted. Those that I add count together with the earlier ones.
+   and pins that leave enough are accepted. Those that I add count together with the earlier ones
+   that are still on.
 5. A call that has been made once jumps directly for as long as both its ends stay loaded, even
    across a wait, or when I add pins.
 6. The bytes that a trial reports are the bytes that the same runs and keys really load, in the same
@@ -16,10 +17,14 @@
 8. The area that a refusal says the program needs is accepted with no pins, and one byte less is
    refused. The area that it says my pins need is accepted with them, and one byte less is refused.
 9. A waiting run goes on exactly where it stopped, with its registers and callers as it left them,
-   whatever ran, was evicted or was pinned meanwhile.
+   whatever ran, or was evicted, pinned or unpinned meanwhile.
 10. Once adding pins succeeds, the pinned procedures are exactly the earlier ones and those that I
     named, and all of them are in the code area.
 11. If adding pins fails, the machine is just as it was.
+12. After I take the pins off, the machine accepts, refuses and loads just what a new one with its
+    area would. So if I then add a trial's advice, the same runs and keys load exactly the trial's
+    figure.
+13. Taking pins off can't fail, and never changes the results of any run or key.
 
 ## Other rules
 - Pins have to leave room for every procedure that isn't pinned, even one that nothing calls, since
@@ -35,8 +40,9 @@
 - If the program wouldn't fit even without the pins, the refusal is `:area_too_small`.
 - When added pins leave too little room, the refusal has the area that they need together with the
   earlier ones.
-- A trial's advice and figures are for a new machine with just those pins. One that has other pins
-  may refuse them, and one that's in use may load a different number of bytes.
+- A trial's advice and figures are for a machine with just those pins, that's new or has just had
+  its pins taken off. One that has other pins may refuse them, and one that's in use may load a
+  different number of bytes. The figure with pins includes loading them.
 - A callee's registers past its arguments hold whatever that run last left there. Each run starts
   with all but its arguments at zero.
 - An instruction that faults counts as a step. A label or a trip through the loader doesn't.
