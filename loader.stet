@@ -242,6 +242,12 @@ fn Loader.pin(edit self, id: u32) {
   proof others_are_kept(@storage.value, @ring.slots, old @code, @code, id)
 }
 
+// Evicts everything. No call has to be put back, since no caller is left.
+pub fn Loader.remove_all_pins(edit self) {
+  @stats.evictions += @ring.reset()
+  @lists = SiteLists.new()
+}
+
 // This is the only place that reads code from storage.
 inline fn Loader.copy_in(edit self, id: u32, address: u32) {
   proved require has_slots_for(@ring.slots, @storage.value)

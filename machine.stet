@@ -149,6 +149,10 @@ pub fn Machine.add_pins(edit self, names: [Text]) fails Refusal {
   @processor.add_pins(demands)
 }
 
+// Takes all the pins off, and evicts everything, even if there were none. The code area is then as
+// a new machine's is, and waiting runs can still go on.
+pub fn Machine.remove_all_pins(edit self) { @processor.remove_all_pins() }
+
 fn with_named_pins(earlier: [Demand], storage: Storage, names: [Text]) -> List<Demand>
     fails Refusal {
   claim succeeds == every name in names { storage.names.has(name) }

@@ -200,6 +200,15 @@ pub fn Ring.pin(edit self, id: u32) -> u32 {
   address
 }
 
+// Evicts every procedure, even those that are pinned, and gives the ring the whole area. Returns
+// how many it evicted.
+pub fn Ring.reset(edit self) -> Size {
+  evicted = @slots.count(slot => slot.address != absent)
+  for edit slot in @slots { slot = Slot { size: slot.size } }
+  (@start, @head, @first, @latest) = (0, @end, nobody, nobody)
+  evicted
+}
+
 pub fn Ring.is_pinned(self, id: Int) -> Bool { @slots[id].address < @start }
 
 // What the procedures ask of the area, with the pins that it has now.

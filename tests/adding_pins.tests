@@ -1,24 +1,6 @@
-import ringvm { Devices, Machine, Progress, Stats }
-import ./dialogues { number_of, sales }
-
-fn residents_of(machine: Machine) -> Text {
-  machine.residents()
-    .map(resident => {
-      "{resident.name} {if resident.is_pinned { "pinned at" } else { "at" }} {resident.offset}"
-    })
-    .join(", ")
-}
-
-fn finish_sale(edit machine: Machine, sale: Int, edit devices: Devices) -> Progress {
-  expect machine.give_key(sale, 250, edit devices) == :waiting(sale)
-  machine.give_key(sale, 3, edit devices)
-}
-
-fn do_sale(edit machine: Machine) {
-  var devices = Devices {}
-  sale = number_of(machine.begin("sale", [], edit devices))
-  expect finish_sale(edit machine, sale, edit devices) == :returned(750)
-}
+import ringvm { Devices, Machine, Stats }
+import ./dialogues { do_sale, finish_sale, number_of, sales }
+import ./jobs { residents_of }
 
 test "a pin that's added to a new machine is like one that it was made with" {
   var machine = Machine.new(sales(), 76), devices = Devices {}

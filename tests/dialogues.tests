@@ -1,5 +1,5 @@
 // Programs that wait for keys.
-import ringvm { Builder, Program, Progress }
+import ringvm { Builder, Devices, Machine, Program, Progress }
 
 // "sale" takes 56 bytes, "ask" takes 12 and "test" takes 64.
 pub fn sales() -> Program {
@@ -20,4 +20,15 @@ pub fn sales() -> Program {
 pub fn number_of(progress: Progress) -> Int {
   :waiting(number) = progress else panic("the run should be waiting")
   number
+}
+
+pub fn finish_sale(edit machine: Machine, sale: Int, edit devices: Devices) -> Progress {
+  expect machine.give_key(sale, 250, edit devices) == :waiting(sale)
+  machine.give_key(sale, 3, edit devices)
+}
+
+pub fn do_sale(edit machine: Machine) {
+  var devices = Devices {}
+  sale = number_of(machine.begin("sale", [], edit devices))
+  expect finish_sale(edit machine, sale, edit devices) == :returned(750)
 }

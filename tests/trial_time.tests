@@ -1,19 +1,7 @@
 // A suggestion's work should grow with the trial's runs and the program's size, and not with their
 // product. A test that takes too many steps fails, so that's what these rely on.
-import ringvm { Advice, Builder, Devices, Trial }
-
-// Adds a procedure that returns at once, and takes 4 bytes or else 16 or more.
-fn add_sized(edit builder: Builder, name: Str, bytes: Size) {
-  if bytes == 4 { return builder.add(name, [:return_value(0)]) }
-  builder.add(name, [:return_value(0), :print("*".repeat(bytes - 16)), :return_value(0)])
-}
-
-fn run_each(edit trial: Trial, names: [Text], rounds: Int = 1) {
-  var devices = Devices {}
-  for _ in 0..rounds {
-    for name in names { _ = trial.run(name, [], edit devices) }
-  }
-}
+import ringvm { Advice, Builder, Trial }
+import ./jobs { add_sized, run_each }
 
 test "a suggestion is quick when a pin would make the head keep skipping many procedures" {
   var builder = Builder.new()

@@ -1,0 +1,68 @@
+import ringvm { Advice, Builder, Devices, Machine, Stats, Trial }
+import ./dialogues { do_sale, finish_sale, number_of, sales }
+import ./jobs { add_sized, residents_of, run_each, run_each_on }
+
+test "a machine follows one trial's advice after another's" {
+  var builder = Builder.new()
+  for name in ["a", "b", "c", "d", "e", "f", "g"] { add_sized(edit builder, name, 100) }
+  program = builder.build()
+  var machine = Machine.new(program, 400, ["a", "b", "c"]), trial = Trial.new(program, 400)
+  run_each(edit trial, ["d", "c", "e", "f", "g"], 1000)
+  advice = trial.suggest()
+  expect advice
+    == Advice { pins: ["c", "d", "e"], bytes_without_pins: 500_000, bytes_with_pins: 200_300 }
+  expect machine.add_pins(advice.pins) fails :pins_leave_too_little(600)
+
+  machine.remove_all_pins()
+  machine.add_pins(advice.pins)
+  run_each_on(edit machine, ["d", "c", "e", "f", "g"], 1000)
+  expect machine.stats() == Stats { loads: 2006, bytes_loaded: 200_600, evictions: 2002 }
+
+  machine.remove_all_pins()
+  run_each_on(edit machine, ["d", "e", "f", "g"], 1000)
+  expect residents_of(machine) == "d at 0, e at 100, f at 200, g at 300"
+  expect machine.stats() == Stats { loads: 2010, bytes_loaded: 201_000, evictions: 2006 }
+}
+
+test "a sale goes on after the procedure that it waits in is unpinned" {
+  var machine = Machine.new(sales(), 76, ["ask"]), devices = Devices {}
+  sale = number_of(machine.begin("sale", [], edit devices))
+  machine.remove_all_pins()
+  expect machine.residents() == [] and machine.steps == 3
+  expect machine.stats() == Stats { loads: 2, bytes_loaded: 68, evictions: 2, indirect_calls: 1 }
+
+  expect finish_sale(edit machine, sale, edit devices) == :returned(750)
+  expect devices.output.utf8() == "Fare?250Tickets?3" and machine.steps == 12
+  expect residents_of(machine) == "ask at 0, sale at 12"
+  expect machine.stats()
+    == Stats { loads: 4, bytes_loaded: 136, evictions: 2, indirect_calls: 2, redirected_returns: 1 }
+}
+
+test "the area is emptied even if there were no pins" {
+  var machine = Machine.new(sales(), 1000), devices = Devices {}
+  _ = machine.run("test", [], edit devices)
+  machine.remove_all_pins()
+  machine.remove_all_pins()
+  expect machine.residents() == []
+  expect machine.stats() == Stats { loads: 1, bytes_loaded: 64, evictions: 1 }
+
+  _ = machine.run("test", [], edit devices)
+  expect residents_of(machine) == "test at 0"
+  expect machine.stats() == Stats { loads: 2, bytes_loaded: 128, evictions: 1 }
+}
+
+test "a call between two former pins doesn't enter what took its callee's place" {
+  var machine = Machine.new(sales(), 132, ["sale", "ask"])
+  do_sale(edit machine)
+  machine.remove_all_pins()
+  machine.add_pins(["sale", "test"])
+  do_sale(edit machine)
+  expect residents_of(machine) == "sale pinned at 0, test pinned at 56, ask at 120"
+  expect machine.stats() == Stats { loads: 5, bytes_loaded: 200, evictions: 2, indirect_calls: 4 }
+}
+
+test "an empty program has no pins to take off" {
+  var machine = Machine.new(Builder.new().build(), 0)
+  machine.remove_all_pins()
+  expect machine.residents() == [] and machine.stats() == Stats {}
+}
