@@ -124,9 +124,15 @@ fn refusal_from(add_pins: fn() fails Refusal) -> Refusal? {
   none
 }
 
-// Adds pins at random points in a session, and compares the loaders after every event. Returns how
-// many lists evicted something, and how many left too little room.
-fn compare_added_pins(edit rng: Rng, given: Session, spare: Size) -> (Int, Int) {
+// Adds pins at random points in a session, and with this chance takes them all off. It compares the
+// loaders after every event. Returns how many lists evicted something, and how many left too little
+// room.
+fn compare_changed_pins(
+  edit rng: Rng,
+  given: Session,
+  spare: Size,
+  removal_chance: F64,
+) -> (Int, Int) {
   names = given.program.names()
   pins = names.filter(_ => rng.chance(0.15))
   area_bytes = smallest_area(given.program, pins) + spare
@@ -134,6 +140,12 @@ fn compare_added_pins(edit rng: Rng, given: Session, spare: Size) -> (Int, Int) 
   var model = PlainLoader.new(given.program, area_bytes, pins), followed = 0
   var evicting = 0, too_large = 0
   for at, event in given.events {
+    if rng.chance(removal_chance) {
+      model.remove_all_pins()
+      machine.remove_all_pins()
+      expect machine.stats() == model.stats and machine.residents() == []
+    }
+
     while rng.chance(0.15) {
       // A number past the last procedure's gives a name that's no procedure's.
       added = List.filled_by(rng.below(4), _ => "p{rng.below(names.size + 2)}")
@@ -158,7 +170,15 @@ test "pins that are added during a session change only what's loaded" (seed: u64
   var rng = random.new(seed)
   given = session(edit rng)
   for spare in [0, rng.below(100), rng.below(400), 1 << 40] {
-    _ = compare_added_pins(edit rng, given, spare)
+    _ = compare_changed_pins(edit rng, given, spare, removal_chance: 0.0)
+  }
+}
+
+test "so do pins that are taken off, and added again" (seed: u64) {
+  var rng = random.new(seed)
+  given = session(edit rng)
+  for spare in [0, rng.below(100), rng.below(400), 1 << 40] {
+    _ = compare_changed_pins(edit rng, given, spare, removal_chance: 0.1)
   }
 }
 
@@ -166,7 +186,7 @@ test "such pins really do evict, and really are refused" {
   counts = List.filled_by(100, seed => {
     var rng = random.new(seed)
     given = session(edit rng)
-    compare_added_pins(edit rng, given, 4 * seed)
+    compare_changed_pins(edit rng, given, 4 * seed, removal_chance: 0.0)
   })
 
   expect counts.sum(((evicting, _)) => evicting) > 100

@@ -49,6 +49,11 @@ pub fn PlainLoader.add_pins(edit self, names: [Text]) fails Refusal {
   @ring_start = @head
 }
 
+pub fn PlainLoader.remove_all_pins(edit self) {
+  @evict_between(0, @area_bytes)
+  (@ring_start, @head) = (0, 0)
+}
+
 pub fn PlainLoader.follow(edit self, transfer: Transfer) {
   name = match transfer {
     :begin(to) | :call(_, _, to) | :return_to(to) => to

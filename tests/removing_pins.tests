@@ -1,6 +1,9 @@
+import random
 import ringvm { Advice, Builder, Devices, Machine, Stats, Trial }
 import ./dialogues { do_sale, finish_sale, number_of, sales }
 import ./jobs { add_sized, residents_of, run_each, run_each_on }
+import ./samples { smallest_area }
+import ./sessions { Host, session }
 
 test "a machine follows one trial's advice after another's" {
   var builder = Builder.new()
@@ -65,4 +68,27 @@ test "an empty program has no pins to take off" {
   var machine = Machine.new(Builder.new().build(), 0)
   machine.remove_all_pins()
   expect machine.residents() == [] and machine.stats() == Stats {}
+}
+
+test "a used machine that follows advice loads the trial's figure" (seed: u64, spare: u8) {
+  var rng = random.new(seed)
+  given = session(edit rng)
+  pins = given.program.names().filter(_ => rng.chance(0.15))
+  area_bytes = smallest_area(given.program, pins) + spare
+  var trial = Trial.new(given.program, area_bytes), trial_host = Host {}
+  for at, event in given.events { trial_host.repeat_on_trial(edit trial, at, event) }
+  advice = trial.suggest(20)
+
+  // Some of the session comes first, and may leave runs waiting.
+  var machine = Machine.new(given.program, area_bytes, pins), earlier_host = Host {}
+  for at, event in given.events[..rng.below(given.events.size)] {
+    earlier_host.repeat(edit machine, at, event)
+  }
+
+  machine.remove_all_pins()
+  earlier_bytes = machine.stats().bytes_loaded
+  machine.add_pins(advice.pins)
+  var host = Host { earlier_steps: machine.steps }
+  for at, event in given.events { host.repeat(edit machine, at, event) }
+  expect machine.stats().bytes_loaded - earlier_bytes == advice.bytes_with_pins
 }

@@ -67,11 +67,15 @@ fn choose(edit rng: Rng, runs: [Run], waiting: [Int], event_count: Int) -> Actio
 }
 
 // Repeats a session's events on a machine or a trial, and expects the plain machine's results.
-pub data Host { devices: Devices = new_devices(), numbers: Map<Int, Int> = Map() }
+pub data Host {
+  devices: Devices = new_devices(),
+  numbers: Map<Int, Int> = Map(),
+  earlier_steps: Int = 0,  // Those that the machine took before this session.
+}
 
 pub fn Host.repeat(edit self, edit machine: Machine, at: Int, event: Event) {
   expect caught(() => @act_on_machine(edit machine, at, event.action)) == event.ending
-  expect @devices == event.devices and machine.steps == event.steps
+  expect @devices == event.devices and machine.steps == @earlier_steps + event.steps
 }
 
 pub fn Host.repeat_on_trial(edit self, edit trial: Trial, at: Int, event: Event) {

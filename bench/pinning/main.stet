@@ -1,4 +1,4 @@
-// Times adding pins to a large machine while a run waits, and panics if a figure is wrong.
+// Times changing a large machine's pins while a run waits, and panics if a figure is wrong.
 //
 // The argument is the number of procedures. The times go to standard error.
 import ringvm { Builder, Devices, Instruction, Machine, Program }
@@ -42,10 +42,14 @@ fn main() {
   })
 
   timed("all of them", () => machine.add_pins(names))
+  _ = machine.give_key(number, 1, edit devices)
+  if machine.stats().evictions != 2 * count - half.size { panic("the evictions are wrong") }
+
+  timed("taking them off", () => machine.remove_all_pins())
   if machine.give_key(number, 1, edit devices) != :waiting(number)
-      or machine.give_key(number, 0, edit devices) != :returned(3 * count) {
+      or machine.give_key(number, 0, edit devices) != :returned(4 * count) {
     panic("the run didn't go on as it should")
   }
 
-  if machine.stats().evictions != 2 * count - half.size { panic("the evictions are wrong") }
+  if machine.stats().evictions != 3 * count - half.size + 1 { panic("the evictions are wrong") }
 }
