@@ -244,6 +244,9 @@ fn Loader.pin(edit self, id: u32) {
 
 // Evicts everything. No call has to be put back, since no caller is left.
 pub fn Loader.remove_all_pins(edit self) {
+  proved require @is_sound()
+  claim @is_sound() and @has_evicted_all(old self)
+
   @stats.evictions += @ring.reset()
   @lists = SiteLists.new()
 }
@@ -445,6 +448,13 @@ pub spec fn Loader.keeps_calls_between_pins(self, before: Loader) -> Bool {
       }
     }
   }
+}
+
+// Whether the area is empty and has no pins, and all that's been counted is those evictions.
+pub spec fn Loader.has_evicted_all(self, before: Loader) -> Bool {
+  @ring.is_reset_from(before.ring)
+    and @stats.evictions == before.stats.evictions + before.ring.resident_count()
+    and @stats == Stats { ..before.stats, evictions: @stats.evictions }
 }
 
 // Whether a site is where its procedure really has a call to this callee.

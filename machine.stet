@@ -69,6 +69,7 @@ pub fn Machine.new(program: Program, area_bytes: Size, pins: [Text] = []) -> Mac
   }
 
   claim if succeeds { result.processor.loader.ring.starts_as(wanted) }
+  claim if succeeds and pins.is_empty() { result.processor.loader.ring.is_blank() }
   claim if succeeds { result.processor.loader.ring.end * word_bytes <= area_bytes }
 
   claim if succeeds {
@@ -79,6 +80,10 @@ pub fn Machine.new(program: Program, area_bytes: Size, pins: [Text] = []) -> Mac
   claim if succeeds {
     result.processor.loader.ring.end
       >= min(area_bytes / word_bytes, wanted.sum(demand => Int(demand.size)))
+  }
+
+  claim if succeeds {
+    result.area_bytes() == area_used(program.storage.value, area_bytes)
   }
 
   claim if succeeds {
@@ -151,7 +156,14 @@ pub fn Machine.add_pins(edit self, names: [Text]) fails Refusal {
 
 // Takes all the pins off, and evicts everything, even if there were none. The code area is then as
 // a new machine's is, and waiting runs can still go on.
-pub fn Machine.remove_all_pins(edit self) { @processor.remove_all_pins() }
+pub fn Machine.remove_all_pins(edit self) {
+  claim every name: Text { not @is_pinned(name) }
+  claim @processor.loader.has_evicted_all((old self).processor.loader)
+  claim identical(@storage(), (old self).storage())
+  claim @has_same_runs(old self) and @steps == old @steps
+
+  @processor.remove_all_pins()
+}
 
 fn with_named_pins(earlier: [Demand], storage: Storage, names: [Text]) -> List<Demand>
     fails Refusal {
@@ -357,6 +369,8 @@ fn Machine.find(self, name: Str) -> u32? {
 
 internal fn Machine.storage(self) -> read Storage { @processor.loader.storage.value }
 
+internal fn Machine.ring(self) -> read Ring { @processor.loader.ring }
+
 pub fn Machine.stats(self) -> Stats { @processor.loader.stats }
 
 // A procedure that's in the code area. Its offset there and its size are in bytes.
@@ -383,6 +397,12 @@ pub fn Machine.residents(self) -> List<Resident> {
 pub spec fn accepts(storage: Storage, area_bytes: Int, pins: [Text]) -> Bool {
   (every name in pins { storage.names.has(name) })
     and ring.leaves_room(demands_with(storage, pins), area_bytes / word_bytes)
+}
+
+// How much of an area a machine uses: all its whole words, unless that's more than the program.
+pub spec fn area_used(storage: Storage, area_bytes: Int) -> Int {
+  min(area_bytes / word_bytes, demands_with(storage, []).sum(demand => Int(demand.size)))
+    * word_bytes
 }
 
 // Whether a refusal gives the first reason that applies, and the right number for it.

@@ -90,7 +90,11 @@ pub fn Processor.add_pins(edit self, demands: [Demand]) {
   @loader.add_pins(demands)
 }
 
-pub fn Processor.remove_all_pins(edit self) { @loader.remove_all_pins() }
+pub fn Processor.remove_all_pins(edit self) {
+  proved require @is_idle()
+
+  @loader.remove_all_pins()
+}
 
 // Carries out a run until it returns, faults or waits.
 pub inline fn Processor.run(

@@ -42,7 +42,7 @@ fn results_of(
   Results { answer, devices, steps: machine.steps - steps_before }
 }
 
-// All that a host can ask of a machine, apart from adding pins.
+// All that a host can ask of a machine, apart from changing its pins.
 pub type Request =
   | run(Text, List<Int>, Limits)
   | begin(Text, List<Int>, Limits)
@@ -101,6 +101,15 @@ pub fn added_pins_change_no_answer(
   var untouched = copy machine, pinned = copy machine
   pinned.add_pins(names) catch _ {}
   dialogues_are_the_same(edit pinned, edit untouched, request, devices)
+}
+
+// Nor does taking the pins off.
+pub fn removed_pins_change_no_answer(machine: Machine, request: Request, devices: Devices) -> Bool {
+  claim result
+
+  var untouched = copy machine, unpinned = copy machine
+  unpinned.remove_all_pins()
+  dialogues_are_the_same(edit unpinned, edit untouched, request, devices)
 }
 
 fn reply_to(edit machine: Machine, request: Request, before: Devices) -> Results {
@@ -162,6 +171,26 @@ pub fn adding_pins_is_like_making(
 
   refusal_from(() => in_use.add_pins(later))
     == refusal_from(() => { _ = Machine.new(program, area_bytes, earlier + later) })
+}
+
+// Once its pins are off, a machine has just the ring of a new one with its program and area. Any
+// pins then get the same refusal from both, or none.
+pub fn removing_pins_is_like_making(
+  edit used: Machine,
+  program: Program,
+  area_bytes: Size,
+  pins: [Text],
+) -> Bool {
+  claim if succeeds
+      and identical((old used).storage(), program.storage.value)
+      and (old used).area_bytes() == machine.area_used(program.storage.value, area_bytes) {
+    result
+  }
+
+  var fresh = Machine.new(program, area_bytes)
+  used.remove_all_pins()
+  used.ring() == fresh.ring()
+    and refusal_from(() => used.add_pins(pins)) == refusal_from(() => fresh.add_pins(pins))
 }
 
 fn refusal_from(act: fn() fails Refusal) -> Refusal? {

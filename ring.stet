@@ -87,6 +87,8 @@ pub fn Ring.new(demands: [Demand], capacity: Size) -> Ring? {
     ring.plain() == empty_ring(demands, capacity - pinned_size(demands))
   }
 
+  claim if result is some(ring) and demands.all(demand => not demand.is_pinned) { ring.is_blank() }
+
   if room_needed(demands) > capacity { return none }
 
   var slots = List<Slot>(), start: u32 = 0
@@ -203,6 +205,8 @@ pub fn Ring.pin(edit self, id: u32) -> u32 {
 // Evicts every procedure, even those that are pinned, and gives the ring the whole area. Returns
 // how many it evicted.
 pub fn Ring.reset(edit self) -> Size {
+  claim @is_reset_from(old self) and result == (old self).resident_count()
+
   evicted = @slots.count(slot => slot.address != absent)
   for edit slot in @slots { slot = Slot { size: slot.size } }
   (@start, @head, @first, @latest) = (0, @end, nobody, nobody)
@@ -267,6 +271,21 @@ pub spec fn Ring.keeps_pins(self, before: Ring) -> Bool {
 pub spec fn Ring.is_clear(self) -> Bool {
   @head == @end and every slot in @slots { slot.address < @start or slot.address == absent }
 }
+
+// Whether nothing is pinned or loaded, and the next load will go at the start of the area.
+pub spec fn Ring.is_blank(self) -> Bool {
+  (@start, @head, @first, @latest) == (0, @end, nobody, nobody)
+    and every slot in @slots { slot == Slot { size: slot.size } }
+}
+
+pub spec fn Ring.is_reset_from(self, before: Ring) -> Bool {
+  @is_blank()
+    and @end == before.end
+    and @slots.size == before.slots.size
+    and every id, was in before.slots { @slots[id].size == was.size }
+}
+
+pub spec fn Ring.resident_count(self) -> Int { @slots.count(slot => slot.address != absent) }
 
 pub spec fn Ring.can_add_pins(self, demands: [Demand]) -> Bool {
   has_pins_of(demands, demands_in(@slots, @start)) and leaves_room(demands, @end)
