@@ -163,6 +163,9 @@ pub fn Trial.suggest(self, max_tries: Size = 100) -> Advice {
   claim result.bytes_with_pins <= result.bytes_without_pins
   claim result.bytes_without_pins == @bytes_with([])
     and result.bytes_with_pins == @bytes_with(result.pins)
+  claim every id, name in @program.storage.names.keys() {
+    if max_tries > 0 and @is_costliest_pin(id) { result.bytes_with_pins <= @bytes_with([name]) }
+  }
 
   (storage, capacity) = (@program.storage, @area_bytes / word_bytes)
   unpinned = measure(machine.demands_of(storage.value), capacity, @history)
@@ -318,6 +321,30 @@ fn candidates(plan: Plan, capacity: Size, rejected: Set<Size>) -> List<Size> {
 spec fn Trial.bytes_with(self, pins: [Text]) -> Int {
   demands = machine.demands_with(@program.storage.value, pins)
   words_for(demands, @area_bytes / word_bytes, @history.recorded()) * word_bytes
+}
+
+spec fn Trial.is_costliest_pin(self, id: Int) -> Bool {
+  (demands, capacity) = (machine.demands_with(@program.storage.value, []), @area_bytes / word_bytes)
+  is_costliest(demands, loads_for(demands, capacity, @history.recorded()), capacity, id)
+}
+
+// Whether, of the procedures that would be accepted as the only pin, this is the first of those
+// whose loads cost the most.
+spec fn is_costliest(demands: [Demand], loads: [Int], capacity: Int, id: Int) -> Bool {
+  may_pin(demands, capacity, id) and every other in 0..demands.size {
+    (cost, other_cost) = (words_of(demands, loads, id), words_of(demands, loads, other))
+    if may_pin(demands, capacity, other) {
+      other_cost < cost or (other_cost == cost and id <= other)
+    }
+  }
+}
+
+spec fn may_pin(demands: [Demand], capacity: Int, id: Int) -> Bool {
+  0 <= id < demands.size and ring.leaves_room(ring.with_pin(demands, id), capacity)
+}
+
+spec fn words_of(demands: [Demand], loads: [Int], id: Int) -> Int {
+  (loads.get(id) else 0) * (demands.get(id)?.size else 0)
 }
 
 spec fn words_for(demands: [Demand], capacity: Int, entries: [u32]) -> Int {

@@ -1,5 +1,7 @@
-import ringvm { Advice, Builder, Machine, Trial }
+import random
+import ringvm { Advice, Builder, Devices, Machine, Program, Trial }
 import ./jobs { add_sized, run_each, run_each_on }
+import ./samples { smallest_area }
 
 // The advice for 100 rounds of procedures with these sizes, which are named "a", "b" and so on.
 fn advice_for(sizes: [Size], area_bytes: Size, max_tries: Size) -> Advice {
@@ -34,4 +36,40 @@ test "many tiny pins don't crowd out a large one" {
   var machine = Machine.new(program, 4096, advice.pins)
   run_each_on(edit machine, program.names(), 1000)
   expect machine.stats().bytes_loaded == advice.bytes_with_pins
+}
+
+// Finds the costliest pin by watching a real machine load these runs.
+fn costliest_pin(program: Program, area_bytes: Size, runs: [Text]) -> Text? {
+  var machine = Machine.new(program, area_bytes), devices = Devices {}, costs = Map<Text, Int>()
+  for name in runs {
+    before = machine.stats().bytes_loaded
+    _ = machine.run(name, [], edit devices)
+    costs.get_or_insert(name, 0) += machine.stats().bytes_loaded - before
+  }
+
+  accepted = program.names().filter(name => smallest_area(program, [name]) <= area_bytes)
+  most = try accepted.map(name => costs.get(name) else 0).max()
+  accepted.first_where(name => (costs.get(name) else 0) == most)
+}
+
+// The sizes are few and far apart, so that costs tie, and small pins can crowd out large ones.
+test "advice never loads more than the costliest pin alone" (seed: u64) {
+  var rng = random.new(seed), builder = Builder.new()
+  for n in 0..1 + rng.below(8) {
+    add_sized(edit builder, "p{n}", [4, 20, 40, 40, 200, 400][rng.below(6)])
+  }
+
+  program = builder.build()
+  names = program.names()
+  runs = List.filled_by(rng.below(12), _ => names[rng.below(names.size)]).repeat(1 + rng.below(8))
+  for spare in [0, 4, 20, 40, 60, 200, 400] {
+    area_bytes = smallest_area(program, []) + spare
+    pin = costliest_pin(program, area_bytes, runs) else continue
+    var machine = Machine.new(program, area_bytes, [pin]), trial = Trial.new(program, area_bytes)
+    run_each_on(edit machine, runs, 1)
+    run_each(edit trial, runs)
+    for max_tries in [1, 2, 100] {
+      expect trial.suggest(max_tries).bytes_with_pins <= machine.stats().bytes_loaded
+    }
+  }
 }
