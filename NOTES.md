@@ -25,6 +25,9 @@
     area would. So if I then add a trial's advice, the same runs and keys load exactly the trial's
     figure.
 13. Taking pins off can't fail, and never changes the results of any run or key.
+14. With one try or more, the advice never loads more than the costliest pin alone would. Of the
+    procedures that would be accepted as the only pin, that's the one whose loads cost the most
+    bytes in the trial, or the first added on a tie.
 
 ## Other rules
 - Pins have to leave room for every procedure that isn't pinned, even one that nothing calls, since
@@ -43,6 +46,7 @@
 - A trial's advice and figures are for a machine with just those pins, that's new or has just had
   its pins taken off. One that has other pins may refuse them, and one that's in use may load a
   different number of bytes. The figure with pins includes loading them.
+- The costliest pin is only suggested in place of the search's pins if it loads less than they do.
 - A callee's registers past its arguments hold whatever that run last left there. Each run starts
   with all but its arguments at zero.
 - An instruction that faults counts as a step. A label or a trip through the loader doesn't.

@@ -105,8 +105,13 @@ one that's already pinned is passed over. If that leaves no new pin, nothing cha
 There's no way to take a pin off, and a trial can't be given any.
 
 The search for pins is greedy, so better ones may exist. Against brute force on 2,000 random
-programs of nine procedures, its pins were the best ones 55% of the time. They loaded 8% more than
-the best on average, and 2.6 times as much at worst.
+programs of nine procedures, the search alone found the best ones 55% of the time, and its pins
+loaded 8% more than the best on average.
+
+With one try or more, the advice also never loads more than the *costliest pin* would alone. Of the
+procedures that would be accepted as the only pin, that's the one whose loads cost the most bytes in
+the trial, or the first added on a tie. Measuring it doesn't count as a try. The best pins may still
+load many times less than the advice.
 
 By default calls may nest 100,000 deep, and a run may go on forever. `Limits` changes both. A call's
 registers take up to 2 KB outside the code area, so runaway recursion can take over 200 MB before

@@ -156,8 +156,9 @@ inline fn Trial.record(edit self, take turn: Turn, edit devices: Devices) -> Pro
 
 pub fn Trial.stats(self) -> Stats { @machine.stats() }
 
-// Suggests pins for the runs so far, after measuring at most `max_tries` sets of them. The search
-// is greedy, so a better set may exist.
+// Suggests pins for the runs so far, after searching at most `max_tries` sets of them. The search
+// is greedy, so a better set may exist. With any tries at all, it also measures the costliest pin
+// alone, and suggests that if it loads less.
 pub fn Trial.suggest(self, max_tries: Size = 100) -> Advice {
   claim machine.accepts(@program.storage.value, @area_bytes, result.pins)
   claim result.bytes_with_pins <= result.bytes_without_pins
@@ -176,12 +177,32 @@ pub fn Trial.suggest(self, max_tries: Size = 100) -> Advice {
     panic("a replay without pins loads what the trial's machine did")
   }
 
-  best = improve(unpinned, capacity, @history, max_tries)
+  costliest = costliest_pin(unpinned, capacity)
+  prove unpinned.demands == machine.demands_with(storage.value, [])
+  prove every id: Int { @is_costliest_pin(id) == (costliest == id) }
+  var best = improve(unpinned, capacity, @history, max_tries)
+
+  // The search begins with small pins, which may leave no room for one that would save more.
+  if max_tries > 0 and costliest is some(id) {
+    alone = measure(demands_with_pin(storage.value, id), capacity, @history)
+      else panic("that pin leaves room")
+    if alone.words_loaded < best.words_loaded { best = alone }
+  }
+
   Advice {
     pins: pinned_names(storage.value, best.demands),
     bytes_without_pins: unpinned.words_loaded * word_bytes,
     bytes_with_pins: best.words_loaded * word_bytes,
   }
+}
+
+fn demands_with_pin(storage: Storage, id: Size) -> List<Demand> {
+  require id < storage.names.size
+  claim result == machine.demands_with(storage, [storage.names.keys()[id]])
+
+  var demands = machine.demands_of(storage)
+  demands[id].is_pinned = true
+  demands
 }
 
 fn pinned_names(storage: Storage, demands: [Demand]) -> List<Text> {
@@ -209,7 +230,9 @@ data Plan { demands: List<Demand>, loads: List<Int>, words_loaded: Int }
 fn measure(take demands: List<Demand>, capacity: Size, recorded: History) -> Plan? {
   proved require recorded.is_closed()
   claim if result is some(plan) {
-    plan.demands == old demands and plan.is_right(capacity, recorded)
+    plan.demands == old demands
+      and plan.loads == loads_for(plan.demands, capacity, recorded.recorded())
+      and plan.is_right(capacity, recorded)
   }
 
   if ring.room_needed(demands) > capacity { return none }
@@ -315,6 +338,40 @@ fn candidates(plan: Plan, capacity: Size, rejected: Set<Size>) -> List<Size> {
 
   ids.sort_by_int(id => -plan.loads[id])
   ids
+}
+
+// Of the procedures that could be the only pin, the first of those whose loads cost the most.
+fn costliest_pin(unpinned: Plan, capacity: Size) -> Size? {
+  proved require every demand in unpinned.demands { not demand.is_pinned }
+  claim every id: Int {
+    is_costliest(unpinned.demands, unpinned.loads, capacity, id) == (result == id)
+  }
+
+  Plan { demands, loads, .. } = unpinned
+  largest = try demands.find_max_by(demand => demand.size)
+  may_pin_largest = ring.room_needed(ring.with_pins(demands, [largest])) <= capacity
+  spare = capacity - demands[largest].size
+
+  var costliest: Size? = none, most = 0
+  for id, demand in demands {
+    invariant if costliest is some(found) {
+      found < id and may_pin(demands, capacity, found) and most == words_of(demands, loads, found)
+    }
+
+    invariant every other in 0..id {
+      cost = words_of(demands, loads, other)
+      if may_pin(demands, capacity, other) {
+        costliest is some(found) and (cost < most or (cost == most and found <= other))
+      }
+    }
+
+    fits = if id == largest { may_pin_largest } else { demand.size <= spare }
+    prove fits == may_pin(demands, capacity, id)
+    cost = loads[id] * demand.size
+    if fits and (costliest is none or cost > most) { (costliest, most) = (id, cost) }
+  }
+
+  costliest
 }
 
 // What the ring's rule says that the recorded runs load, with these pins.

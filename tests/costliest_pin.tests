@@ -1,6 +1,8 @@
 import random
 import ringvm { Advice, Builder, Devices, Machine, Program, Trial }
 import ./jobs { add_sized, run_each, run_each_on }
+import ./plain { Transfer }
+import ./plain_advice { plain_advice }
 import ./samples { smallest_area }
 
 // The advice for 100 rounds of procedures with these sizes, which are named "a", "b" and so on.
@@ -21,6 +23,11 @@ test "a small pin doesn't crowd out a large one that saves more" {
 test "with no tries there are no pins" {
   expect advice_for([40, 400, 20], 440, 0)
     == Advice { pins: [], bytes_without_pins: 46_000, bytes_with_pins: 46_000 }
+}
+
+test "of two pins that cost the same, the first is measured" {
+  expect advice_for([40, 400, 400], 820, 1)
+    == Advice { pins: ["b"], bytes_without_pins: 84_000, bytes_with_pins: 44_400 }
 }
 
 test "many tiny pins don't crowd out a large one" {
@@ -69,7 +76,10 @@ test "advice never loads more than the costliest pin alone" (seed: u64) {
     run_each_on(edit machine, runs, 1)
     run_each(edit trial, runs)
     for max_tries in [1, 2, 100] {
-      expect trial.suggest(max_tries).bytes_with_pins <= machine.stats().bytes_loaded
+      advice = trial.suggest(max_tries)
+      expect advice.bytes_with_pins <= machine.stats().bytes_loaded
+      expect advice
+        == plain_advice(program, area_bytes, runs.map(name => Transfer.begin(name)), max_tries)
     }
   }
 }

@@ -38,6 +38,10 @@ pub fn plain_advice(
     }
   }
 
+  if tries > 0 and day.costliest_alone(unpinned) is some(plan) and plan.bytes < best.bytes {
+    best = plan
+  }
+
   Advice {
     pins: best.pins.sorted().map(id => names[id]),
     bytes_without_pins: unpinned.bytes,
@@ -60,6 +64,14 @@ fn Day.candidates(self, plan: Plan) -> List<Int> {
     .filled_by(@sizes.size, id => id)
     .filter(id => plan.loads[id] > 1 and (@sizes[id] <= spare or id == largest))
     .sorted_by(id => -plan.loads[id])
+}
+
+fn Day.costliest_alone(self, unpinned: Plan) -> Plan? {
+  by_cost = List
+    .filled_by(@sizes.size, id => id)
+    .filter(id => @spare_bytes([id]) >= 0)
+    .sorted_by(id => -unpinned.loads[id] * @sizes[id])
+  @measure([try by_cost.first()])
 }
 
 fn Day.measure(self, pins: [Int]) -> Plan? {
