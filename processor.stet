@@ -118,7 +118,9 @@ pub inline fn Processor.run(
   claim if succeeds {
     match result {
       :returned(value) => outcome.ending == :value(value)
-      :waiting(run) => outcome.ending == :waiting(run.meant) and run.is_right_for(meant.storage)
+      :waiting(run) => outcome.ending == :waiting(run.meant)
+        and run.is_right_for(meant.storage)
+        and run.is_compact()
     }
   }
 

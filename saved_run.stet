@@ -1,6 +1,10 @@
 // Moves a run on to the processor, and off it again when it waits.
 part of processor
 
+// A waiting run may keep this much more than it needs, so that a key's usual calls find room.
+const spare_registers = 64
+const spare_frames = 64
+
 // A run that isn't on the processor. It has no address in the code area, so it needs no mending
 // when a procedure is evicted. Its lists are only ever moved, so their sizes cost no time.
 pub type SavedRun {
@@ -65,7 +69,7 @@ fn Processor.save(edit self, max_depth: Size, max_steps: Int) -> SavedRun {
 
   proved require @cursor.has_stopped(self, :waiting)
   proved require max_depth == @meant.from.max_depth and max_steps == @meant.from.max_steps
-  claim result.is_right_for(@loader.storage.value)
+  claim result.is_right_for(@loader.storage.value) and result.is_compact()
   claim @cursor.has_ended(self, :waiting(result.meant))
 
   proof next_wait(Cursor { ..@cursor, steps_left: @cursor.steps_left + 1 }, self)
@@ -101,4 +105,10 @@ pub spec fn SavedRun.is_right_for(self, storage: Storage) -> Bool {
     and 0 <= @base <= @registers.size - window_size
     and @stack.size <= @max_depth == @meant.max_depth
     and 0 <= @max_steps == @meant.max_steps
+}
+
+// Whether its lists are no longer than its present callers account for.
+pub spec fn SavedRun.is_compact(self) -> Bool {
+  @registers.size <= @base + window_size + spare_registers
+    and @stack.size <= 2 * @depth + spare_frames
 }

@@ -12,6 +12,7 @@ pub type WaitingRuns {
   pub readonly latest_number: Int = 0,
 }
   claim every number, _ in @runs { number <= @latest_number }
+  claim every _, run in @runs { run.is_compact() }
 
 pub fn WaitingRuns.new() -> WaitingRuns { WaitingRuns {} }
 
@@ -21,7 +22,7 @@ pub fn WaitingRuns.new_number(edit self) -> Int {
 }
 
 pub fn WaitingRuns.add(edit self, number: Int, take run: SavedRun) {
-  proved require number <= @latest_number
+  proved require number <= @latest_number and run.is_compact()
 
   @runs[number] = run
   @peak_size = max(@peak_size, @runs.size)
