@@ -17,7 +17,8 @@
 8. The area that a refusal says the program needs is accepted with no pins, and one byte less is
    refused. The area that it says my pins need is accepted with them, and one byte less is refused.
 9. A waiting run goes on exactly where it stopped, with its registers and callers as it left them,
-   whatever ran, or was evicted, pinned or unpinned meanwhile.
+   whatever ran, or was evicted, pinned or unpinned meanwhile. Only its registers past the waiting
+   procedure's r255 go back to zero.
 10. Once adding pins succeeds, the pinned procedures are exactly the earlier ones and those that I
     named, and all of them are in the code area.
 11. If adding pins fails, the machine is just as it was.
@@ -28,6 +29,8 @@
 14. With one try or more, the advice never loads more than the costliest pin alone would. Of the
     procedures that would be accepted as the only pin, that's the one whose loads cost the most
     bytes in the trial, or the first added on a tie.
+15. A waiting run's memory depends on the callers that it has now, and not on how deep it once went
+    or how many arguments it began with. A key takes no longer for a deep run.
 
 ## Other rules
 - Pins have to leave room for every procedure that isn't pinned, even one that nothing calls, since
@@ -47,8 +50,8 @@
   its pins taken off. One that has other pins may refuse them, and one that's in use may load a
   different number of bytes. The figure with pins includes loading them.
 - The costliest pin is only suggested in place of the search's pins if it loads less than they do.
-- A callee's registers past its arguments hold whatever that run last left there. Each run starts
-  with all but its arguments at zero.
+- A callee's registers past its arguments hold whatever that run last left there, unless a wait has
+  cleared them. Each run starts with all but its arguments at zero.
 - An instruction that faults counts as a step. A label or a trip through the loader doesn't.
 - The procedure that a run begins with doesn't count toward `max_depth`.
 - A remainder has the sign of the number that's divided.
@@ -59,5 +62,7 @@
 - Of the statistics, a key that reloads its procedure adds only to the loads, bytes and evictions.
 - The table of waiting runs is resized now and then as their number grows or falls. That one call
   takes time for each of them, but the average for a call doesn't depend on how many there are.
+- So are a run's registers and callers, once it needs under half of them or outgrows them. That one
+  key takes time for each, but the average for a key doesn't depend on the run's depth.
 - A trial's record may grow with its keys, as it does with its runs, since its advice covers them
   all.

@@ -120,7 +120,9 @@ text and 8 GiB in one jump.
 
 The limit on steps starts afresh with each key, while the limit on depth counts all of a run's
 callers. A waiting run holds no code space, but keeps its registers and callers, which take at least
-2 KB, until it ends or is abandoned.
+2 KB, until it ends or is abandoned. That memory depends on the callers that it has now, and not on
+how deep it once went or how many arguments it began with. So when a run waits, its registers past
+the waiting procedure's r255 go back to zero, and the others stay as they are.
 
 [demo/](demo/main.stet) runs a railway kiosk of 37 KB in 2 KB:
 
@@ -169,7 +171,10 @@ minutes on four cores, and `stet prove deps` proves them all.
 **Waiting**
 - `begin` and `give_key` do what meaning.stet says too, as far as the next wait, on a machine or a
   trial. A key goes on just after its wait, with the registers, callers and limits that the run had
-  there, and the devices that came with the key.
+  there, and the devices that came with the key. Only the registers past the waiting procedure's
+  r255 are back at zero.
+- A waiting run keeps at most 64 registers past that r255, and at most 64 frames more than twice its
+  callers. That the memory for the rest is really given back is only tested.
 - Nothing that other runs do changes the results of a waiting run's key. Two machines with one
   program answer the same runs and keys alike, whatever their areas and pins
   ([proved.stet](proved.stet)).
@@ -240,6 +245,8 @@ has other pins may refuse the advice, or load far more than it says.
 - Runs end when they should, and don't panic. Random programs, areas, pins and orders of keys are
   compared with a plain machine, which shares nothing with meaning.stet.
 - A trial's figure with pins is what a new machine loads for the same runs and keys.
+- Waiting runs that once went deep, or began with many arguments, give that memory back.
+  [bench/memory/](bench/memory/main.stet) holds them to 100 MB.
 - A key takes no longer for a deep run, or beside many others. That a machine's memory doesn't grow
   with its keys, or with runs that have ended, was only measured by hand.
 - The pins are good ones. The advice is compared with that of a plain search, and the vector lanes

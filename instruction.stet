@@ -26,7 +26,7 @@ pub type Instruction =
   | print(Text)
   | print_number(Register)
   // Pauses the run until the host gives it a key, which may be any Int, and puts that in the
-  // register.
+  // register. The run's registers past this procedure's r255 go back to zero.
   | wait_for_key(Register)
   // A label takes no space, and is only known inside its own procedure.
   | label(Text)

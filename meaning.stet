@@ -158,7 +158,7 @@ pub spec fn Run.step(self, before: State) -> State {
         ..@from,
         here: s.here,
         callers: s.callers,
-        registers: s.registers,
+        registers: up_to_r255(s.registers, base),
         key_register: to,
       }
 
@@ -220,6 +220,17 @@ spec fn State.set_checked(self, register: Register, exact: Int) -> State {
 }
 
 pub spec fn value_in(registers: [Int], at: Int) -> Int { registers.get(at) else 0 }
+
+// What a waiting run keeps. The registers past its procedure's r255 go back to zero.
+pub spec fn up_to_r255(registers: [Int], base: Int) -> [Int] {
+  opaque
+
+  claim every at: Size {
+    value_in(result, at) == if at <= base + 255 { value_in(registers, at) } else { 0 }
+  }
+
+  registers[..(base + 256).clamp(0, registers.size)]
+}
 
 spec fn with_value(registers: [Int], changed: Int, value: Int) -> [Int] {
   opaque

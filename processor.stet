@@ -128,13 +128,13 @@ pub inline fn Processor.run(
   claim @running == outcome.here.procedure and @steps_left() == old saved.max_steps - outcome.steps
 
   (@meant, @first_ring) = (proof_only(meant), proof_only(@loader.ring))
-  (max_depth, max_steps) = (saved.max_depth, saved.max_steps)
+  (max_depth, max_steps, peak_bits) = (saved.max_depth, saved.max_steps, saved.peak_bits)
   @restore(saved)
   observe(:begin(@running))
 
   swap(edit @devices, edit devices)
   stop = @interpret(max_depth, observe)
-  waiting: SavedRun? = if stop is :waiting { @save(max_depth, max_steps) } else { none }
+  waiting: SavedRun? = if stop is :waiting { @save(max_depth, max_steps, peak_bits) } else { none }
   proof ending_lasts(@meant, @cursor.steps_left)
   swap(edit @devices, edit devices)
   @printer.flush(edit devices.output)
@@ -153,6 +153,7 @@ fn Processor.interpret(edit self, max_depth: Size, observe: fn(Entry)) -> Stop {
   proved require @cursor.is_in_step(self) and max_depth == @meant.from.max_depth
   claim @cursor.has_stopped(self, result) and result is (:finished | :faulted(_) | :waiting)
 
+  first_size = @registers.size
   loop {
     invariant @cursor.is_in_step(self)
 
@@ -174,8 +175,12 @@ fn Processor.interpret(edit self, max_depth: Size, observe: fn(Entry)) -> Stop {
           @stack.grow_to(min(@depth + @depth / 8 + 16, max_depth), Frame {})
         }
 
+        // Each wait drops these again, so the margin goes by the growth since then. One that went
+        // by their number would make every key slow for a deep run.
         needed = base + @loader.code[at + 1] + window_size
-        if needed > @registers.size { @registers.grow_to(needed + needed / 8, 0) }
+        if needed > @registers.size {
+          @registers.grow_to(needed + (needed - first_size) / 8 + 32, 0)
+        }
 
         // The call is made again.
         @cursor.steps_left += 1

@@ -6,7 +6,8 @@ const spare_registers = 64
 const spare_frames = 64
 
 // A run that isn't on the processor. It has no address in the code area, so it needs no mending
-// when a procedure is evicted. Its lists are only ever moved, so their sizes cost no time.
+// when a procedure is evicted. Its lists are moved, and only copied once they're twice the size
+// that it needs, so on average their sizes cost no time.
 pub type SavedRun {
   procedure: u32,
   offset: Int = 0,  // Where its next instruction is in that procedure, in bytes.
@@ -14,6 +15,9 @@ pub type SavedRun {
   stack: List<Frame>,
   depth: Size = 0,
   registers: List<Int>,
+  // The bit width of the most registers that it has had, since their list last shrank. A whole Size
+  // would make this record larger, and keys a third slower.
+  peak_bits: u8 = 0,
   max_depth: Size,
   pub readonly max_steps: Int,
   key_register: Register = 0,  // Where its key goes, if it's waiting for one.
@@ -64,7 +68,7 @@ inline fn Processor.restore(edit self, take saved: SavedRun) {
 }
 
 // Takes the current run off the processor, when it has stopped at a wait.
-fn Processor.save(edit self, max_depth: Size, max_steps: Int) -> SavedRun {
+fn Processor.save(edit self, max_depth: Size, max_steps: Int, earlier_bits: u8) -> SavedRun {
   spec state = (old @meant).state(old @cursor.steps_left)
 
   proved require @cursor.has_stopped(self, :waiting)
@@ -75,18 +79,44 @@ fn Processor.save(edit self, max_depth: Size, max_steps: Int) -> SavedRun {
   proof next_wait(Cursor { ..@cursor, steps_left: @cursor.steps_left + 1 }, self)
   Cursor { at, base, .. } = @cursor
   depth = replace(edit @depth, 0)
+  var stack = @stack.take(), registers = @registers.take()
+  trim_stack(edit stack, depth)
+  peak_bits = trim_registers(edit registers, base + window_size, earlier_bits)
   SavedRun {
     procedure: @running,
     offset: at + word_bytes - @origin,
     base,
-    stack: @stack.take(),
+    stack,
     depth,
-    registers: @registers.take(),
+    registers,
+    peak_bits,
     max_depth,
     max_steps,
     key_register: @loader.code[at + 1],
     meant: proof_only(state.checkpoint() else @meant.from),
   }
+}
+
+inline fn trim_stack(edit stack: List<Frame>, depth: Size) {
+  if stack.size > 2 * depth + spare_frames {
+    stack.truncate(depth)
+    stack.shrink_to_fit()
+  }
+}
+
+// Puts the registers after the first `kept` back to zero, and returns the new `peak_bits`. A list
+// keeps the memory of its peak until it's shrunk.
+inline fn trim_registers(edit registers: List<Int>, kept: Size, earlier_bits: u8) -> u8 {
+  peak_bits = max(earlier_bits, u8(registers.size.bit_width()))
+  if registers.size > kept + spare_registers {
+    registers.truncate(kept)
+  } else {
+    registers[kept..].fill(0)
+  }
+
+  if peak_bits <= kept.bit_width() + 1 { return peak_bits }
+  registers.shrink_to_fit()
+  u8(registers.size.bit_width())
 }
 
 // Whether it has the place, the callers, the registers and the limits that it's meant to.
@@ -109,6 +139,7 @@ pub spec fn SavedRun.is_right_for(self, storage: Storage) -> Bool {
 
 // Whether its lists are no longer than its present callers account for.
 pub spec fn SavedRun.is_compact(self) -> Bool {
+  opaque
   @registers.size <= @base + window_size + spare_registers
     and @stack.size <= 2 * @depth + spare_frames
 }

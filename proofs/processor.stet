@@ -240,7 +240,7 @@ proof fn next_wait(cpu: Cursor, m: Processor) {
       ..m.meant.from,
       here: next.here,
       callers: state.callers,
-      registers: state.registers,
+      registers: meaning.up_to_r255(state.registers, state.here.base),
       key_register: m.loader.code[cpu.at + 1],
     }),
   }

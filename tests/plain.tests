@@ -72,6 +72,7 @@ fn PlainMachine.go_on(edit self, run: PlainRun, number: Int?) -> Ending {
       }
       :wait_for_key(to) => {
         given = number else return :fault(:cannot_wait, here.procedure)
+        registers.truncate(here.base + 256)
         @waiting[given] = (PlainRun { here, callers, registers, limits }, to)
         return :waiting
       }
