@@ -85,6 +85,7 @@ fn main() {
 | `machine.give_key(number, key, edit devices)` | Has a waiting run go on with these devices, until it returns, faults or waits again under the same number. A key is any Int. |
 | `machine.abandon(number)` | Ends a waiting run, with no load and no step. If the number isn't waiting, this and `give_key` fail with NotWaiting, and change nothing. |
 | `machine.add_pins(names)` | Pins these procedures too, on a machine that may be in use. It fails with a Refusal, and changes nothing, if a new machine would refuse them together with the earlier pins. `:unknown_pin` has the first name that's no procedure's, and `:pins_leave_too_little` has the smallest area for all the pins. |
+| `machine.remove_all_pins()` | Takes all the pins off and empties the code area, on a machine that may be in use. It can't fail. |
 | `machine.stats()` | Counts loads, bytes, evictions and trips through the loader. |
 | `stats.load_time(per_load, bytes_per_second)` | Returns the delay for each load plus the time to read all their bytes, with the total rounded up to a whole microsecond. A speed of zero or less panics. |
 | `machine.residents()` | Lists what's in the code area now. |
@@ -93,8 +94,11 @@ fn main() {
 | `trial.suggest(max_tries)` | Returns pins, and the bytes loaded with and without them, by everything so far. That includes runs that were abandoned, and those that are waiting, which can still go on. It uses up to four cores, and gives the same advice on any number. |
 
 To follow a trial's advice without losing the runs that are waiting, call
-`machine.add_pins(advice.pins)`, at any time between runs and keys. A repeated name counts once, and
-one that's already pinned is passed over. If that leaves no new pin, nothing changes. Otherwise:
+`machine.remove_all_pins()` and then `machine.add_pins(advice.pins)`, at any time between runs and
+keys. Counting from when the pins came off, the trial's runs and keys then load exactly its figure.
+
+When you add pins, a repeated name counts once, and one that's already pinned is passed over. If
+that leaves no new pin, nothing changes. Otherwise:
 - Every resident that wasn't pinned is evicted, even one that you named, and each counts as an
   eviction.
 - Each new pin is loaded at once, and counts as a load. They go directly after the earlier pins, in
@@ -102,7 +106,13 @@ one that's already pinned is passed over. If that leaves no new pin, nothing cha
 - It takes no step, and is neither an indirect call nor a redirected return. Waiting runs keep their
   numbers, and can still go on.
 
-There's no way to take a pin off, and a trial can't be given any.
+When you take the pins off, even if there were none:
+- Every resident is evicted, and each counts as an eviction. The ring begins afresh with the whole
+  area, so the machine accepts, refuses and loads just what a new one would.
+- It loads nothing, takes no step, and is neither an indirect call nor a redirected return. Waiting
+  runs keep their numbers, and can still go on.
+
+A trial has no pins to add or take off.
 
 The search for pins is greedy, so better ones may exist. Against brute force on 2,000 random
 programs of nine procedures, the search alone found the best ones 55% of the time, and its pins
@@ -144,7 +154,7 @@ is a kiosk of 10,000 procedures and 2.3 MB, which serves 2 million key presses i
 whether the run is alone, or 50,000 calls deep beside 10,000 others.
 
 [bench/pinning/](bench/pinning/main.stet) adds pins to a machine with a million procedures. Pinning
-half of them takes about 30 ms. A list that has a new pin takes time for each of the program's
+half of them takes about 30 ms, and taking them all off about 3 ms. A list that has a new pin takes time for each of the program's
 procedures, so one long list is quicker than many short ones.
 
 ## What's proved
@@ -196,7 +206,7 @@ minutes on four cores, and `stet prove deps` proves them all.
 **The ring and its pins**
 - The ring never gives two loaded procedures the same space.
 - The area is never larger than you asked for. It's only smaller by being rounded down to a multiple
-  of 4 bytes, or when it still holds the whole program. No run or added pin changes its size.
+  of 4 bytes, or when it still holds the whole program. No run or change of pins alters its size.
 - A load evicts exactly the procedures that it overlaps, and moves nothing.
 - Pinned procedures have their places from the start, and no run evicts or moves one, even if it
   faults.
@@ -220,6 +230,14 @@ minutes on four cores, and `stet prove deps` proves them all.
 - It takes no step, and changes no waiting run, nor the results of any later run or key
   ([proved.stet](proved.stet)). What it adds to the statistics is only tested.
 
+**Taking the pins off**
+- It can't fail. Afterwards nothing is pinned or loaded, and the ring is just that of a new machine
+  with the same program and area. Any pins that you add next get the same refusal from both, or none
+  ([proved.stet](proved.stet)). That the two go on to load the same is only tested.
+- Each resident counts as one eviction, and no other statistic changes.
+- It takes no step, and changes no waiting run, nor the results of any later run or key
+  ([proved.stet](proved.stet)).
+
 **Load time**
 - It's never shorter than the counted loads and bytes take at your delay and speed, and is less than
   a microsecond longer, whenever a Duration can hold it. If it's too long, it's the longest
@@ -230,7 +248,8 @@ minutes on four cores, and `stet prove deps` proves them all.
 These are for a new machine with the trial's program and area, and no other pins. One that already
 has other pins may refuse the advice, or load far more than it says.
 - The machine accepts the suggested pins.
-- The figure with pins is never larger than the one without.
+- The figure with pins is never larger than the one without. With one try or more, it's never larger
+  than the figure for the costliest pin alone.
 - Each figure is what the rule in [ring_rule.stet](ring_rule.stet) loads for the keys, calls and
   returns that the trial recorded, and a machine's ring follows that rule too. That the record
   matches what a machine does is only tested.
@@ -239,12 +258,13 @@ has other pins may refuse the advice, or load far more than it says.
 - Every `build` checks the sizes in storage.
 - Every `load_time` checks that the speed is above zero.
 - Every `suggest` checks that its figure without pins is what the trial's machine really loaded, and
-  panics if it isn't.
+  panics if it isn't. It also checks that the costliest pin leaves room.
 
 ## What's only tested
 - Runs end when they should, and don't panic. Random programs, areas, pins and orders of keys are
   compared with a plain machine, which shares nothing with meaning.stet.
-- A trial's figure with pins is what a new machine loads for the same runs and keys.
+- A trial's figure with pins is what a new machine loads for the same runs and keys, and so does a
+  used one once its pins have been taken off.
 - Waiting runs that once went deep, or began with many arguments, give that memory back.
   [bench/memory/](bench/memory/main.stet) holds them to 100 MB.
 - A key takes no longer for a deep run, or beside many others. That a machine's memory doesn't grow
@@ -255,8 +275,8 @@ has other pins may refuse the advice, or load far more than it says.
   product. [bench/lopsided/](bench/lopsided/main.stet) times it for a few huge procedures among many
   tiny ones.
 - The statistics and the residents are exact, and a patched call doesn't go through the loader, even
-  after a wait. They're compared with a plain model of the ring, also in sessions that add pins at
-  random.
+  after a wait. They're compared with a plain model of the ring, also in sessions that add pins and
+  take them off at random.
 - The reasons and numbers in the builder's refusals, and the wording of a machine's.
   [slow/limits.sh](slow/limits.sh) tries a text and a jump that are too long, at full size. It needs
   17 GB of memory, so it has to be run by hand.
