@@ -75,6 +75,10 @@ fn main() {
 }
 ```
 
+**A run's number belongs to one machine or trial.** Another may use the same number for a run of its
+own, and can't tell that a key was meant for the old one. So if you replace a machine or a trial,
+you must drop all its numbers, or one customer's key may go to another's sale.
+
 | Call | What it does |
 |-|-|
 | `builder.add(name, body)` | Adds a procedure. [instruction.stet](instruction.stet) lists the instructions, and says how a call passes its arguments. |
@@ -113,6 +117,12 @@ When you take the pins off, even if there were none:
   runs keep their numbers, and can still go on.
 
 A trial has no pins to add or take off.
+
+**Advice only suits the job that was tried.** Pins take room from the ring, so another job may load
+far more with them than with none. Give the demo's kiosk 600 keys that alternate 112 and 113, which
+are two of its diagnostics. In 2,048 bytes it loads 1,608 bytes with no pins, and 394,964 with the
+pins from Monday's trial. So put every usual job in the trial. If the jobs change later, make a new
+trial, and follow its advice with `remove_all_pins` and `add_pins` as above.
 
 The search for pins is greedy, so better ones may exist. Against brute force on 2,000 random
 programs of nine procedures, the search alone found the best ones 55% of the time, and its pins
@@ -154,8 +164,8 @@ is a kiosk of 10,000 procedures and 2.3 MB, which serves 2 million key presses i
 whether the run is alone, or 50,000 calls deep beside 10,000 others.
 
 [bench/pinning/](bench/pinning/main.stet) adds pins to a machine with a million procedures. Pinning
-half of them takes about 30 ms, and taking them all off about 3 ms. A list that has a new pin takes time for each of the program's
-procedures, so one long list is quicker than many short ones.
+half of them takes about 30 ms, and taking them all off about 3 ms. A list that has a new pin takes
+time for each of the program's procedures, so one long list is quicker than many short ones.
 
 ## What's proved
 These are about calls that return or fail. They don't rule out a panic, or a call that never ends.

@@ -27,3 +27,15 @@ test "the kiosk's day is the same with pins, and loads less" {
 
   expect printed.ends_with("{dialogue}\n")
 }
+
+test "Monday's pins don't suit a day of diagnostics, as README.md warns" {
+  program = kiosk.program()
+  var trial = Trial.new(program, area_bytes), monday = day(1)
+  _ = trial.run("serve", [monday.memory.size], edit monday)
+  for (pins, bytes) in [(List<Text>(), 1608), (trial.suggest().pins, 394_964)] {
+    var machine = Machine.new(program, area_bytes, pins)
+    var devices = Devices { memory: List.filled_by(600, at => 112 + at % 2) }
+    _ = machine.run("serve", [600], edit devices)
+    expect machine.stats().bytes_loaded == bytes
+  }
+}
