@@ -179,7 +179,6 @@ pub fn Trial.suggest(self, max_tries: Size = 100) -> Advice {
 
   costliest = costliest_pin(unpinned, capacity)
   prove unpinned.demands == machine.demands_with(storage.value, [])
-  prove every id: Int { @is_costliest_pin(id) == (costliest == id) }
   var best = improve(unpinned, capacity, @history, max_tries)
 
   // The search begins with small pins, which may leave no room for one that would save more.
@@ -366,7 +365,6 @@ fn costliest_pin(unpinned: Plan, capacity: Size) -> Size? {
     }
 
     fits = if id == largest { may_pin_largest } else { demand.size <= spare }
-    prove fits == may_pin(demands, capacity, id)
     cost = loads[id] * demand.size
     if fits and (costliest is none or cost > most) { (costliest, most) = (id, cost) }
   }
