@@ -138,6 +138,9 @@ pub inline fn Processor.run(
   proof ending_lasts(@meant, @cursor.steps_left)
   swap(edit @devices, edit devices)
   @printer.flush(edit devices.output)
+
+  // Both ways out need this, and its proof is slow if it's left until then.
+  prove @loader.is_sound() and @loader.ring.keeps_pins(old @loader.ring)
   if take waiting is some(run) { return :waiting(run) }
 
   value = @registers[0]

@@ -94,6 +94,10 @@ pub fn Ring.new(demands: [Demand], capacity: Size) -> Ring? {
   var slots = List<Slot>(), start: u32 = 0
   slots.reserve_exact(demands.size)
   for Demand { size, is_pinned } in demands {
+    // Each pin goes after all the earlier ones.
+    invariant are_apart(slots)
+      and every slot in slots { slot.address == absent or slot.lies_in(0, start) }
+
     slots.push(Slot { size, address: if is_pinned { start } else { absent } })
     if is_pinned { start += size }
   }
