@@ -30,6 +30,17 @@ test "of two pins that cost the same, the first is measured" {
     == Advice { pins: ["b"], bytes_without_pins: 84_000, bytes_with_pins: 44_400 }
 }
 
+test "the costliest pin is one that would be accepted" {
+  expect advice_for([20, 100, 400, 400], 500, each(1, 100))
+    == Advice { pins: ["b"], bytes_without_pins: 92_000, bytes_with_pins: 82_100 }
+}
+
+// The search tries a and then b. The costliest pin is d, which saves just as much as b.
+test "the search spends a try on the largest procedure, even if that doesn't fit" {
+  expect advice_for([400, 20, 400, 40], 460, 1).pins == ["d"]
+  expect advice_for([400, 20, 400, 40], 460, 2).pins == ["b"]
+}
+
 test "many tiny pins don't crowd out a large one" {
   var builder = Builder.new()
   for n in 0..50 { add_sized(edit builder, "tiny {n}", 4) }

@@ -41,6 +41,31 @@ test "a sale goes on after the procedure that it waits in is unpinned" {
     == Stats { loads: 4, bytes_loaded: 136, evictions: 2, indirect_calls: 2, redirected_returns: 1 }
 }
 
+test "a copy has its own waiting sale, and taking its pins off leaves the original alone" {
+  var original = Machine.new(sales(), 76), devices = Devices {}
+  sale = number_of(original.begin("sale", [], edit devices))
+  expect original.give_key(sale, 250, edit devices) == :waiting(sale)
+  var copied = copy original
+  copied.remove_all_pins()
+
+  expect copied.give_key(sale, 4, edit devices) == :returned(1000)
+  expect original.give_key(sale, 3, edit devices) == :returned(750)
+  expect copied.steps == 12 and original.steps == 12
+  expect copied.stats()
+    == Stats { loads: 4, bytes_loaded: 136, evictions: 2, indirect_calls: 2, redirected_returns: 1 }
+  expect original.stats() == Stats { loads: 2, bytes_loaded: 68, indirect_calls: 2 }
+}
+
+test "only the pins that are still on count toward the room that's needed" {
+  var machine = Machine.new(sales(), 120, ["ask"])
+  expect machine.add_pins(["sale"]) fails :pins_leave_too_little(132)
+  machine.remove_all_pins()
+  machine.add_pins(["sale"])
+  expect machine.add_pins(["ask"]) fails :pins_leave_too_little(132)
+  expect residents_of(machine) == "sale pinned at 0"
+  expect machine.stats() == Stats { loads: 2, bytes_loaded: 68, evictions: 1 }
+}
+
 test "the area is emptied even if there were no pins" {
   var machine = Machine.new(sales(), 1000), devices = Devices {}
   _ = machine.run("test", [], edit devices)

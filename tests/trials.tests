@@ -1,5 +1,5 @@
 import random
-import ringvm { Advice, Builder, Devices, Instruction, Machine, Program, Trial }
+import ringvm { Advice, Builder, Devices, Instruction, Machine, NotWaiting, Program, Trial }
 import ./dialogues { number_of, sales }
 import ./plain { PlainMachine }
 import ./plain_advice { plain_advice }
@@ -142,6 +142,21 @@ fn loaded_by_sale(pins: [Text]) -> (Int, Int) {
 test loaded_by_sale {
   []      => (132, 320)
   ["ask"] => (132, 308)
+}
+
+test "a sale that's abandoned still counts toward the advice" {
+  var trial = Trial.new(sales(), 76), devices = Devices {}
+  first = number_of(trial.begin("sale", [], edit devices))
+  expect trial.give_key(first, 250, edit devices) == :waiting(first)
+  trial.abandon(first)
+  expect trial.run("test", [], edit devices) == 99
+
+  second = number_of(trial.begin("sale", [], edit devices))
+  expect trial.give_key(second, 100, edit devices) == :waiting(second)
+  expect trial.run("test", [], edit devices) == 99
+  expect trial.give_key(second, 2, edit devices) == :returned(200)
+  expect trial.give_key(first, 3, edit devices) fails NotWaiting { .. }
+  expect trial.suggest() == Advice { pins: ["ask"], bytes_without_pins: 332, bytes_with_pins: 308 }
 }
 
 test "advice at any point in a session is the plain search's, and is what machines load" (

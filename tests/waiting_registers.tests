@@ -22,6 +22,16 @@ test peek_after_fill {
   254, true  => :returned(7)
 }
 
+test "a callee can read the key that an earlier callee was given" {
+  var builder = Builder.new(), devices = Devices {}
+  builder.add("top", [:call("ask", 1), :call("peek", 1), :return_value(1)])
+  builder.add("ask", [:wait_for_key(3), :return_value(0)])
+  builder.add("peek", [:return_value(3)])
+  var machine = Machine.new(builder.build(), 20)
+  number = number_of(machine.begin("top", [], edit devices))
+  expect machine.give_key(number, 4321, edit devices) == :returned(4321)
+}
+
 test "a wait clears just the registers past the waiting procedure's r255" (window: Register) {
   var builder = Builder.new(), devices = Devices {}
   builder.add("top", [:call("ask", window), :call("print", 0), :return_value(0)])
