@@ -200,7 +200,7 @@ pub fn Loader.add_pins(edit self, demands: [Demand]) {
     and @keeps_calls_between_pins(old self)
     and @ring.has_added_pins(old @ring, demands)
 
-  @clear_ring()
+  @evict_unpinned()
   for id, demand in demands {
     invariant @is_sound() and @keeps_calls_between_pins(old self)
     invariant @ring.has_added_pins(old @ring, demands[..id] + earlier[id..])
@@ -212,15 +212,15 @@ pub fn Loader.add_pins(edit self, demands: [Demand]) {
 }
 
 // The pins' calls into the ring are put back, and their calls to each other stay patched.
-fn Loader.clear_ring(edit self) {
+fn Loader.evict_unpinned(edit self) {
   proved require @is_sound()
   claim @is_sound() and @keeps_patches(old self)
-  claim @ring.is_clear()
+  claim @ring.has_only_pins()
     and @ring.keeps_pins(old @ring)
     and @ring.demands() == (old @ring).demands()
 
   storage: ProofOnly<Storage> = proof_only(@storage.value)
-  @ring.clear((victim, sites, slots) => {
+  @ring.evict_unpinned((victim, sites, slots) => {
     invariant @code.size == old @code.size and has_procedures(storage, @ring.slots, @code)
     invariant lists_are_right(storage, @ring.slots, @lists)
     invariant pinned_calls_are_right(storage, @ring.slots, @code, @lists, old @ring.start)
@@ -234,7 +234,7 @@ fn Loader.clear_ring(edit self) {
 fn Loader.pin(edit self, id: u32) {
   proved require @is_sound() and @ring.can_pin(id)
   claim @is_sound() and @keeps_patches(old self)
-  claim @ring.is_clear() and @ring.has_pinned(old @ring, id)
+  claim @ring.has_only_pins() and @ring.has_pinned(old @ring, id)
 
   address = @ring.pin(id)
   @copy_in(id, address)
@@ -247,7 +247,7 @@ pub fn Loader.remove_all_pins(edit self) {
   proved require @is_sound()
   claim @is_sound() and @has_evicted_all(old self)
 
-  @stats.evictions += @ring.reset()
+  @stats.evictions += @ring.evict_all_and_unpin()
   @lists = SiteLists.new()
 }
 
@@ -452,7 +452,7 @@ pub spec fn Loader.keeps_calls_between_pins(self, before: Loader) -> Bool {
 
 // Whether the area is empty and has no pins, and all that's been counted is those evictions.
 pub spec fn Loader.has_evicted_all(self, before: Loader) -> Bool {
-  @ring.is_reset_from(before.ring)
+  @ring.has_evicted_all(before.ring)
     and @stats.evictions == before.stats.evictions + before.ring.resident_count()
     and @stats == Stats { ..before.stats, evictions: @stats.evictions }
 }

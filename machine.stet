@@ -69,7 +69,7 @@ pub fn Machine.new(program: Program, area_bytes: Size, pins: [Text] = []) -> Mac
   }
 
   claim if succeeds { result.processor.loader.ring.starts_as(wanted) }
-  claim if succeeds and pins.is_empty() { result.processor.loader.ring.is_blank() }
+  claim if succeeds and pins.is_empty() { result.processor.loader.ring.is_empty_and_unpinned() }
   claim if succeeds { result.processor.loader.ring.end * word_bytes <= area_bytes }
 
   claim if succeeds {

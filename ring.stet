@@ -87,7 +87,9 @@ pub fn Ring.new(demands: [Demand], capacity: Size) -> Ring? {
     ring.plain() == empty_ring(demands, capacity - pinned_size(demands))
   }
 
-  claim if result is some(ring) and demands.all(demand => not demand.is_pinned) { ring.is_blank() }
+  claim if result is some(ring) and demands.all(demand => not demand.is_pinned) {
+    ring.is_empty_and_unpinned()
+  }
 
   if room_needed(demands) > capacity { return none }
 
@@ -103,10 +105,14 @@ pub fn Ring.new(demands: [Demand], capacity: Size) -> Ring? {
   }
 
   prove demands_in(slots, start) == demands
-
-  // With the head at the end, the first load begins a lap.
-  Ring { slots, start, head: u32(capacity), end: u32(capacity), first: nobody, latest: nobody }
+  end = u32(capacity)
+  (head, first, latest) = fresh_start(end)
+  Ring { slots, start, head, end, first, latest }
 }
+
+// The `head`, `first` and `latest` of a ring that begins afresh. The head is at the end, so that
+// the next load begins a lap, and doesn't look for a procedure behind the head to follow.
+inline fn fresh_start(end: u32) -> (u32, u32, u32) { (end, nobody, nobody) }
 
 // Gives an absent procedure an address. Each procedure that's in its way is evicted first, and its
 // note is cleared. Just before that, `on_evicting` is given its id, its note and the slots.
@@ -176,8 +182,8 @@ pub inline fn Ring.admit(edit self, id: u32, on_evicting: fn(u32, u32, [Slot])) 
 }
 
 // Evicts every procedure that isn't pinned, in the way that `admit` does.
-pub inline fn Ring.clear(edit self, on_evicting: fn(u32, u32, [Slot])) {
-  claim @is_clear() and @keeps_pins(old self) and @demands() == (old self).demands()
+pub inline fn Ring.evict_unpinned(edit self, on_evicting: fn(u32, u32, [Slot])) {
+  claim @has_only_pins() and @keeps_pins(old self) and @demands() == (old self).demands()
 
   for id in 0..u32(@slots.size) {
     invariant @slots.size == old @slots.size and every other, was in old @slots {
@@ -190,7 +196,7 @@ pub inline fn Ring.clear(edit self, on_evicting: fn(u32, u32, [Slot])) {
     @slots[id] = Slot { size: @slots[id].size }
   }
 
-  (@head, @first, @latest) = (@end, nobody, nobody)
+  (@head, @first, @latest) = fresh_start(@end)
   proof pins_stay_packed(old @slots, @slots, @start)
 }
 
@@ -198,7 +204,7 @@ pub inline fn Ring.clear(edit self, on_evicting: fn(u32, u32, [Slot])) {
 // that space, so it has to be empty.
 pub fn Ring.pin(edit self, id: u32) -> u32 {
   proved require @can_pin(id)
-  claim @is_clear() and @has_pinned(old self, id) and result == old @start
+  claim @has_only_pins() and @has_pinned(old self, id) and result == old @start
 
   address = @start
   @slots[id].address = address
@@ -208,12 +214,13 @@ pub fn Ring.pin(edit self, id: u32) -> u32 {
 
 // Evicts every procedure, even those that are pinned, and gives the ring the whole area. Returns
 // how many it evicted.
-pub fn Ring.reset(edit self) -> Size {
-  claim @is_reset_from(old self) and result == (old self).resident_count()
+pub fn Ring.evict_all_and_unpin(edit self) -> Size {
+  claim @has_evicted_all(old self) and result == (old self).resident_count()
 
   evicted = @slots.count(slot => slot.address != absent)
   for edit slot in @slots { slot = Slot { size: slot.size } }
-  (@start, @head, @first, @latest) = (0, @end, nobody, nobody)
+  @start = 0
+  (@head, @first, @latest) = fresh_start(@end)
   evicted
 }
 
@@ -272,18 +279,18 @@ pub spec fn Ring.keeps_pins(self, before: Ring) -> Bool {
 }
 
 // Whether only the pins are loaded, and the next load will go just after them.
-pub spec fn Ring.is_clear(self) -> Bool {
+pub spec fn Ring.has_only_pins(self) -> Bool {
   @head == @end and every slot in @slots { slot.address < @start or slot.address == absent }
 }
 
 // Whether nothing is pinned or loaded, and the next load will go at the start of the area.
-pub spec fn Ring.is_blank(self) -> Bool {
+pub spec fn Ring.is_empty_and_unpinned(self) -> Bool {
   (@start, @head, @first, @latest) == (0, @end, nobody, nobody)
     and every slot in @slots { slot == Slot { size: slot.size } }
 }
 
-pub spec fn Ring.is_reset_from(self, before: Ring) -> Bool {
-  @is_blank()
+pub spec fn Ring.has_evicted_all(self, before: Ring) -> Bool {
+  @is_empty_and_unpinned()
     and @end == before.end
     and @slots.size == before.slots.size
     and every id, was in before.slots { @slots[id].size == was.size }
@@ -296,7 +303,7 @@ pub spec fn Ring.can_add_pins(self, demands: [Demand]) -> Bool {
 }
 
 pub spec fn Ring.can_pin(self, id: Int) -> Bool {
-  @is_clear()
+  @has_only_pins()
     and @slots.get(id)?.address == absent
     and leaves_room(with_pin(demands_in(@slots, @start), id), @end)
 }
@@ -312,27 +319,31 @@ pub spec fn Ring.has_pinned(self, before: Ring, id: Int) -> Bool {
 // Whether just the pins in `demands` are loaded. The earlier ones are where they were, and the new
 // ones follow them in order of id, with no gaps.
 pub spec fn Ring.has_added_pins(self, before: Ring, demands: [Demand]) -> Bool {
-  @is_clear()
+  @has_only_pins()
     and demands_in(@slots, @start) == demands
     and @start == pinned_size(demands)
     and @extends_pins(before)
 }
 
+// Whether the earlier pins are where they were, and any new ones lie after them in order of id.
 pub spec fn Ring.extends_pins(self, before: Ring) -> Bool {
   @end == before.end
     and @start >= before.start
     and @slots.size == before.slots.size
     and every id, was in before.slots {
       address = @slots[id].address
-      if was.address < before.start {
-        address == was.address
-      } else if address < @start {
-        address >= before.start
-          and every earlier in 0..id { not address <= @slots[earlier].address < @start }
-      } else {
-        true
-      }
+      was_pinned = was.address < before.start
+      is_new_pin = not was_pinned and address < @start
+      (if was_pinned { address == was.address })
+        and (if is_new_pin { address >= before.start and @are_pins_below(id, address) })
     }
+}
+
+// Whether each pin among the first `count` procedures is below this address.
+spec fn Ring.are_pins_below(self, count: Int, address: Int) -> Bool {
+  every id, slot in @slots {
+    if id < count and slot.address < @start { slot.address < address }
+  }
 }
 
 pub spec fn demands_in(slots: [Slot], start: Int) -> [Demand] {

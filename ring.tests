@@ -37,11 +37,11 @@ test "a procedure that the head skips stays loaded" {
   expect ring.slots[1].address == 8
 }
 
-test "a ring that's cleared begins afresh after a new pin" {
+test "a ring that has only its pins begins afresh after a new one" {
   demands = [unpinned(4), unpinned(2), pinned(3), unpinned(1)]
   var ring = Ring.new(demands, 10) else panic("there's room"), evicted = List<u32>()
   expect ring.load(0) == (3, []) and ring.load(1) == (7, [])
-  ring.clear((victim, _, _) => evicted.push(victim))
+  ring.evict_unpinned((victim, _, _) => evicted.push(victim))
   expect evicted == [0, 1]
   expect ring.pin(1) == 3 and ring.slots[2].address == 0
   expect ring.demands() == [unpinned(4), pinned(2), pinned(3), unpinned(1)]

@@ -52,8 +52,8 @@ spec fn is_unpatched(
   }
 }
 
-// This is `calls_are_right`, for just the callers that are pinned. While the ring is being cleared,
-// the others may outlast their callees.
+// This is `calls_are_right`, for just the callers that are pinned. While the others are being
+// evicted, they may outlast their callees.
 spec fn pinned_calls_are_right(
   storage: Storage,
   slots: [Slot],
