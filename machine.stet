@@ -66,7 +66,7 @@ pub fn Machine.new(program: Program, area_bytes: Size, pins: [Text] = []) -> Mac
   // Nothing is evicted from an area that holds the whole program, so any more would go unused.
   capacity = min(area_bytes / word_bytes, demands.sum(demand => Int(demand.size)))
   proof ring.everything_fits(wanted)  // So that limit never causes a refusal.
-  layout = Ring.new(demands, capacity) else {
+  new_ring = Ring.new(demands, capacity) else {
     prove unpinned == demands_with(storage.value, [])
     without_pins = ring.room_needed(unpinned)
     if without_pins > capacity { fail Refusal.area_too_small(without_pins * word_bytes) }
@@ -75,7 +75,7 @@ pub fn Machine.new(program: Program, area_bytes: Size, pins: [Text] = []) -> Mac
     fail Refusal.pins_leave_too_little(ring.room_needed(demands) * word_bytes)
   }
 
-  Machine { processor: Processor.new(Loader.new(storage, layout)) }
+  Machine { processor: Processor.new(Loader.new(storage, new_ring)) }
 }
 
 internal fn Machine.storage(self) -> read Storage { @processor.loader.storage.value }
@@ -90,13 +90,13 @@ pub data Resident { name: Text, offset: Int, size: Int, is_pinned: Bool }
 // What's in the code area now, in order of address.
 pub fn Machine.residents(self) -> List<Resident> {
   var residents = List<Resident>()
-  for id, slot in @processor.loader.ring.slots {
+  for id, slot in @ring().slots {
     if slot.address == absent { continue }
     residents.push(Resident {
       name: @storage().name_of(id),
       offset: Int(slot.address) * word_bytes,
       size: Int(slot.size) * word_bytes,
-      is_pinned: slot.address < @processor.loader.ring.start,
+      is_pinned: @ring().is_pinned(id),
     })
   }
 

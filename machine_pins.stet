@@ -47,12 +47,11 @@ pub fn Machine.add_pins(edit self, names: [Text]) fails Refusal {
   claim @has_same_runs(old self) and @steps == old @steps
 
   proof pins_are_as_named(self, names)
-  layout = @processor.loader.ring
-  if names.all(name => @storage().id_of(name) is some(id) and layout.is_pinned(id)) { return }
+  if names.all(name => @storage().id_of(name) is some(id) and @ring().is_pinned(id)) { return }
 
-  demands = with_named_pins(layout.demands(), @storage(), names)
+  demands = with_named_pins(@ring().demands(), @storage(), names)
   needed = ring.room_needed(demands)
-  if needed > layout.end { fail Refusal.pins_leave_too_little(needed * word_bytes) }
+  if needed > @ring().end { fail Refusal.pins_leave_too_little(needed * word_bytes) }
   @processor.add_pins(demands)
 }
 
@@ -161,11 +160,11 @@ pub spec fn Machine.area_bytes(self) -> Int { @processor.loader.ring.end * word_
 
 // The ring knows a machine's pins by their places, and the claims know them by their names.
 proof fn pins_are_as_named(machine: Machine, names: [Text]) {
-  (storage, layout) = (machine.storage(), machine.processor.loader.ring)
-  earlier = ring.demands_in(layout.slots, layout.start)
+  (storage, its_ring) = (machine.storage(), machine.processor.loader.ring)
+  earlier = ring.demands_in(its_ring.slots, its_ring.start)
 
   claim with_more_pins(earlier, storage, names) == demands_with(storage, machine.pins() + names)
-  claim ring.leaves_room(earlier, layout.end) and accepts(storage, machine.area_bytes(), [])
+  claim ring.leaves_room(earlier, its_ring.end) and accepts(storage, machine.area_bytes(), [])
 
   prove earlier.size == storage.names.size
   prove every id, demand in earlier { demand.size == storage.size_of(id) }
@@ -174,6 +173,6 @@ proof fn pins_are_as_named(machine: Machine, names: [Text]) {
   }
 
   prove earlier == demands_with(storage, machine.pins())
-  ring.pins_leave_room(layout)
-  ring.fewer_pins_fit(demands_with(storage, []), earlier, layout.end)
+  ring.pins_leave_room(its_ring)
+  ring.fewer_pins_fit(demands_with(storage, []), earlier, its_ring.end)
 }

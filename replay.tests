@@ -38,11 +38,11 @@ fn Case.ring_size(self) -> Size { @capacity - ring.pinned_words(@demands) }
 
 // How often a real ring loads each procedure that isn't pinned.
 fn Case.real_loads(self, demands: [Demand]) -> List<Int> {
-  var layout = Ring.new(demands, @capacity) else panic("there's room")
+  var real_ring = Ring.new(demands, @capacity) else panic("there's room")
   var loads = List.filled(demands.size, 0)
   for id in @entries {
-    if layout.slots[id].address == ring.absent {
-      _ = layout.admit(id, (_, _, _) => {})
+    if real_ring.slots[id].address == ring.absent {
+      _ = real_ring.admit(id, (_, _, _) => {})
       loads[id] += 1
     }
   }
