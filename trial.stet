@@ -1,20 +1,12 @@
-// Records trial runs, and looks for pins that would have made them load less.
-//
-// The order in which control enters procedures doesn't depend on the pins. So the program runs just
-// once, and each set of pins is measured exactly, by replaying that order on a model of the ring.
+// Records trial runs, and turns the pins that pin_search.stet finds for them into advice.
 import ./bytecode { word_bytes }
 import ./history { History }
-import ./load_counter { LoadCounter }
 import ./loader { Stats }
 import ./machine { Limits, Machine, NotWaiting, Progress, Refusal, RunError, Turn }
+import ./pin_search
 import ./processor { Devices }
 import ./program { Program, Storage }
-import ./replay { Script }
 import ./ring { Demand }
-import ./ring_lanes { RingLanes }
-
-// With fewer pins than this to try, it's quicker to measure them one at a time.
-const min_lanes = 3
 
 pub type Trial {
   internal readonly program: Program,
@@ -169,7 +161,7 @@ pub fn Trial.suggest(self, max_tries: Size = 100) -> Advice {
   }
 
   (storage, capacity) = (@program.storage, @area_bytes / word_bytes)
-  unpinned = measure(machine.demands_of(storage.value), capacity, @history)
+  unpinned = pin_search.measure(machine.demands_of(storage.value), capacity, @history)
     else panic("the trial's machine accepted this area")
 
   // No claim says that the history is what the machine did, so that's checked here.
@@ -177,13 +169,13 @@ pub fn Trial.suggest(self, max_tries: Size = 100) -> Advice {
     panic("a replay without pins loads what the trial's machine did")
   }
 
-  costliest = costliest_pin(unpinned, capacity)
+  costliest = pin_search.costliest_pin(unpinned, capacity)
   prove unpinned.demands == machine.demands_with(storage.value, [])
-  var best = improve(unpinned, capacity, @history, max_tries)
+  var best = pin_search.improve(unpinned, capacity, @history, max_tries)
 
   // The search begins with small pins, which may leave no room for one that would save more.
   if max_tries > 0 and costliest is some(id) {
-    alone = measure(demands_with_pin(storage.value, id), capacity, @history)
+    alone = pin_search.measure(demands_with_pin(storage.value, id), capacity, @history)
       else panic("that pin leaves room")
     if alone.words_loaded < best.words_loaded { best = alone }
   }
@@ -222,204 +214,18 @@ fn pinned_names(storage: Storage, demands: [Demand]) -> List<Text> {
   pins
 }
 
-// A choice of pins, and how often each procedure is loaded with them.
-data Plan { demands: List<Demand>, loads: List<Int>, words_loaded: Int }
-
-// Replays the entries on a new ring. Returns none if the pins leave too little room.
-fn measure(take demands: List<Demand>, capacity: Size, recorded: History) -> Plan? {
-  proved require recorded.is_closed()
-  claim if result is some(plan) {
-    plan.demands == old demands
-      and plan.loads == loads_for(plan.demands, capacity, recorded.recorded())
-      and plan.is_right(capacity, recorded)
-  }
-
-  if ring.room_needed(demands) > capacity { return none }
-
-  ring_size = capacity - ring.pinned_words(demands)
-  script = Script.new(recorded.phrases, recorded.order, demands)
-  counter = script.play(() => LoadCounter.new(demands, ring_size))
-  proof history.order_is_whole(recorded)
-  proof replay.script_is_faithful(
-    load_counter.nothing_counted(demands, ring_size),
-    script,
-    recorded.phrases,
-    recorded.order,
-    demands,
-  )
-  prove counter.counted()
-    == load_counter.nothing_counted(demands, ring_size).after(script.entries())
-  loads = List.filled_by(demands.size, id => counter.tallies[id].loads + Int(demands[id].is_pinned))
-  prove loads == loads_for(demands, capacity, recorded.recorded())
-  Plan { words_loaded: total_words(demands, loads), demands, loads }
-}
-
-fn total_words(demands: [Demand], loads: [Int]) -> Int {
-  claim result == words_in(demands, loads)
-
-  var words = 0
-  for id, demand in demands { words += loads[id] * demand.size }
-  words
-}
-
-// Pins the most promising procedures, and keeps each change that loads less. It tries a batch at a
-// time, which doubles while that pays, so that a few tries can find many pins.
-fn improve(take start: Plan, capacity: Size, recorded: History, max_tries: Size) -> Plan {
-  proved require recorded.is_closed() and start.is_right(capacity, recorded)
-  claim result.words_loaded <= old start.words_loaded
-  claim result.is_right(capacity, recorded)
-  claim ring.have_same_sizes(result.demands, old start.demands)
-
-  var best = start, batch_size = 1, rejected = Set<Size>(), tries_left = max_tries
-  var ranked = candidates(best, capacity, rejected), next: Size = 0
-  while tries_left > 0 and next < ranked.size {
-    batch = ranked[next..].first_items(batch_size)
-    tries_left -= 1
-    if measure(ring.with_pins(best.demands, batch), capacity, recorded) is some(plan)
-        and plan.words_loaded < best.words_loaded {
-      (best, batch_size) = (plan, batch.size * 2)
-      (ranked, next) = (candidates(best, capacity, rejected), 0)
-    } else if batch.size > 1 {
-      batch_size = batch.size / 2
-    } else {
-      // One rejection is usually followed by many, which can be tried together.
-      rest = ranked[next + 1..].first_items(tries_left)
-      useless = count_useless(best, rest, capacity, recorded)
-      rejected.extend(ranked[next..=next + useless])
-      next += 1 + useless
-      tries_left -= useless
-    }
-  }
-
-  best
-}
-
-// Counts procedures at the start of a list that would save nothing, if each were pinned alone. It
-// may stop short.
-fn count_useless(best: Plan, ids: [Size], capacity: Size, recorded: History) -> Size {
-  claim result <= ids.size
-
-  ring_size = capacity - ring.pinned_words(best.demands)
-  if ring_size > ring_lanes.max_ring_size or ids.size < min_lanes { return 0 }
-
-  script = Script.new(recorded.phrases, recorded.order, best.demands)
-  var count: Size = 0
-  for group in ids.chunks(ring_lanes.lane_count) {
-    fitting = group.filter(id => ring.room_needed(ring.with_pins(best.demands, [id])) <= capacity)
-    lanes = script.play(() => RingLanes.new(best.demands, ring_size, fitting))
-    for id in group {
-      if fitting.find(id) is some(lane) {
-        pinned = capacity - ring_size + best.demands[id].size
-        unpinned = lanes.words_loaded(lane) else return count
-        if pinned + unpinned < best.words_loaded { return count }
-      }
-
-      count += 1
-    }
-  }
-
-  count
-}
-
-// The procedures that are reloaded and could be pinned. Those that are loaded most often come
-// first, since they save the most for each word that they take from the ring.
-fn candidates(plan: Plan, capacity: Size, rejected: Set<Size>) -> List<Size> {
-  spare = capacity - ring.room_needed(plan.demands)
-
-  // This one may fit without spare room, since the ring no longer has to hold it.
-  largest = plan.demands.find_max_by(demand => if demand.is_pinned { 0 } else { demand.size })
-
-  var ids = List<Size>()
-  for id, demand in plan.demands {
-    may_fit = demand.size <= spare or id == largest
-    if plan.loads[id] > 1 and may_fit and not rejected.has(id) { ids.push(id) }
-  }
-
-  ids.sort_by_int(id => -plan.loads[id])
-  ids
-}
-
-// Of the procedures that could be the only pin, the first of those whose loads cost the most.
-fn costliest_pin(unpinned: Plan, capacity: Size) -> Size? {
-  proved require every demand in unpinned.demands { not demand.is_pinned }
-  claim every id: Int {
-    is_costliest(unpinned.demands, unpinned.loads, capacity, id) == (result == id)
-  }
-
-  Plan { demands, loads, .. } = unpinned
-  largest = try demands.find_max_by(demand => demand.size)
-  may_pin_largest = ring.room_needed(ring.with_pins(demands, [largest])) <= capacity
-  spare = capacity - demands[largest].size
-
-  var costliest: Size? = none, most = 0
-  for id, demand in demands {
-    invariant if costliest is some(found) {
-      found < id and may_pin(demands, capacity, found) and most == words_of(demands, loads, found)
-    }
-
-    invariant every other in 0..id {
-      cost = words_of(demands, loads, other)
-      if may_pin(demands, capacity, other) {
-        costliest is some(found) and (cost < most or (cost == most and found <= other))
-      }
-    }
-
-    fits = if id == largest { may_pin_largest } else { demand.size <= spare }
-    cost = loads[id] * demand.size
-    if fits and (costliest is none or cost > most) { (costliest, most) = (id, cost) }
-  }
-
-  costliest
-}
-
 // What the ring's rule says that the recorded runs load, with these pins.
 spec fn Trial.bytes_with(self, pins: [Text]) -> Int {
   demands = machine.demands_with(@program.storage.value, pins)
-  words_for(demands, @area_bytes / word_bytes, @history.recorded()) * word_bytes
+  pin_search.words_for(demands, @area_bytes / word_bytes, @history.recorded()) * word_bytes
 }
 
 spec fn Trial.is_costliest_pin(self, id: Int) -> Bool {
   (demands, capacity) = (machine.demands_with(@program.storage.value, []), @area_bytes / word_bytes)
-  is_costliest(demands, loads_for(demands, capacity, @history.recorded()), capacity, id)
-}
-
-// Whether, of the procedures that would be accepted as the only pin, this is the first of those
-// whose loads cost the most.
-spec fn is_costliest(demands: [Demand], loads: [Int], capacity: Int, id: Int) -> Bool {
-  may_pin(demands, capacity, id) and every other in 0..demands.size {
-    (cost, other_cost) = (words_of(demands, loads, id), words_of(demands, loads, other))
-    if may_pin(demands, capacity, other) {
-      other_cost < cost or (other_cost == cost and id <= other)
-    }
-  }
-}
-
-spec fn may_pin(demands: [Demand], capacity: Int, id: Int) -> Bool {
-  0 <= id < demands.size and ring.leaves_room(ring.with_pin(demands, id), capacity)
-}
-
-spec fn words_of(demands: [Demand], loads: [Int], id: Int) -> Int {
-  (loads.get(id) else 0) * (demands.get(id)?.size else 0)
-}
-
-spec fn words_for(demands: [Demand], capacity: Int, entries: [u32]) -> Int {
-  words_in(demands, loads_for(demands, capacity, entries))
-}
-
-spec fn words_in(demands: [Demand], loads: [Int]) -> Int {
-  range_list(0, demands.size).sum(id => (loads.get(id) else 0) * demands[id].size)
-}
-
-// A pinned procedure is loaded once, and the others share the room that's left.
-spec fn loads_for(demands: [Demand], capacity: Int, entries: [u32]) -> [Int] {
-  opaque
-
-  start = load_counter.nothing_counted(demands, capacity - ring.pinned_size(demands))
-  loads = start.after(replay.unpinned(entries, demands)).loads
-  range_list(0, demands.size).map(id => loads[id] + Int(demands[id].is_pinned))
-}
-
-spec fn Plan.is_right(self, capacity: Int, runs: History) -> Bool {
-  ring.leaves_room(@demands, capacity)
-    and @words_loaded == words_for(@demands, capacity, runs.recorded())
+  pin_search.is_costliest(
+    demands,
+    pin_search.loads_for(demands, capacity, @history.recorded()),
+    capacity,
+    id,
+  )
 }
