@@ -14,12 +14,36 @@ const min_lanes = 3
 // A choice of pins, and how often each procedure is loaded with them.
 pub data Plan { demands: List<Demand>, loads: List<Int>, words_loaded: Int }
 
+// The search's plan, unless the costliest pin alone loads less. The search begins with small pins,
+// which may leave no room for a large one that would save more.
+pub fn best_plan(unpinned: Plan, capacity: Size, recorded: History, max_tries: Size) -> Plan {
+  spec demands = unpinned.demands
+
+  proved require recorded.is_closed() and unpinned.is_right(capacity, recorded)
+  proved require every demand in unpinned.demands { not demand.is_pinned }
+  claim result.is_right(capacity, recorded) and ring.have_same_sizes(result.demands, demands)
+  claim result.words_loaded <= unpinned.words_loaded
+  claim every id in 0..demands.size {
+    if max_tries > 0 and is_costliest(demands, unpinned.loads, capacity, id) {
+      result.words_loaded
+        <= cost_of_replay(ring.with_pin(demands, id), capacity, recorded.recorded())
+    }
+  }
+
+  if max_tries == 0 { return unpinned }
+  searched = improve(unpinned, capacity, recorded, max_tries)
+  id = costliest_pin(unpinned, capacity) else return searched
+  alone = measure(ring.with_pins(unpinned.demands, [id]), capacity, recorded)
+    else panic("that pin leaves room")
+  if alone.words_loaded < searched.words_loaded { alone } else { searched }
+}
+
 // Replays the entries on a new ring. Returns none if the pins leave too little room.
 pub fn measure(take demands: List<Demand>, capacity: Size, recorded: History) -> Plan? {
   proved require recorded.is_closed()
   claim if result is some(plan) {
     plan.demands == old demands
-      and plan.loads == loads_for(plan.demands, capacity, recorded.recorded())
+      and plan.loads == loads_in_replay(plan.demands, capacity, recorded.recorded())
       and plan.is_right(capacity, recorded)
   }
 
@@ -39,12 +63,12 @@ pub fn measure(take demands: List<Demand>, capacity: Size, recorded: History) ->
   prove counter.counted()
     == load_counter.nothing_counted(demands, ring_size).after(script.entries())
   loads = List.filled_by(demands.size, id => counter.tallies[id].loads + Int(demands[id].is_pinned))
-  prove loads == loads_for(demands, capacity, recorded.recorded())
-  Plan { words_loaded: total_words(demands, loads), demands, loads }
+  prove loads == loads_in_replay(demands, capacity, recorded.recorded())
+  Plan { words_loaded: total_cost(demands, loads), demands, loads }
 }
 
-fn total_words(demands: [Demand], loads: [Int]) -> Int {
-  claim result == words_in(demands, loads)
+fn total_cost(demands: [Demand], loads: [Int]) -> Int {
+  claim result == cost_of_all(demands, loads)
 
   var words = 0
   for id, demand in demands { words += loads[id] * demand.size }
@@ -53,7 +77,7 @@ fn total_words(demands: [Demand], loads: [Int]) -> Int {
 
 // Pins the most promising procedures, and keeps each change that loads less. It tries a batch at a
 // time, which doubles while that pays, so that a few tries can find many pins.
-pub fn improve(take start: Plan, capacity: Size, recorded: History, max_tries: Size) -> Plan {
+fn improve(take start: Plan, capacity: Size, recorded: History, max_tries: Size) -> Plan {
   proved require recorded.is_closed() and start.is_right(capacity, recorded)
   claim result.words_loaded <= old start.words_loaded
   claim result.is_right(capacity, recorded)
@@ -110,12 +134,14 @@ fn count_useless(best: Plan, ids: [Size], capacity: Size, recorded: History) -> 
   count
 }
 
-// The procedures that are reloaded and could be pinned. Those that are loaded most often come
+// The procedures that are reloaded and may fit as pins. Those that are loaded most often come
 // first, since they save the most for each word that they take from the ring.
 fn candidates(plan: Plan, capacity: Size, rejected: Set<Size>) -> List<Size> {
   spare = capacity - ring.room_needed(plan.demands)
 
-  // This one may fit without spare room, since the ring no longer has to hold it.
+  // This one may fit without spare room, since the ring no longer has to hold it. Unlike
+  // `costliest_pin`, this leaves it to `measure` to find out. That takes a try even if it doesn't
+  // fit, so an exact test here would change the advice.
   largest = plan.demands.find_max_by(demand => if demand.is_pinned { 0 } else { demand.size })
 
   var ids = List<Size>()
@@ -129,7 +155,10 @@ fn candidates(plan: Plan, capacity: Size, rejected: Set<Size>) -> List<Size> {
 }
 
 // Of the procedures that could be the only pin, the first of those whose loads cost the most.
-pub fn costliest_pin(unpinned: Plan, capacity: Size) -> Size? {
+//
+// Unlike `candidates`, this has to know whether the largest really fits. Only one pin is measured,
+// so one that didn't fit would hide the costliest that does.
+fn costliest_pin(unpinned: Plan, capacity: Size) -> Size? {
   proved require every demand in unpinned.demands { not demand.is_pinned }
   claim every id: Int {
     is_costliest(unpinned.demands, unpinned.loads, capacity, id) == (result == id)
@@ -143,11 +172,13 @@ pub fn costliest_pin(unpinned: Plan, capacity: Size) -> Size? {
   var costliest: Size? = none, most = 0
   for id, demand in demands {
     invariant if costliest is some(found) {
-      found < id and may_pin(demands, capacity, found) and most == words_of(demands, loads, found)
+      found < id
+        and may_pin(demands, capacity, found)
+        and most == cost_of_procedure(demands, loads, found)
     }
 
     invariant every other in 0..id {
-      cost = words_of(demands, loads, other)
+      cost = cost_of_procedure(demands, loads, other)
       if may_pin(demands, capacity, other) {
         costliest is some(found) and (cost < most or (cost == most and found <= other))
       }
@@ -165,7 +196,8 @@ pub fn costliest_pin(unpinned: Plan, capacity: Size) -> Size? {
 // whose loads cost the most.
 pub spec fn is_costliest(demands: [Demand], loads: [Int], capacity: Int, id: Int) -> Bool {
   may_pin(demands, capacity, id) and every other in 0..demands.size {
-    (cost, other_cost) = (words_of(demands, loads, id), words_of(demands, loads, other))
+    (cost, other_cost) =
+      (cost_of_procedure(demands, loads, id), cost_of_procedure(demands, loads, other))
     if may_pin(demands, capacity, other) {
       other_cost < cost or (other_cost == cost and id <= other)
     }
@@ -176,20 +208,23 @@ spec fn may_pin(demands: [Demand], capacity: Int, id: Int) -> Bool {
   0 <= id < demands.size and ring.leaves_room(ring.with_pin(demands, id), capacity)
 }
 
-spec fn words_of(demands: [Demand], loads: [Int], id: Int) -> Int {
+// The words that one procedure's loads come to.
+spec fn cost_of_procedure(demands: [Demand], loads: [Int], id: Int) -> Int {
   (loads.get(id) else 0) * (demands.get(id)?.size else 0)
 }
 
-pub spec fn words_for(demands: [Demand], capacity: Int, entries: [u32]) -> Int {
-  words_in(demands, loads_for(demands, capacity, entries))
-}
-
-spec fn words_in(demands: [Demand], loads: [Int]) -> Int {
+// The same for all the procedures together.
+spec fn cost_of_all(demands: [Demand], loads: [Int]) -> Int {
   range_list(0, demands.size).sum(id => (loads.get(id) else 0) * demands[id].size)
 }
 
+// The words that a new ring with these pins loads, as control enters these procedures.
+pub spec fn cost_of_replay(demands: [Demand], capacity: Int, entries: [u32]) -> Int {
+  cost_of_all(demands, loads_in_replay(demands, capacity, entries))
+}
+
 // A pinned procedure is loaded once, and the others share the room that's left.
-pub spec fn loads_for(demands: [Demand], capacity: Int, entries: [u32]) -> [Int] {
+pub spec fn loads_in_replay(demands: [Demand], capacity: Int, entries: [u32]) -> [Int] {
   opaque
 
   start = load_counter.nothing_counted(demands, capacity - ring.pinned_size(demands))
@@ -197,7 +232,7 @@ pub spec fn loads_for(demands: [Demand], capacity: Int, entries: [u32]) -> [Int]
   range_list(0, demands.size).map(id => loads[id] + Int(demands[id].is_pinned))
 }
 
-spec fn Plan.is_right(self, capacity: Int, runs: History) -> Bool {
+pub spec fn Plan.is_right(self, capacity: Int, runs: History) -> Bool {
   ring.leaves_room(@demands, capacity)
-    and @words_loaded == words_for(@demands, capacity, runs.recorded())
+    and @words_loaded == cost_of_replay(@demands, capacity, runs.recorded())
 }

@@ -72,6 +72,7 @@ pub fn pinned_words(demands: [Demand]) -> Int {
 
 pub fn with_pins(demands: [Demand], ids: [Size]) -> List<Demand> {
   claim have_same_sizes(result, demands)
+  claim every id, demand in demands { result[id].is_pinned == (demand.is_pinned or ids.has(id)) }
 
   var pinned = copy demands
   for id in ids { pinned[id].is_pinned = true }

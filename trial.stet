@@ -169,31 +169,17 @@ pub fn Trial.suggest(self, max_tries: Size = 100) -> Advice {
     panic("a replay without pins loads what the trial's machine did")
   }
 
-  costliest = pin_search.costliest_pin(unpinned, capacity)
   prove unpinned.demands == machine.demands_with(storage.value, [])
-  var best = pin_search.improve(unpinned, capacity, @history, max_tries)
-
-  // The search begins with small pins, which may leave no room for one that would save more.
-  if max_tries > 0 and costliest is some(id) {
-    alone = pin_search.measure(demands_with_pin(storage.value, id), capacity, @history)
-      else panic("that pin leaves room")
-    if alone.words_loaded < best.words_loaded { best = alone }
+  prove every id, name in storage.names.keys() {
+    ring.with_pin(unpinned.demands, id) == machine.demands_with(storage.value, [name])
   }
 
+  best = pin_search.best_plan(unpinned, capacity, @history, max_tries)
   Advice {
     pins: pinned_names(storage.value, best.demands),
     bytes_without_pins: unpinned.words_loaded * word_bytes,
     bytes_with_pins: best.words_loaded * word_bytes,
   }
-}
-
-fn demands_with_pin(storage: Storage, id: Size) -> List<Demand> {
-  require id < storage.names.size
-  claim result == machine.demands_with(storage, [storage.names.keys()[id]])
-
-  var demands = machine.demands_of(storage)
-  demands[id].is_pinned = true
-  demands
 }
 
 fn pinned_names(storage: Storage, demands: [Demand]) -> List<Text> {
@@ -217,14 +203,14 @@ fn pinned_names(storage: Storage, demands: [Demand]) -> List<Text> {
 // What the ring's rule says that the recorded runs load, with these pins.
 spec fn Trial.bytes_with(self, pins: [Text]) -> Int {
   demands = machine.demands_with(@program.storage.value, pins)
-  pin_search.words_for(demands, @area_bytes / word_bytes, @history.recorded()) * word_bytes
+  pin_search.cost_of_replay(demands, @area_bytes / word_bytes, @history.recorded()) * word_bytes
 }
 
 spec fn Trial.is_costliest_pin(self, id: Int) -> Bool {
   (demands, capacity) = (machine.demands_with(@program.storage.value, []), @area_bytes / word_bytes)
   pin_search.is_costliest(
     demands,
-    pin_search.loads_for(demands, capacity, @history.recorded()),
+    pin_search.loads_in_replay(demands, capacity, @history.recorded()),
     capacity,
     id,
   )
