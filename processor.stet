@@ -1,5 +1,5 @@
 // The interpreter. It only ever reads the code area, and asks the loader for what's absent.
-part cursor, saved_run, proofs/processor
+part cursor, run_memory, saved_run, proofs/processor
 
 import ./bytecode { word_bytes }
 import ./fusion { Instructions }
@@ -13,10 +13,6 @@ import ./ring { Demand, Ring }
 import ./site_lists { Site }
 
 const window_size = 256
-
-// The registers and the stack are kept for the next run, unless they've grown past these sizes.
-const max_kept_registers = 512
-const max_kept_frames = 1024
 
 // All that a program can change. The host sizes the memory, and may use it to pass data in and out.
 pub data Devices { memory: List<Int> = [], output: List<u8> = [] }
@@ -56,10 +52,14 @@ pub type Processor {
   // The procedure that's running, and its address in bytes.
   pub readonly running: u32 = 0,
   origin: Size = 0,
-  // The first `depth` frames are in use. There are never more frames than the run's `max_depth`.
+  // The first `depth` frames are in use. run_memory.stet sizes the stack and the registers.
   stack: List<Frame> = [],
   depth: Size = 0,
   registers: List<Int> = [],
+  peak_bits: PeakBits = 0,
+  // The current run's limits.
+  max_depth: Size = 0,
+  max_steps: Int = 0,
   devices: Devices = Devices {},  // These are the caller's during a run.
   printer: Printer = Printer.new(),
   // The latest run, and the ring as that began.
@@ -128,13 +128,12 @@ pub inline fn Processor.run(
   claim @running == outcome.here.procedure and @steps_left() == old saved.max_steps - outcome.steps
 
   (@meant, @first_ring) = (proof_only(meant), proof_only(@loader.ring))
-  (max_depth, max_steps, peak_bits) = (saved.max_depth, saved.max_steps, saved.peak_bits)
   @restore(saved)
   observe(:begin(@running))
 
   swap(edit @devices, edit devices)
-  stop = @interpret(max_depth, observe)
-  waiting: SavedRun? = if stop is :waiting { @save(max_depth, max_steps, peak_bits) } else { none }
+  stop = @interpret(observe)
+  waiting: SavedRun? = if stop is :waiting { @save() } else { none }
   proof ending_lasts(@meant, @cursor.steps_left)
   swap(edit @devices, edit devices)
   @printer.flush(edit devices.output)
@@ -145,18 +144,17 @@ pub inline fn Processor.run(
 
   value = @registers[0]
   @depth = 0
-  if @registers.size > max_kept_registers { @registers = [] }
-  if @stack.size > max_kept_frames { @stack = [] }
+  @trim_after_run()
   if stop is :faulted(reason) { fail reason }
   :returned(value)
 }
 
 // Runs to the end or to a wait. A result is left in the first register.
-fn Processor.interpret(edit self, max_depth: Size, observe: fn(Entry)) -> Stop {
-  proved require @cursor.is_in_step(self) and max_depth == @meant.from.max_depth
+fn Processor.interpret(edit self, observe: fn(Entry)) -> Stop {
+  proved require @cursor.is_in_step(self) and @max_depth == @meant.from.max_depth
   claim @cursor.has_stopped(self, result) and result is (:finished | :faulted(_) | :waiting)
 
-  first_size = @registers.size
+  registers_at_start = @registers.size
   loop {
     invariant @cursor.is_in_step(self)
 
@@ -173,17 +171,8 @@ fn Processor.interpret(edit self, max_depth: Size, observe: fn(Entry)) -> Stop {
       }
       :no_room_for_call => {
         proof next_call(Cursor { ..@cursor, steps_left: @cursor.steps_left + 1 }, self)
-        if @depth == max_depth { return :faulted(:too_deep) }
-        if @depth == @stack.size {
-          @stack.grow_to(min(@depth + @depth / 8 + 16, max_depth), Frame {})
-        }
-
-        // Each wait drops these again, so the margin goes by the growth since then. One that went
-        // by their number would make every key slow for a deep run.
-        needed = base + @loader.code[at + 1] + window_size
-        if needed > @registers.size {
-          @registers.grow_to(needed + (needed - first_size) / 8 + 32, 0)
-        }
+        if @depth == @max_depth { return :faulted(:too_deep) }
+        @grow_for_call(base + @loader.code[at + 1], registers_at_start)
 
         // The call is made again.
         @cursor.steps_left += 1

@@ -1,13 +1,8 @@
 // Moves a run on to the processor, and off it again when it waits.
 part of processor
 
-// A waiting run may keep this much more than it needs, so that a key's usual calls find room.
-const spare_registers = 64
-const spare_frames = 64
-
 // A run that isn't on the processor. It has no address in the code area, so it needs no mending
-// when a procedure is evicted. Its lists are moved, and only copied once they're twice the size
-// that it needs, so on average their sizes cost no time.
+// when a procedure is evicted. run_memory.stet says how much its lists hold.
 pub type SavedRun {
   procedure: u32,
   offset: Int = 0,  // Where its next instruction is in that procedure, in bytes.
@@ -15,9 +10,7 @@ pub type SavedRun {
   stack: List<Frame>,
   depth: Size = 0,
   registers: List<Int>,
-  // The bit width of the most registers that it has had, since their list last shrank. A whole Size
-  // would make this record larger, and keys a third slower.
-  peak_bits: u8 = 0,
+  peak_bits: PeakBits = 0,
   max_depth: Size,
   pub readonly max_steps: Int,
   key_register: Register = 0,  // Where its key goes, if it's waiting for one.
@@ -39,14 +32,7 @@ pub inline fn Processor.prepare(
   claim result.meant
     == meaning.beginning(@loader.storage.value, entry, arguments, max_depth, max_steps)
 
-  // One that may wait gets new lists, so that it doesn't keep the room that an earlier run needed.
-  var registers = if may_wait { List<Int>() } else { @registers.take() }
-  var stack = if may_wait { List<Frame>() } else { @stack.take() }
-  registers.grow_to(max(window_size, arguments.size), 0)
-  registers.fill(0)
-  registers[..arguments.size].copy_from(arguments)
-  stack.truncate(max_depth)
-
+  (registers, stack) = @lists_for_new_run(arguments, max_depth, may_wait)
   spec meant = meaning.beginning(@loader.storage.value, entry, arguments, max_depth, max_steps)
   SavedRun { procedure: entry, stack, registers, max_depth, max_steps, meant: proof_only(meant) }
 }
@@ -61,62 +47,39 @@ pub fn SavedRun.give_key(edit self, key: Int, storage: ProofOnly<Storage>) {
 
 // Makes this the current run, and loads its procedure if that's absent.
 inline fn Processor.restore(edit self, take saved: SavedRun) {
-  SavedRun { procedure, offset, base, stack, depth, registers, max_steps, .. } = take saved
+  (@peak_bits, @max_depth, @max_steps) = (saved.peak_bits, saved.max_depth, saved.max_steps)
+  SavedRun { procedure, offset, base, stack, depth, registers, .. } = take saved
   (@running, @stack, @depth, @registers) = (procedure, stack, depth, registers)
   @origin = Int(@loader.fetch(procedure)) * word_bytes
-  @cursor = Cursor { at: @origin + offset, base, steps_left: max_steps }
+  @cursor = Cursor { at: @origin + offset, base, steps_left: @max_steps }
 }
 
 // Takes the current run off the processor, when it has stopped at a wait.
-fn Processor.save(edit self, max_depth: Size, max_steps: Int, earlier_bits: u8) -> SavedRun {
+fn Processor.save(edit self) -> SavedRun {
   spec state = (old @meant).state(old @cursor.steps_left)
 
   proved require @cursor.has_stopped(self, :waiting)
-  proved require max_depth == @meant.from.max_depth and max_steps == @meant.from.max_steps
+  proved require @max_depth == @meant.from.max_depth and @max_steps == @meant.from.max_steps
   claim result.is_right_for(@loader.storage.value) and result.is_compact()
   claim @cursor.has_ended(self, :waiting(result.meant))
 
   proof next_wait(Cursor { ..@cursor, steps_left: @cursor.steps_left + 1 }, self)
   Cursor { at, base, .. } = @cursor
+  @trim_for_wait()
   depth = replace(edit @depth, 0)
-  var stack = @stack.take(), registers = @registers.take()
-  trim_stack(edit stack, depth)
-  peak_bits = trim_registers(edit registers, base + window_size, earlier_bits)
   SavedRun {
     procedure: @running,
     offset: at + word_bytes - @origin,
     base,
-    stack,
+    stack: @stack.take(),
     depth,
-    registers,
-    peak_bits,
-    max_depth,
-    max_steps,
+    registers: @registers.take(),
+    peak_bits: @peak_bits,
+    max_depth: @max_depth,
+    max_steps: @max_steps,
     key_register: @loader.code[at + 1],
     meant: proof_only(state.checkpoint() else @meant.from),
   }
-}
-
-inline fn trim_stack(edit stack: List<Frame>, depth: Size) {
-  if stack.size > 2 * depth + spare_frames {
-    stack.truncate(depth)
-    stack.shrink_to_fit()
-  }
-}
-
-// Puts the registers after the first `kept` back to zero, and returns the new `peak_bits`. A list
-// keeps the memory of its peak until it's shrunk.
-inline fn trim_registers(edit registers: List<Int>, kept: Size, earlier_bits: u8) -> u8 {
-  peak_bits = max(earlier_bits, u8(registers.size.bit_width()))
-  if registers.size > kept + spare_registers {
-    registers.truncate(kept)
-  } else {
-    registers[kept..].fill(0)
-  }
-
-  if peak_bits <= kept.bit_width() + 1 { return peak_bits }
-  registers.shrink_to_fit()
-  u8(registers.size.bit_width())
 }
 
 // Whether it has the place, the callers, the registers and the limits that it's meant to.
@@ -135,11 +98,4 @@ pub spec fn SavedRun.is_right_for(self, storage: Storage) -> Bool {
     and 0 <= @base <= @registers.size - window_size
     and @stack.size <= @max_depth == @meant.max_depth
     and 0 <= @max_steps == @meant.max_steps
-}
-
-// Whether its lists are no longer than its present callers account for.
-pub spec fn SavedRun.is_compact(self) -> Bool {
-  opaque
-  @registers.size <= @base + window_size + spare_registers
-    and @stack.size <= 2 * @depth + spare_frames
 }
