@@ -70,7 +70,7 @@ test "each sequence is fused, and does what its instructions do, wherever it's c
       arguments =
         List.filled_by(4, _ => if rng.chance(0.1) { Int.max_value() } else { rng.below(4) })
       limits = Limits { max_steps }
-      expect ending_of(() => machine.run("main", arguments, edit devices, limits))
+      expect ending_of(() => :value(machine.run("main", arguments, edit devices, limits)))
         == model.run("main", arguments, limits)
       expect devices == model.devices and machine.steps == model.steps
     }

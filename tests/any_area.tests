@@ -10,7 +10,7 @@ fn compare(given: Sample, area_bytes: Size, pins: [Text]) -> Stats {
   var machine = Machine.new(given.program, area_bytes, pins), devices = new_devices()
   var model = PlainMachine { source: given.source, devices: new_devices() }
   for run in given.runs {
-    ending = ending_of(() => machine.run(run.name, run.arguments, edit devices, run.limits))
+    ending = ending_of(() => :value(machine.run(run.name, run.arguments, edit devices, run.limits)))
     expect ending == model.run(run.name, run.arguments, run.limits)
     expect devices == model.devices and machine.steps == model.steps
     expect pins.all(name => machine.residents().any(resident => resident.name == name))
@@ -86,7 +86,7 @@ fn compare_session(given: Session, area_bytes: Size, pins: [Text]) -> Int {
       reloads += Int(machine.residents().all(resident => resident.name != name))
     }
 
-    host.repeat(edit machine, at, event)
+    host.repeat_on_machine(edit machine, at, event)
   }
 
   (stats, in_ring) = plain_loader(given.program, area_bytes, pins, given.transfers)
@@ -157,7 +157,7 @@ fn compare_changed_pins(
       too_large += Int(refusal is some(:pins_leave_too_little(_)))
     }
 
-    host.repeat(edit machine, at, event)
+    host.repeat_on_machine(edit machine, at, event)
     for transfer in given.transfers[followed..event.transfer_count] { model.follow(transfer) }
     followed = event.transfer_count
     expect machine.stats() == model.stats and machine.residents() == model.residents

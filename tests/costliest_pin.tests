@@ -1,6 +1,6 @@
 import random
 import ringvm { Advice, Builder, Devices, Machine, Program, Trial }
-import ./jobs { add_sized, run_each, run_each_on }
+import ./jobs { add_sized, run_each_on_trial, run_each_on_machine }
 import ./plain { Transfer }
 import ./plain_advice { plain_advice }
 import ./samples { smallest_area }
@@ -11,7 +11,7 @@ fn advice_for(sizes: [Size], area_bytes: Size, max_tries: Size) -> Advice {
   for at, size in sizes { add_sized(edit builder, "abcdefgh"[at..at + 1], size) }
   program = builder.build()
   var trial = Trial.new(program, area_bytes)
-  run_each(edit trial, program.names(), 100)
+  run_each_on_trial(edit trial, program.names(), 100)
   trial.suggest(max_tries)
 }
 
@@ -47,12 +47,12 @@ test "many tiny pins don't crowd out a large one" {
   add_sized(edit builder, "large", 4000)
   program = builder.build()
   var trial = Trial.new(program, 4096)
-  run_each(edit trial, program.names(), 1000)
+  run_each_on_trial(edit trial, program.names(), 1000)
   advice = trial.suggest()
   expect advice.bytes_without_pins == 4_175_040 and advice.bytes_with_pins <= 204_000
 
   var machine = Machine.new(program, 4096, advice.pins)
-  run_each_on(edit machine, program.names(), 1000)
+  run_each_on_machine(edit machine, program.names(), 1000)
   expect machine.stats().bytes_loaded == advice.bytes_with_pins
 }
 
@@ -84,8 +84,8 @@ test "advice never loads more than the costliest pin alone" (seed: u64) {
     area_bytes = smallest_area(program, []) + spare
     pin = costliest_pin(program, area_bytes, runs) else continue
     var machine = Machine.new(program, area_bytes, [pin]), trial = Trial.new(program, area_bytes)
-    run_each_on(edit machine, runs, 1)
-    run_each(edit trial, runs)
+    run_each_on_machine(edit machine, runs)
+    run_each_on_trial(edit trial, runs)
     for max_tries in [1, 2, 100] {
       advice = trial.suggest(max_tries)
       expect advice.bytes_with_pins <= machine.stats().bytes_loaded

@@ -7,14 +7,14 @@ pub fn add_sized(edit builder: Builder, name: Str, bytes: Size) {
   builder.add(name, [:return_value(0), :print("*".repeat(bytes - 16)), :return_value(0)])
 }
 
-pub fn run_each(edit trial: Trial, names: [Text], rounds: Int = 1) {
+pub fn run_each_on_trial(edit trial: Trial, names: [Text], rounds: Int = 1) {
   var devices = Devices {}
   for _ in 0..rounds {
     for name in names { _ = trial.run(name, [], edit devices) }
   }
 }
 
-pub fn run_each_on(edit machine: Machine, names: [Text], rounds: Int) {
+pub fn run_each_on_machine(edit machine: Machine, names: [Text], rounds: Int = 1) {
   var devices = Devices {}
   for _ in 0..rounds {
     for name in names { _ = machine.run(name, [], edit devices) }

@@ -1,7 +1,7 @@
 import random
 import ringvm { Advice, Builder, Devices, Machine, Stats, Trial }
 import ./dialogues { do_sale, finish_sale, number_of, sales }
-import ./jobs { add_sized, residents_of, run_each, run_each_on }
+import ./jobs { add_sized, residents_of, run_each_on_trial, run_each_on_machine }
 import ./samples { smallest_area }
 import ./sessions { Host, session }
 
@@ -10,7 +10,7 @@ test "a machine follows one trial's advice after another's" {
   for name in ["a", "b", "c", "d", "e", "f", "g"] { add_sized(edit builder, name, 100) }
   program = builder.build()
   var machine = Machine.new(program, 400, ["a", "b", "c"]), trial = Trial.new(program, 400)
-  run_each(edit trial, ["d", "c", "e", "f", "g"], 1000)
+  run_each_on_trial(edit trial, ["d", "c", "e", "f", "g"], 1000)
   advice = trial.suggest()
   expect advice
     == Advice { pins: ["c", "d", "e"], bytes_without_pins: 500_000, bytes_with_pins: 200_300 }
@@ -18,11 +18,11 @@ test "a machine follows one trial's advice after another's" {
 
   machine.remove_all_pins()
   machine.add_pins(advice.pins)
-  run_each_on(edit machine, ["d", "c", "e", "f", "g"], 1000)
+  run_each_on_machine(edit machine, ["d", "c", "e", "f", "g"], 1000)
   expect machine.stats() == Stats { loads: 2006, bytes_loaded: 200_600, evictions: 2002 }
 
   machine.remove_all_pins()
-  run_each_on(edit machine, ["d", "e", "f", "g"], 1000)
+  run_each_on_machine(edit machine, ["d", "e", "f", "g"], 1000)
   expect residents_of(machine) == "d at 0, e at 100, f at 200, g at 300"
   expect machine.stats() == Stats { loads: 2010, bytes_loaded: 201_000, evictions: 2006 }
 }
@@ -107,13 +107,13 @@ test "a used machine that follows advice loads the trial's figure" (seed: u64, s
   // Some of the session comes first, and may leave runs waiting.
   var machine = Machine.new(given.program, area_bytes, pins), earlier_host = Host {}
   for at, event in given.events[..rng.below(given.events.size)] {
-    earlier_host.repeat(edit machine, at, event)
+    earlier_host.repeat_on_machine(edit machine, at, event)
   }
 
   machine.remove_all_pins()
   earlier_bytes = machine.stats().bytes_loaded
   machine.add_pins(advice.pins)
   var host = Host { earlier_steps: machine.steps }
-  for at, event in given.events { host.repeat(edit machine, at, event) }
+  for at, event in given.events { host.repeat_on_machine(edit machine, at, event) }
   expect machine.stats().bytes_loaded - earlier_bytes == advice.bytes_with_pins
 }

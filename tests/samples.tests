@@ -1,6 +1,6 @@
 // Random programs, and ways to run them.
 import random { Rng }
-import ringvm { Builder, Comparison, Devices, Instruction, Limits, Program, RunError }
+import ringvm { Builder, Comparison, Devices, Instruction, Limits, NotWaiting, Program, RunError }
 import ./plain { Ending, Source }
 
 pub data Run { name: Text, arguments: List<Int>, limits: Limits }
@@ -115,11 +115,13 @@ pub fn smallest_area(program: Program, pins: [Text]) -> Int {
   pinned + largest
 }
 
-pub fn ending_of(run: fn() -> Int fails RunError) -> Ending {
-  value = run() catch error {
-    :fault(reason, procedure) = error else panic("a sample only runs its own procedures")
-    return :fault(reason, procedure)
+// What a call on a machine or a trial came to, with any failure as the plain machine would put it.
+pub fn ending_of(act: fn() -> Ending? fails RunError | NotWaiting) -> Ending? {
+  act() catch error {
+    match error {
+      RunError.fault(reason, procedure) => :fault(reason, procedure)
+      RunError.unknown_procedure(_) => panic("a sample only runs its own procedures")
+      NotWaiting(_) => :not_waiting
+    }
   }
-
-  :value(value)
 }

@@ -1,8 +1,8 @@
 // Random programs that wait, and what a host might do with them.
 import random { Rng }
-import ringvm { Devices, Limits, Machine, NotWaiting, Program, Progress, RunError, Trial }
+import ringvm { Devices, Limits, Machine, Program, Progress, Trial }
 import ./plain { Ending, PlainMachine, Transfer }
-import ./samples { Run, new_devices, sample }
+import ./samples { Run, ending_of, new_devices, sample }
 
 // A dialogue is known here by the position of the event that began it. A key has that first.
 pub type Action = run(Run) | begin(Run) | key(Int, Int) | abandon(Int) | replace_devices(Devices)
@@ -73,24 +73,14 @@ pub data Host {
   earlier_steps: Int = 0,  // Those that the machine took before this session.
 }
 
-pub fn Host.repeat(edit self, edit machine: Machine, at: Int, event: Event) {
-  expect caught(() => @act_on_machine(edit machine, at, event.action)) == event.ending
+pub fn Host.repeat_on_machine(edit self, edit machine: Machine, at: Int, event: Event) {
+  expect ending_of(() => @act_on_machine(edit machine, at, event.action)) == event.ending
   expect @devices == event.devices and machine.steps == @earlier_steps + event.steps
 }
 
 pub fn Host.repeat_on_trial(edit self, edit trial: Trial, at: Int, event: Event) {
-  expect caught(() => @act_on_trial(edit trial, at, event.action)) == event.ending
+  expect ending_of(() => @act_on_trial(edit trial, at, event.action)) == event.ending
   expect @devices == event.devices
-}
-
-fn caught(act: fn() -> Ending? fails RunError | NotWaiting) -> Ending? {
-  act() catch error {
-    match error {
-      RunError.fault(reason, procedure) => :fault(reason, procedure)
-      RunError.unknown_procedure(_) => panic("a session only runs its own procedures")
-      NotWaiting(_) => :not_waiting
-    }
-  }
 }
 
 fn Host.act_on_machine(edit self, edit machine: Machine, at: Int, action: Action) -> Ending? {

@@ -1,7 +1,7 @@
 // A suggestion's work should grow with the trial's runs and the program's size, and not with their
 // product. A test that takes too many steps fails, so that's what these rely on.
 import ringvm { Advice, Builder, Trial }
-import ./jobs { add_sized, run_each }
+import ./jobs { add_sized, run_each_on_trial }
 
 test "a suggestion is quick when a pin would make the head keep skipping many procedures" {
   var builder = Builder.new()
@@ -11,9 +11,9 @@ test "a suggestion is quick when a pin would make the head keep skipping many pr
 
   // The last runs all fit. With any one pin, a and b would keep evicting each other.
   var trial = Trial.new(builder.build(), 361_000)
-  run_each(edit trial, ["c", "d", "e", "f"], 2)
-  run_each(edit trial, ["a"] + small)
-  run_each(edit trial, ["a", "b"], 50_000)
+  run_each_on_trial(edit trial, ["c", "d", "e", "f"], 2)
+  run_each_on_trial(edit trial, ["a"] + small)
+  run_each_on_trial(edit trial, ["a", "b"], 50_000)
   expect trial.suggest()
     == Advice { pins: [], bytes_without_pins: 1_324_000, bytes_with_pins: 1_324_000 }
 }
@@ -27,8 +27,8 @@ fn advice_after(large_uses: Int) -> Advice {
 
   // The small ones just fill the area. With the large one pinned, there's room for one at a time.
   var trial = Trial.new(builder.build(), 256_000)
-  run_each(edit trial, ["x", "y", "z", "large"], large_uses)
-  run_each(edit trial, small, 8)
+  run_each_on_trial(edit trial, ["x", "y", "z", "large"], large_uses)
+  run_each_on_trial(edit trial, small, 8)
   trial.suggest()
 }
 

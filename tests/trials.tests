@@ -47,7 +47,7 @@ test "a trial's figures are what real machines load" (seed: u64, spare: u8, max_
   area_bytes = smallest_area(given.program, []) + spare
   var trial = Trial.new(given.program, area_bytes), trial_devices = new_devices()
   endings = given.runs.map(run => {
-    ending_of(() => trial.run(run.name, run.arguments, edit trial_devices, run.limits))
+    ending_of(() => :value(trial.run(run.name, run.arguments, edit trial_devices, run.limits)))
   })
 
   advice = trial.suggest(max_tries)
@@ -56,7 +56,7 @@ test "a trial's figures are what real machines load" (seed: u64, spare: u8, max_
 
   var machine = Machine.new(given.program, area_bytes, advice.pins), devices = new_devices()
   for at, run in given.runs {
-    expect ending_of(() => machine.run(run.name, run.arguments, edit devices, run.limits))
+    expect ending_of(() => :value(machine.run(run.name, run.arguments, edit devices, run.limits)))
       == endings[at]
   }
 
@@ -71,7 +71,7 @@ fn compare_advice(given: Sample, spare_bytes: Size, max_tries: Size) {
   var model = PlainMachine { source: given.source, devices: new_devices() }
   for runs in given.runs.chunks(given.runs.size.ceil_div(2)) {
     for run in runs {
-      expect ending_of(() => trial.run(run.name, run.arguments, edit devices, run.limits))
+      expect ending_of(() => :value(trial.run(run.name, run.arguments, edit devices, run.limits)))
         == model.run(run.name, run.arguments, run.limits)
     }
 
@@ -180,7 +180,7 @@ test "advice at any point in a session is the plain search's, and is what machin
     ] {
       var machine = Machine.new(given.program, area_bytes, pins), other_host = Host {}
       for earlier in 0..=at {
-        other_host.repeat(edit machine, earlier, given.events[earlier])
+        other_host.repeat_on_machine(edit machine, earlier, given.events[earlier])
       }
 
       expect machine.stats().bytes_loaded == bytes
