@@ -1,9 +1,13 @@
 import random { Rng }
-import ringvm { Machine, Refusal, Stats }
+import ringvm { Machine, Program, Refusal, Stats }
 import ./plain { PlainMachine }
 import ./plain_loader { PlainLoader, plain_loader }
 import ./samples { Sample, ending_of, menus, new_devices, sample, smallest_area }
 import ./sessions { Host, Session, session }
+
+fn some_pins(edit rng: Rng, program: Program) -> List<Text> {
+  program.names().filter(_ => rng.chance(0.15))
+}
 
 // Makes a sample's runs on both machines, and returns what the real one's loader did.
 fn compare(given: Sample, area_bytes: Size, pins: [Text]) -> Stats {
@@ -25,7 +29,7 @@ fn compare(given: Sample, area_bytes: Size, pins: [Text]) -> Stats {
 test "a program gives the plain machine's results with any pins and area" (seed: u64) {
   var rng = random.new(seed)
   given = sample(edit rng)
-  pins = given.program.names().filter(_ => rng.chance(0.15))
+  pins = some_pins(edit rng, given.program)
   smallest = smallest_area(given.program, pins)
   for spare in [0, rng.below(20), rng.below(100), rng.below(400), 1 << 40] {
     _ = compare(given, smallest + spare, pins)
@@ -76,33 +80,73 @@ test "what a refusal says the program needs is the same with any pins" (seed: u6
   }
 }
 
-// Like `compare`, for a session. Returns how many times a key found its procedure evicted.
-fn compare_session(given: Session, area_bytes: Size, pins: [Text]) -> Int {
-  var machine = Machine.new(given.program, area_bytes, pins), host = Host {}, reloads = 0
+// The chances that pins are added, and that they're all taken off, before each event of a session.
+data PinChanges { adding: F64 = 0.0, removing: F64 = 0.0 }
+
+// How often a session met each of the cases that are hard to get right.
+data HardCases { keys_that_reload: Int = 0, pins_that_evict: Int = 0, pins_too_large: Int = 0 }
+
+fn refusal_from(add_pins: fn() fails Refusal) -> Refusal? {
+  add_pins() catch refusal { return refusal }
+  none
+}
+
+// Like `compare`, for a session on a machine with these pins and this many bytes to spare. It
+// compares the loaders after every event and every change of pins.
+fn compare_session(
+  edit rng: Rng,
+  given: Session,
+  pins: [Text],
+  spare: Size,
+  changes: PinChanges = PinChanges {},
+) -> HardCases {
+  names = given.program.names()
+  area_bytes = smallest_area(given.program, pins) + spare
+  var machine = Machine.new(given.program, area_bytes, pins), host = Host {}
+  var model = PlainLoader.new(given.program, area_bytes, pins), followed = 0, met = HardCases {}
   for at, event in given.events {
+    if rng.chance(changes.removing) {
+      model.remove_all_pins()
+      machine.remove_all_pins()
+      expect machine.stats() == model.stats and machine.residents() == []
+    }
+
+    while rng.chance(changes.adding) {
+      // A number past the last procedure's gives a name that's no procedure's.
+      added = List.filled_by(rng.below(4), _ => "p{rng.below(names.size + 2)}")
+      evictions = model.stats.evictions
+      refusal = refusal_from(() => model.add_pins(added))
+      expect refusal_from(() => machine.add_pins(added)) == refusal
+      expect machine.stats() == model.stats and machine.residents() == model.residents
+      met.pins_that_evict += Int(model.stats.evictions > evictions)
+      met.pins_too_large += Int(refusal is some(:pins_leave_too_little(_)))
+    }
+
     if event.action is :key(_, _) and event.ending != :not_waiting {
-      :begin(name) =
-        given.transfers[given.events[at - 1].transfer_count] else panic("a key begins with one")
-      reloads += Int(machine.residents().all(resident => resident.name != name))
+      :begin(name) = given.transfers[followed] else panic("a key begins with one")
+      met.keys_that_reload += Int(machine.residents().all(resident => resident.name != name))
     }
 
     host.repeat_on_machine(edit machine, at, event)
+    for transfer in given.transfers[followed..event.transfer_count] { model.follow(transfer) }
+    followed = event.transfer_count
+    expect machine.stats() == model.stats and machine.residents() == model.residents
   }
 
-  (stats, in_ring) = plain_loader(given.program, area_bytes, pins, given.transfers)
-  residents = machine.residents()
-  expect machine.stats() == stats
-  expect residents.filter(resident => not resident.is_pinned) == in_ring
-  expect residents.filter(resident => resident.is_pinned).map(resident => resident.name) == pins
-  reloads
+  if changes == PinChanges {} {
+    pinned = machine.residents().filter(resident => resident.is_pinned)
+    expect pinned.map(resident => resident.name) == pins
+  }
+
+  met
 }
 
 test "runs that wait give the plain machine's results with any pins and area" (seed: u64) {
   var rng = random.new(seed)
   given = session(edit rng)
-  pins = given.program.names().filter(_ => rng.chance(0.15))
+  pins = some_pins(edit rng, given.program)
   for spare in [0, rng.below(100), rng.below(400), 1 << 40] {
-    _ = compare_session(given, smallest_area(given.program, pins) + spare, pins)
+    _ = compare_session(edit rng, given, pins, spare)
   }
 }
 
@@ -112,65 +156,19 @@ test "such runs really are evicted while they wait" {
     var rng = random.new(seed)
     given = session(edit rng)
     for spare in [0, 4 * seed] {
-      reloads += compare_session(given, smallest_area(given.program, []) + spare, [])
+      reloads += compare_session(edit rng, given, [], spare).keys_that_reload
     }
   }
 
   expect reloads > 200
 }
 
-fn refusal_from(add_pins: fn() fails Refusal) -> Refusal? {
-  add_pins() catch refusal { return refusal }
-  none
-}
-
-// Adds pins at random points in a session, and with this chance takes them all off. It compares the
-// loaders after every event. Returns how many lists evicted something, and how many left too little
-// room.
-fn compare_changed_pins(
-  edit rng: Rng,
-  given: Session,
-  spare: Size,
-  removal_chance: F64,
-) -> (Int, Int) {
-  names = given.program.names()
-  pins = names.filter(_ => rng.chance(0.15))
-  area_bytes = smallest_area(given.program, pins) + spare
-  var machine = Machine.new(given.program, area_bytes, pins), host = Host {}
-  var model = PlainLoader.new(given.program, area_bytes, pins), followed = 0
-  var evicting = 0, too_large = 0
-  for at, event in given.events {
-    if rng.chance(removal_chance) {
-      model.remove_all_pins()
-      machine.remove_all_pins()
-      expect machine.stats() == model.stats and machine.residents() == []
-    }
-
-    while rng.chance(0.15) {
-      // A number past the last procedure's gives a name that's no procedure's.
-      added = List.filled_by(rng.below(4), _ => "p{rng.below(names.size + 2)}")
-      evictions = model.stats.evictions
-      refusal = refusal_from(() => model.add_pins(added))
-      expect refusal_from(() => machine.add_pins(added)) == refusal
-      expect machine.stats() == model.stats and machine.residents() == model.residents
-      evicting += Int(model.stats.evictions > evictions)
-      too_large += Int(refusal is some(:pins_leave_too_little(_)))
-    }
-
-    host.repeat_on_machine(edit machine, at, event)
-    for transfer in given.transfers[followed..event.transfer_count] { model.follow(transfer) }
-    followed = event.transfer_count
-    expect machine.stats() == model.stats and machine.residents() == model.residents
-  }
-
-  (evicting, too_large)
-}
-
 test "pins that are added during a session change only what's loaded" (seed: u64) {
   var rng = random.new(seed)
   given = session(edit rng)
   for spare in [0, rng.below(100), rng.below(400), 1 << 40] {
-    _ = compare_changed_pins(edit rng, given, spare, removal_chance: 0.0)
+    pins = some_pins(edit rng, given.program)
+    _ = compare_session(edit rng, given, pins, spare, PinChanges { adding: 0.15 })
   }
 }
 
@@ -178,7 +176,8 @@ test "so do pins that are taken off, and added again" (seed: u64) {
   var rng = random.new(seed)
   given = session(edit rng)
   for spare in [0, rng.below(100), rng.below(400), 1 << 40] {
-    _ = compare_changed_pins(edit rng, given, spare, removal_chance: 0.1)
+    pins = some_pins(edit rng, given.program)
+    _ = compare_session(edit rng, given, pins, spare, PinChanges { adding: 0.15, removing: 0.1 })
   }
 }
 
@@ -186,9 +185,10 @@ test "such pins really do evict, and really are refused" {
   counts = List.filled_by(100, seed => {
     var rng = random.new(seed)
     given = session(edit rng)
-    compare_changed_pins(edit rng, given, 4 * seed, removal_chance: 0.0)
+    pins = some_pins(edit rng, given.program)
+    compare_session(edit rng, given, pins, 4 * seed, PinChanges { adding: 0.15 })
   })
 
-  expect counts.sum(((evicting, _)) => evicting) > 100
-  expect counts.sum(((_, too_large)) => too_large) > 100
+  expect counts.sum(met => met.pins_that_evict) > 100
+  expect counts.sum(met => met.pins_too_large) > 100
 }
