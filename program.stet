@@ -92,6 +92,10 @@ pub fn Builder.add(edit self, name: Str, body: [Instruction]) fails BuildError {
       and layout.is_encodable(body)
       and old @word_count + offset_of(body, body.size) <= bytecode.max_program_words)
   claim if fails { identical(self, old self) }
+  claim if fails error and not (old @names).has(name) and layout.is_encodable(body) {
+    error.procedure == name and error.problem == :bad_body(:too_large)
+  }
+
   claim if succeeds {
     @bodies == old @bodies + [body] and @names.position(name) == old @bodies.size
   }
@@ -108,12 +112,8 @@ pub fn Builder.add(edit self, name: Str, body: [Instruction]) fails BuildError {
     fail BuildError { procedure: name, problem: :bad_body(flaw) }
   }
 
-  if @word_count + code.size / word_bytes > bytecode.max_program_words {
-    fail BuildError { procedure: name, problem: :bad_body(:too_large) }
-  }
-
   caller = @names.size
-  @word_count += code.size / word_bytes
+  @word_count = word_count_with(name, @word_count, code.size / word_bytes)
   @site_count += calls.size
   @names.add(name)
   @code.extend(code)
@@ -142,6 +142,15 @@ pub fn Builder.add(edit self, name: Str, body: [Instruction]) fails BuildError {
       @forwards.push(forward)
     }
   }
+}
+
+// A program's size once a procedure is added. It fails if there aren't that many addresses.
+fn word_count_with(name: Str, earlier: Size, added: Size) -> Size fails BuildError {
+  if earlier + added > bytecode.max_program_words {
+    fail BuildError { procedure: name, problem: :bad_body(:too_large) }
+  }
+
+  earlier + added
 }
 
 // Finishes the program, once every procedure that's called has been added.

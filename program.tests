@@ -50,12 +50,13 @@ test "a program may have more than 2^24 calls" {
   expect builder.build().bytes() == 12
 }
 
+// A builder that was this full would take 16 GiB. Its claims say that it refuses in just this way.
 test "a program can't have more words than there are addresses" {
-  var builder = Builder { ..Builder.new(), word_count: bytecode.max_program_words - 1 }
-  builder.add("last", [:return_value(0)])
-  expect builder.add("extra", [:return_value(0)]) fails BuildError {
+  full = word_count_with("last", bytecode.max_program_words - 1, 1)
+  expect full == bytecode.max_program_words
+  expect word_count_with("extra", full, 1) fails BuildError {
+    procedure: "extra",
     problem: :bad_body(:too_large),
-    ..,
   }
 }
 
