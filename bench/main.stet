@@ -1,6 +1,7 @@
 // Times the interpreter, the loader and the search for pins.
 import random
 import ringvm { Builder, Devices, Instruction, Machine, Program, Trial }
+import ./harness { log_time }
 
 fn small_program() -> Program {
   var builder = Builder.new()
@@ -52,13 +53,13 @@ fn large_program(screen_count: Int) -> Program {
 
 fn time_runs(program: Program, area_bytes: Size, name: Str, argument: Int, runs: Int) {
   var machine = Machine.new(program, area_bytes), devices = Devices {}, value = 0
-  start = Clock.monotonic()
-  for _ in 0..runs {
-    devices.output.clear()
-    value = machine.run(name, [argument], edit devices)
-  }
+  log_time(name, () => {
+    for _ in 0..runs {
+      devices.output.clear()
+      value = machine.run(name, [argument], edit devices)
+    }
+  })
 
-  Log.line("{Clock.monotonic() - start}")
   stats = machine.stats()
   Console.print(
     "{name} in {area_bytes} bytes is {value}: {machine.steps} steps, {stats.loads} loads"
@@ -73,10 +74,11 @@ fn main() {
 
   program = large_program(100_000)
   var trial = Trial.new(program, 4096), devices = Devices {}
-  start = Clock.monotonic()
-  _ = trial.run("screen 0", [], edit devices)
-  advice = trial.suggest()
-  Log.line("{Clock.monotonic() - start}")
+  advice = log_time("trial", () => {
+    _ = trial.run("screen 0", [], edit devices)
+    trial.suggest()
+  })
+
   Console.print(
     "trial of {program.bytes()} bytes: {advice.pins.size} pins load {advice.bytes_with_pins}, not {advice.bytes_without_pins}"
   )

@@ -4,6 +4,7 @@
 // run, and the times go to standard error.
 import random
 import ringvm { Devices, Machine, Trial }
+import ../harness { log_time, number_argument }
 import ./kiosk
 
 const area_bytes = 4096
@@ -43,37 +44,24 @@ fn popularity(screen_count: Int) -> List<u16> {
   screens
 }
 
-fn timed<T, E>(title: Str, work: fn() -> T fails E) -> T fails E {
-  start = Clock.monotonic()
-  value = work()
-  Log.line("{title}: {(Clock.monotonic() - start).ms()} ms")
-  value
-}
-
-fn argument(at: Int, usual: Int) -> Int {
-  arguments = Env.args()
-  given = arguments.get(at) else return usual
-  given.to_int() else panic("an argument has to be a number")
-}
-
 fn main() {
-  (presses, screen_count) = (argument(0, 2_000_000), argument(1, 5000))
+  (presses, screen_count) = (number_argument(0, 2_000_000), number_argument(1, 5000))
   screens = popularity(screen_count)
-  program = timed("build", () => kiosk.program(screen_count))
+  program = log_time("build", () => kiosk.program(screen_count))
   Console.print("{program.names().size} procedures of {program.bytes()} bytes")
 
   var trial = Trial.new(program, area_bytes)
-  tried = timed("trial", () => {
+  tried = log_time("trial", () => {
     serve_day(presses, screens, (count, edit devices) => trial.run("serve", [count], edit devices))
   })
 
   Console.print("The trial {tried}\n  {trial.stats()}")
-  advice = timed("suggest", () => trial.suggest())
+  advice = log_time("suggest", () => trial.suggest())
   Console.print("{advice}")
 
   for pins in [List<Text>(), advice.pins] {
     var machine = Machine.new(program, area_bytes, pins)
-    served = timed("{pins.size} pins", () => {
+    served = log_time("{pins.size} pins", () => {
       serve_day(presses, screens, (count, edit devices) => {
         machine.run("serve", [count], edit devices)
       })

@@ -3,6 +3,7 @@
 // or if a real machine doesn't load what it says.
 import random { Rng }
 import ringvm { Builder, Devices, Machine, Program, Trial }
+import ../harness { time_of }
 
 const case_count = 60
 const max_tries = 10
@@ -45,12 +46,6 @@ fn trial_of(program: Program, area_bytes: Size, runs: [Text]) -> Trial {
   var trial = Trial.new(program, area_bytes), devices = Devices {}
   for name in runs { _ = trial.run(name, [], edit devices) }
   trial
-}
-
-fn time_of<E>(work: fn() fails E) -> Duration fails E {
-  start = Clock.monotonic()
-  work()
-  Clock.monotonic() - start
 }
 
 // The best of three counts, so that a busy computer doesn't fail this.

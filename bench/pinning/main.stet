@@ -2,6 +2,7 @@
 //
 // The argument is the number of procedures. The times go to standard error.
 import ringvm { Builder, Devices, Instruction, Machine, Program }
+import ../harness { log_time, number_argument }
 
 // "main" calls all the others before each key, and returns how many calls it made once it gets a 0.
 fn program(names: [Text]) -> Program {
@@ -16,36 +17,25 @@ fn program(names: [Text]) -> Program {
   builder.build()
 }
 
-fn timed<E>(title: Str, work: fn() fails E) fails E {
-  start = Clock.monotonic()
-  work()
-  Log.line("{title}: {Clock.monotonic() - start}")
-}
-
 fn main() {
-  count = if Env.args() is [given] {
-    given.to_int() else panic("the argument has to be a number")
-  } else {
-    1_000_000
-  }
-
+  count = number_argument(0, 1_000_000)
   names = List.filled_by(count, id => "screen {id}")
   built = program(names)
   var machine = Machine.new(built, built.bytes(), ["main"]), devices = Devices {}
   :waiting(number) = machine.begin("main", [], edit devices) else panic("it didn't wait")
 
   half = names[..count / 2]
-  timed("half of the procedures", () => machine.add_pins(half))
+  log_time("half of the procedures", () => machine.add_pins(half))
   _ = machine.give_key(number, 1, edit devices)
-  timed("each of those again", () => {
+  log_time("each of those again", () => {
     for name in half { machine.add_pins([name]) }
   })
 
-  timed("all of them", () => machine.add_pins(names))
+  log_time("all of them", () => machine.add_pins(names))
   _ = machine.give_key(number, 1, edit devices)
   if machine.stats().evictions != 2 * count - half.size { panic("the evictions are wrong") }
 
-  timed("taking them off", () => machine.remove_all_pins())
+  log_time("taking them off", () => machine.remove_all_pins())
   if machine.give_key(number, 1, edit devices) != :waiting(number)
       or machine.give_key(number, 0, edit devices) != :returned(4 * count) {
     panic("the run didn't go on as it should")

@@ -2,6 +2,7 @@
 //
 // The argument is the number of keys. The times go to standard error.
 import ringvm { Builder, Devices, Machine, Program }
+import ../harness { number_argument, time_of }
 
 // This allows for a busy computer. Work for each caller or each run would take hundreds of times as
 // long.
@@ -34,9 +35,9 @@ fn time_keys(key_count: Int, depth: Int, other_runs: Int, makes_calls: Bool) -> 
   for _ in 0..other_runs { _ = machine.begin("sum", [0], edit devices) }
   :waiting(number) = machine.begin("sum", [depth], edit devices) else panic("it didn't wait")
 
-  start = Clock.monotonic()
-  for key in 1..=key_count { _ = machine.give_key(number, key, edit devices) }
-  taken = Clock.monotonic() - start
+  taken = time_of(() => {
+    for key in 1..=key_count { _ = machine.give_key(number, key, edit devices) }
+  })
 
   if machine.give_key(number, 0, edit devices) != :returned(key_count * (key_count + 1) / 2) {
     panic("the sum is wrong")
@@ -58,12 +59,7 @@ fn keys_are_as_quick(key_count: Int, makes_calls: Bool) -> Bool {
 }
 
 fn main() {
-  key_count = if Env.args() is [given] {
-    given.to_int() else panic("the argument has to be a number")
-  } else {
-    1_000_000
-  }
-
+  key_count = number_argument(0, 1_000_000)
   for makes_calls in [false, true] {
     if not keys_are_as_quick(key_count, makes_calls) {
       panic("keys take longer for a deep run, or beside others")
