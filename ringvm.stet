@@ -9,18 +9,10 @@ import ./bytecode
 import ./instruction
 import ./loader
 import ./machine
+import ./meaning
 import ./processor
 import ./program
 import ./trial
-import ./meaning
-
-pub type Ending = meaning.Ending
-
-pub type State = meaning.State
-
-pub type Place = meaning.Place
-
-pub type Checkpoint = meaning.Checkpoint
 
 // Building a program.
 pub type Builder = program.Builder
@@ -51,3 +43,11 @@ pub type Resident = machine.Resident
 // Choosing pins.
 pub type Trial = trial.Trial
 pub type Advice = trial.Advice
+
+// Code that uses the package never needs these, and they're never built. A Machine's claims
+// describe its runs with them, so Stet requires them to be exported. Your own claims may use them
+// too.
+pub type Checkpoint = meaning.Checkpoint
+pub type Ending = meaning.Ending
+pub type Place = meaning.Place
+pub type State = meaning.State
