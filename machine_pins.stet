@@ -53,6 +53,7 @@ pub fn Machine.add_pins(edit self, names: [Text]) fails Refusal {
   needed = ring.room_needed(demands)
   if needed > @ring().end { fail Refusal.pins_leave_too_little(needed * word_bytes) }
   @processor.add_pins(demands)
+  proof named_pins_are_pinned(self, all_pins)  // Without this, the proof takes about a minute.
 }
 
 // Takes all the pins off, and evicts everything, even if there were none. The code area is then as
@@ -175,4 +176,13 @@ proof fn pins_are_as_named(machine: Machine, names: [Text]) {
   prove earlier == demands_with(storage, machine.pins())
   ring.pins_leave_room(its_ring)
   ring.fewer_pins_fit(demands_with(storage, []), earlier, its_ring.end)
+}
+
+proof fn named_pins_are_pinned(machine: Machine, pins: [Text]) {
+  its_ring = machine.processor.loader.ring
+
+  require every name in pins { machine.storage().names.has(name) }
+  require ring.demands_in(its_ring.slots, its_ring.start) == demands_with(machine.storage(), pins)
+
+  claim every name: Text { machine.is_pinned(name) == pins.has(name) }
 }
