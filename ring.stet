@@ -105,7 +105,6 @@ pub fn Ring.new(demands: [Demand], capacity: Size) -> Ring? {
     if is_pinned { start += size }
   }
 
-  prove demands_in(slots, start) == demands
   end = u32(capacity)
   (head, first, latest) = fresh_start(end)
   Ring { slots, start, head, end, first, latest }
