@@ -220,7 +220,7 @@ ends. Where a rule says that results are the same, that's for the same arguments
 devices. So if you give two runs the same devices, what one stores can change the other's results.
 
 Your project's first `stet prove` proves the rules that your code relies on. That has taken 3.5 to
-4.3 minutes, and about 6 on a slower computer with four cores. `stet prove deps` proves them all.
+4.3 minutes, and 5.5 to 7.5 on a slower computer with four cores. `stet prove deps` proves them all.
 
 ### Building and running
 - The builder accepts a procedure exactly when its name is new, it ends with a return or a jump, no

@@ -160,7 +160,19 @@ internal inline fn Machine.first_turn(
   Turn { run, number: if may_wait { @waiting.new_number() } else { none } }
 }
 
+// Takes a run out of those that are waiting, and gives it its key.
 internal fn Machine.next_turn(edit self, number: Int, key: Int) -> Turn fails NotWaiting {
+  // Without these, the proof of a trial's key is too long for a project that imports this package.
+  claim @has_abandoned(old self, number)
+  claim if (old self).checkpoint(number) is some(from) {
+    succeeds
+      and @can_take(result)
+      and result.number == number
+      and result.run.meant == from.with_key(key)
+  } else {
+    fails error and error.number == number and identical(self, old self)
+  }
+
   var run = @waiting.remove(number) else fail NotWaiting { number }
   run.give_key(key, proof_only(@storage()))
   Turn { run, number }
