@@ -184,8 +184,8 @@ A trial has no pins to add or take off.
 
 ## Speed
 The programs in [bench/](bench/main.stet) are built in the same way as the demo.
-[bench/busy/](bench/busy/main.stet) is a kiosk of 10,000 procedures and 2.3 MB, which serves 2 million
-key presses in 4 KB. It takes 13 MB in all, and these were its best times on a shared Xeon:
+[bench/busy/](bench/busy/main.stet) is a kiosk of 10,000 procedures and 2.3 MB, which serves two
+million key presses in 4 KB. It takes 13 MB in all, and these were its best times on a shared Xeon:
 
 | Part | Time |
 |-|-|
@@ -244,8 +244,8 @@ Your project's first `stet prove` proves the rules that your code relies on. Tha
   its 256 bytes of padding. It's as it was written, unless it's a patched call, which leads to where
   its callee is now. A return goes to just after its call, and first reloads an evicted caller.
 - The loader patches each call that it's handed, unless loading the callee evicts the caller, and
-  leaves it patched for as long as both are loaded. When you add pins, the calls between earlier ones
-  stay patched.
+  leaves it patched for as long as both are loaded. When you add pins, the calls between earlier
+  pins stay patched.
 - No two loaded procedures share space. A load evicts exactly those that it overlaps, and moves
   nothing. No run evicts or moves a pin, even if it faults.
 - The area never changes size, and is never larger than you asked for. It's only smaller by being
